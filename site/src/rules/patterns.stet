@@ -1,0 +1,58 @@
+// The familiar musical proportions, and what it means for one of them to pull an answer in.
+import ./rhythm { Rhythm, square }
+
+// A family is a proportion with its gaps in any order.
+pub table Family | title: Str  | beats: [Int; 3] {
+  march          | "march"     | [1, 1, 1]
+  gallop         | "gallop"    | [1, 1, 2]
+  skip           | "skip"      | [1, 2, 2]
+  flourish       | "flourish"  | [1, 1, 3]
+  staircase      | "staircase" | [1, 2, 3]
+  aksak          | "aksak"     | [2, 2, 3]
+  tresillo       | "tresillo"  | [3, 3, 2]
+}
+
+// A pattern is one order of a family's gaps, such as 1:2:1.
+pub data Pattern { family: Family, key label: Text, rhythm: Rhythm }
+
+pub const patterns: List<Pattern> = Family.all.flat_map(family => orders_of(family))
+
+// A pattern catches answers that land within this distance of it.
+const reach = 52
+
+fn orders_of(family: Family) -> List<Pattern> {
+  (a, b, c) = (family.beats[0], family.beats[1], family.beats[2])
+  var found = List<Pattern>()
+  for (x, y, z) in [(a, b, c), (a, c, b), (b, a, c), (b, c, a), (c, a, b), (c, b, a)] {
+    pattern = Pattern { family, label: "{x}:{y}:{z}", rhythm: Rhythm.of_gaps(x, y, z) }
+    if not found.has(pattern) { found.push(pattern) }
+  }
+
+  found
+}
+
+// The order that the family is known by.
+pub fn Family.usual(self) -> Pattern { orders_of(self)[0] }
+
+pub fn nearest(rhythm: Rhythm) -> Pattern {
+  claim patterns.has(result)
+  claim every other in patterns {
+    rhythm.squared_distance(result.rhythm) <= rhythm.squared_distance(other.rhythm)
+  }
+
+  patterns.min_by(pattern => rhythm.squared_distance(pattern.rhythm)) else panic("no patterns")
+}
+
+// The pattern that pulled an answer in, if any did. It's the one nearest to the answer, as long as
+// the answer is within its reach and has come at least a third of the way from what was heard.
+pub fn pull(heard: Rhythm, tapped: Rhythm) -> Pattern? {
+  // No pattern gets the credit for an answer that stayed put, or that moved away from it.
+  claim if result is some(pattern) {
+    tapped.squared_distance(pattern.rhythm) < heard.squared_distance(pattern.rhythm)
+  }
+
+  pattern = nearest(tapped)
+  before = heard.squared_distance(pattern.rhythm)
+  after = tapped.squared_distance(pattern.rhythm)
+  if before > 0 and after <= square(reach) and 9 * after <= 4 * before { pattern } else { none }
+}
