@@ -1,0 +1,91 @@
+// The phrases that the woodpecker can drum, and how it picks the next one.
+import ./patterns { patterns }
+import ./rhythm { Rhythm, square, whole }
+
+// The woodpecker drums its three gaps once, or twice over without a break.
+pub table Length | rounds: Int | label: Str {
+  once           | 1           | "4 knocks"
+  twice          | 2           | "7 knocks"
+}
+
+pub data Phrase { rhythm: Rhythm, length: Length } where is_between(rhythm)
+
+// One round of three gaps lasts 1.68 seconds.
+const ms_per_part = 2
+
+// A phrase keeps at least this far from every familiar pattern.
+const clearance = 36
+
+// The woodpecker's rhythms lie on a grid, this many parts apart.
+const grid_step = 10
+
+// Whether a rhythm lies between the familiar patterns. That means that it's clear of them all, and
+// that no gap is shorter or longer than any of theirs, which run from a sixth to three fifths.
+pub fn is_between(rhythm: Rhythm) -> Bool {
+  rhythm.shares().all(share => whole / 6 <= share <= whole * 3 / 5)
+    and patterns.all(pattern => rhythm.squared_distance(pattern.rhythm) >= square(clearance))
+}
+
+// Every rhythm that the woodpecker may drum.
+pub const repertoire: List<Rhythm> = grid().filter(rhythm => is_between(rhythm))
+
+fn grid() -> List<Rhythm> {
+  var points = List<Rhythm>()
+  for first in 0..=whole by grid_step {
+    for second in 0..=whole - first by grid_step {
+      points.push(Rhythm { first, second, third: whole - first - second })
+    }
+  }
+
+  points
+}
+
+// When each knock falls, in milliseconds from the first.
+pub fn knock_times(rhythm: Rhythm, length: Length) -> List<Int> {
+  claim result.size == 3 * length.rounds + 1
+
+  var times: List<Int> = [0]
+  for round in 0..length.rounds {
+    for part in [rhythm.first, rhythm.first + rhythm.second, whole] {
+      times.push((round * whole + part) * ms_per_part)
+    }
+  }
+
+  times
+}
+
+pub fn Phrase.knocks(self) -> List<Int> { knock_times(@rhythm, @length) }
+
+// How empty the map is around a rhythm: the squared distance to the nearest one that's been heard.
+fn room_around(rhythm: Rhythm, heard: [Rhythm]) -> Int {
+  claim every other in heard { result <= rhythm.squared_distance(other) }
+  claim heard.is_empty() or any other in heard { result == rhythm.squared_distance(other) }
+
+  heard.map(other => rhythm.squared_distance(other)).min() else 0
+}
+
+// The candidate that's farthest from all that have been heard. `luck` chooses among any that tie.
+fn emptiest(candidates: [Rhythm], heard: [Rhythm], luck: Size) -> Rhythm {
+  require not candidates.is_empty()
+  claim candidates.has(result)
+  claim every other in candidates { room_around(other, heard) <= room_around(result, heard) }
+
+  most = candidates.map(rhythm => room_around(rhythm, heard)).max() else panic("no candidates")
+  tied = candidates.filter(rhythm => room_around(rhythm, heard) == most)
+  tied[luck % tied.size]
+}
+
+// The phrase to drum next, given the rhythms that the map's arrows already start from.
+pub fn probe(heard: [Rhythm], length: Length, luck: Size) -> Phrase {
+  claim result.length == length and is_between(result.rhythm)
+  claim every other in repertoire {
+    room_around(other, heard) <= room_around(result.rhythm, heard)
+  }
+
+  // A rhythm is never drummed again while there's another that hasn't been heard.
+  claim if heard.has(result.rhythm) {
+    every other in repertoire { heard.has(other) }
+  }
+
+  Phrase { rhythm: emptiest(repertoire, heard, luck), length }
+}
