@@ -1,4 +1,4 @@
-fn shares(first: Int, second: Int) -> Rhythm { Rhythm.of_gaps(first, second, 840 - first - second) }
+import ./helpers { shares }
 
 fn pulled_to(heard: Rhythm, tapped: Rhythm) -> Text { pull(heard, tapped)?.label else "nothing" }
 

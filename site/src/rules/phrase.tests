@@ -1,4 +1,4 @@
-fn shares(first: Int, second: Int) -> Rhythm { Rhythm.of_gaps(first, second, 840 - first - second) }
+import ./helpers { shares }
 
 expect knock_times(shares(180, 240), :once) == [0, 360, 840, 1680]
 expect knock_times(shares(180, 240), :twice) == [0, 360, 840, 1680, 2040, 2520, 3360]

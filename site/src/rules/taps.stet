@@ -1,0 +1,88 @@
+// The player's taps: collecting them, telling when they've finished, and taking their speed away.
+
+// An answer stops here, so that drumming on the keys can't make one too long to line up.
+pub const max_taps = 20
+
+// Two fingers that land together are one tap. No woodpecker's gap is near this short.
+const min_gap_ms = 50
+
+// The length of every answer, once its speed has been taken away.
+const shape_length = 1_000_000
+
+// Each time is in milliseconds from the first tap.
+pub type Taps { pub readonly times: List<Int> }
+  claim 1 <= @times.size <= max_taps and @times[0] == 0
+  claim every later in 0..@times.size {
+    every earlier in 0..later { @times[earlier] < @times[later] }
+  }
+
+// An answer begins with its first tap.
+pub fn Taps.new() -> Taps { Taps { times: [0] } }
+
+pub fn Taps.count(self) -> Int { @times.size }
+pub fn Taps.length_ms(self) -> Int { @times[@times.size - 1] }
+
+// Returns false if the tap doesn't count.
+pub fn Taps.add(edit self, time: Int) -> Bool {
+  claim result == (old @count() < max_taps and time >= old @length_ms() + min_gap_ms)
+  claim if result { @times == old @times + [time] } else { identical(self, old self) }
+
+  if @count() == max_taps or time < @length_ms() + min_gap_ms { return false }
+  @times.push(time)
+  true
+}
+
+// How long a silence ends the answer. It stretches with the player's own gaps, so that a slow
+// answer isn't cut off. It doesn't end at the last knock, since an extra tap may follow.
+pub fn Taps.patience(self, knock_count: Int) -> Duration {
+  var longest_gap = 0
+  for i in 1..@count() { longest_gap = max(longest_gap, @times[i] - @times[i - 1]) }
+
+  // A phrase's longest gap is under four times its shortest.
+  is_unfinished = @count() < knock_count
+  wait_ms = if is_unfinished { max(3000, longest_gap * 4) } else { max(1200, longest_gap * 5 / 4) }
+  Duration.from_ms(min(wait_ms, 10_000))
+}
+
+// The taps, stretched to a standard length. The lining up, the score and the map see only this, so
+// none of them can depend on how fast the answer was.
+pub fn Taps.shape(self) -> List<Int> {
+  claim result.size == @count()
+
+  length = max(@length_ms(), 1)
+  @times.map(time => time * shape_length / length)
+}
+
+// Whether `other` is `taps` at another speed, with every time multiplied by `to / from`.
+pub spec fn is_rescaled(taps: Taps, other: Taps, from: Int, to: Int) -> Bool {
+  from > 0
+    and to > 0
+    and other.times.size == taps.times.size
+    and every i in 0..taps.times.size { other.times[i] * from == taps.times[i] * to }
+}
+
+pub proof fn speed_keeps_shape(taps: Taps, other: Taps, from: Int, to: Int) {
+  require is_rescaled(taps, other, from, to)
+  claim other.shape() == taps.shape()
+
+  if taps.count() > 1 {
+    prove every i in 0..taps.count() { other.shape()[i] == taps.shape()[i] } by {
+      equal_fractions(taps.times[i], taps.length_ms(), other.times[i], other.length_ms(), from, to)
+    }
+  }
+}
+
+// Equal fractions round down to the same number.
+proof fn equal_fractions(a: Int, b: Int, c: Int, d: Int, from: Int, to: Int) {
+  require a >= 0 and b > 0 and c >= 0 and d > 0 and from > 0 and to > 0
+  require c * from == a * to and d * from == b * to
+  claim c * shape_length / d == a * shape_length / b
+
+  prove (c * b) * from == (a * d) * from
+  prove c * b == a * d
+
+  q = a * shape_length / b
+  prove q * b <= a * shape_length < (q + 1) * b
+  prove (q * d) * b <= (c * shape_length) * b < ((q + 1) * d) * b
+  prove q * d <= c * shape_length < (q + 1) * d
+}

@@ -1,0 +1,25 @@
+import ./helpers { taps_at }
+
+expect taps_at([0, 200, 500, 1000]).shape() == [0, 200_000, 500_000, 1_000_000]
+expect taps_at([0]).shape() == [0]
+
+test "two fingers that land together, or a tap that's reported late, don't count" {
+  var taps = taps_at([0, 400])
+  expect not taps.add(449) and not taps.add(300)
+  expect taps.add(450)
+  expect taps.times == [0, 400, 450]
+}
+
+test "an answer has room for twenty taps" {
+  var taps = Taps()
+  for i in 1..30 { _ = taps.add(i * 100) }
+  expect taps.count() == 20 and taps.length_ms() == 1900
+}
+
+test "the wait is longer while taps are missing, and for a slow player" {
+  expect taps_at([0]).patience(4) == 3s
+  expect taps_at([0, 1000, 1500]).patience(4) == 4s
+  expect taps_at([0, 400, 800, 1600]).patience(4) == 1200ms
+  expect taps_at([0, 800, 1600, 3200]).patience(4) == 2s
+  expect taps_at([0, 2900]).patience(4) == 10s
+}
