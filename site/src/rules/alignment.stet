@@ -1,0 +1,107 @@
+// Lines an answer's taps up with a phrase's knocks, allowing for speed and for slips.
+//
+// Any two pairs of a knock and a tap could be the first and last that match, and they fix the
+// speed. So every choice of them is tried, the taps in between are matched as an edit distance
+// would match letters, and the cheapest result wins.
+import ./rhythm { divide_rounded }
+
+// A knock and the tap that answers it, by their positions.
+pub data Pair { knock: Size, tap: Size }
+
+// `placed` has each tap's time on the woodpecker's clock.
+pub type Alignment { pub readonly pairs: List<Pair>, pub readonly placed: List<Int> }
+  claim is_in_order(@pairs) and not @pairs.is_empty()
+  claim every pair in @pairs { pair.tap < @placed.size }
+
+// No two pairs share a knock or a tap, and none cross.
+pub spec fn is_in_order(pairs: [Pair]) -> Bool {
+  every later in 0..pairs.size {
+    every earlier in 0..later {
+      pairs[earlier].knock < pairs[later].knock and pairs[earlier].tap < pairs[later].tap
+    }
+  }
+}
+
+// Leaving a knock or a tap unmatched costs as much as being this many milliseconds out. It's high,
+// so that a badly timed tap isn't taken for a dropped one and an extra one.
+const slip_cost = 420
+
+// The knocks are in milliseconds. The taps may be in any unit, and no two may be at the same time.
+pub fn align(knocks: [Int], taps: [Int]) -> Alignment {
+  require not knocks.is_empty() and not taps.is_empty()
+  claim result.placed.size == taps.size
+  claim every pair in result.pairs { pair.knock < knocks.size }
+
+  // A lone tap has no speed, and is taken to answer the first knock.
+  var best = Alignment { pairs: [Pair { knock: 0, tap: 0 }], placed: taps.map(_ => knocks[0]) }
+  var lowest = Int.max_value()
+  for (first, last) in possible_ends(knocks.size, taps.size) {
+    candidate = align_between(knocks, taps, first, last)
+    price = candidate.cost(knocks)
+    if price < lowest { (best, lowest) = (candidate, price) }
+  }
+
+  best
+}
+
+fn possible_ends(knock_count: Size, tap_count: Size) -> List<(Pair, Pair)> {
+  pairs =
+    List.filled_by(knock_count * tap_count, i => Pair { knock: i / tap_count, tap: i % tap_count })
+  pairs.flat_map(first => {
+    pairs
+      .filter(last => first.knock < last.knock and first.tap < last.tap)
+      .map(last => (first, last))
+  })
+}
+
+fn Alignment.cost(self, knocks: [Int]) -> Int {
+  slips = knocks.size + @placed.size - 2 * @pairs.size
+  slips * slip_cost + @pairs.sum(pair => (@placed[pair.tap] - knocks[pair.knock]).abs())
+}
+
+// The best alignment that begins with `first` and ends with `last`.
+fn align_between(knocks: [Int], taps: [Int], first: Pair, last: Pair) -> Alignment {
+  require first.knock < last.knock < knocks.size and first.tap < last.tap < taps.size
+
+  (start, origin) = (knocks[first.knock], taps[first.tap])
+  (heard_span, tapped_span) = (knocks[last.knock] - start, taps[last.tap] - origin)
+  placed = taps.map(tap => start + divide_rounded((tap - origin) * heard_span, tapped_span))
+  costs = remaining_costs(knocks[..last.knock], placed[..last.tap])
+
+  var pairs: List<Pair> = [first]
+  var knock = first.knock + 1, tap = first.tap + 1
+  while knock < last.knock and tap < last.tap {
+    invariant is_in_order(pairs) and knock <= last.knock and tap <= last.tap
+    invariant every pair in pairs { pair.knock < knock and pair.tap < tap }
+
+    if costs[knock][tap] == costs[knock + 1][tap + 1] + (placed[tap] - knocks[knock]).abs() {
+      pairs.push(Pair { knock, tap })
+      knock += 1
+      tap += 1
+    } else if costs[knock][tap] == costs[knock + 1][tap] + slip_cost {
+      knock += 1
+    } else {
+      tap += 1
+    }
+  }
+
+  pairs.push(last)
+  Alignment { pairs, placed }
+}
+
+// Entry [k][t] is the least that it costs to line up knocks[k..] with taps[t..].
+fn remaining_costs(knocks: [Int], taps: [Int]) -> List<List<Int>> {
+  var costs = List.filled(knocks.size + 1, List.filled(taps.size + 1, 0))
+  for k in reverse 0..=knocks.size {
+    for t in reverse 0..=taps.size {
+      costs[k][t] = if k == knocks.size or t == taps.size {
+        (knocks.size - k + taps.size - t) * slip_cost
+      } else {
+        matched = costs[k + 1][t + 1] + (taps[t] - knocks[k]).abs()
+        min(matched, min(costs[k + 1][t], costs[k][t + 1]) + slip_cost)
+      }
+    }
+  }
+
+  costs
+}
