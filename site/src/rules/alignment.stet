@@ -13,8 +13,11 @@ pub type Alignment { pub readonly pairs: List<Pair>, pub readonly placed: List<I
   claim is_in_order(@pairs) and not @pairs.is_empty()
   claim every pair in @pairs { pair.tap < @placed.size }
 
+pub fn Alignment.first(self) -> Pair { @pairs[0] }
+pub fn Alignment.last(self) -> Pair { @pairs[@pairs.size - 1] }
+
 // No two pairs share a knock or a tap, and none cross.
-pub spec fn is_in_order(pairs: [Pair]) -> Bool {
+spec fn is_in_order(pairs: [Pair]) -> Bool {
   every later in 0..pairs.size {
     every earlier in 0..later {
       pairs[earlier].knock < pairs[later].knock and pairs[earlier].tap < pairs[later].tap

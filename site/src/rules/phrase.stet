@@ -55,6 +55,7 @@ pub fn knock_times(rhythm: Rhythm, length: Length) -> List<Int> {
 }
 
 pub fn Phrase.knocks(self) -> List<Int> { knock_times(@rhythm, @length) }
+pub fn Phrase.knock_count(self) -> Int { 3 * @length.rounds + 1 }
 
 // How empty the map is around a rhythm: the squared distance to the nearest one that's been heard.
 fn room_around(rhythm: Rhythm, heard: [Rhythm]) -> Int {

@@ -6,12 +6,14 @@ pub const max_taps = 20
 // Two fingers that land together are one tap. No woodpecker's gap is near this short.
 const min_gap_ms = 50
 
-// The length of every answer, once its speed has been taken away.
+// The length of every answer, once its speed has been taken away. None lasts more milliseconds than
+// this, so stretching one never brings two of its taps together.
 const shape_length = 1_000_000
 
 // Each time is in milliseconds from the first tap.
 pub type Taps { pub readonly times: List<Int> }
   claim 1 <= @times.size <= max_taps and @times[0] == 0
+  claim every time in @times { 0 <= time <= shape_length }
   claim every later in 0..@times.size {
     every earlier in 0..later { @times[earlier] < @times[later] }
   }
@@ -24,10 +26,14 @@ pub fn Taps.length_ms(self) -> Int { @times[@times.size - 1] }
 
 // Returns false if the tap doesn't count.
 pub fn Taps.add(edit self, time: Int) -> Bool {
-  claim result == (old @count() < max_taps and time >= old @length_ms() + min_gap_ms)
+  claim result
+    == (old @count() < max_taps and old @length_ms() + min_gap_ms <= time <= shape_length)
   claim if result { @times == old @times + [time] } else { identical(self, old self) }
 
-  if @count() == max_taps or time < @length_ms() + min_gap_ms { return false }
+  if @count() == max_taps or time < @length_ms() + min_gap_ms or time > shape_length {
+    return false
+  }
+
   @times.push(time)
   true
 }

@@ -1,0 +1,77 @@
+// Judges a finished answer: how it lines up, what it scores, and what rhythm it had.
+import ./alignment { Alignment, align }
+import ./phrase { Phrase }
+import ./rhythm { Rhythm, divide_rounded }
+import ./taps { Taps, is_rescaled, speed_keeps_shape }
+
+pub type Score = Int where 0 <= it <= 100
+
+pub type Answer {
+  pub readonly phrase: Phrase,
+  pub readonly taps: Taps,
+  pub readonly alignment: Alignment,
+  pub readonly score: Score,
+  pub readonly tapped: Rhythm?,
+}
+  // Every match is between one of this phrase's knocks and one of these taps.
+  claim every pair in @alignment.pairs {
+    pair.knock < @phrase.knock_count() and pair.tap < @taps.count()
+  }
+  // An answer has a rhythm just when it has the right number of taps, and they all match.
+  claim (@tapped is not none) == (@taps.count() == @phrase.knock_count() == @alignment.pairs.size)
+
+pub fn Answer.new(phrase: Phrase, taps: Taps) -> Answer {
+  claim result.phrase == phrase and result.taps == taps
+
+  (knocks, shape) = (phrase.knocks(), taps.shape())
+  lined_up = align(knocks, shape)
+  is_complete = shape.size == knocks.size == lined_up.pairs.size
+  tapped: Rhythm? = if is_complete { rhythm_of(shape) } else { none }
+  Answer { phrase, taps, alignment: lined_up, score: score_of(lined_up, knocks), tapped }
+}
+
+// Playing the whole phrase faster or slower changes neither its score nor its place on the map.
+pub proof fn speed_is_ignored(phrase: Phrase, taps: Taps, other: Taps, from: Int, to: Int) {
+  require is_rescaled(taps, other, from, to)
+  claim if Answer(phrase, taps) returns a and Answer(phrase, other) returns b {
+    a.score == b.score and a.alignment == b.alignment and a.tapped == b.tapped
+  }
+
+  speed_keeps_shape(taps, other, from, to)
+}
+
+// If the three gaps come round twice, each is added to its repeat.
+fn rhythm_of(times: [Int]) -> Rhythm {
+  var gaps = [0, 0, 0]
+  for i in 1..times.size { gaps[(i - 1) % 3] += times[i] - times[i - 1] }
+  Rhythm.of_gaps(gaps[0], gaps[1], gaps[2])
+}
+
+// The errors in the gaps are added up, and each hundredth of the phrase that they come to costs two
+// points. What's left is scaled down by the share of knocks and taps that found no match.
+fn score_of(lined_up: Alignment, knocks: [Int]) -> Score {
+  pairs = lined_up.pairs
+
+  // Any two taps fit any two knocks at some speed, so the first two matches earn nothing.
+  earned = pairs.size - 2
+  if earned <= 0 { return 0 }
+  possible = knocks.size + lined_up.placed.size - pairs.size - 2
+
+  lateness = pairs.map(pair => lined_up.placed[pair.tap] - knocks[pair.knock])
+  var error = 0
+  for i in 1..pairs.size { error += (lateness[i] - lateness[i - 1]).abs() }
+
+  span = knocks[lined_up.last().knock] - knocks[lined_up.first().knock]
+  divide_rounded(100 * max(span - 2 * error, 0) * earned, span * possible)
+}
+
+pub fn Answer.dropped_count(self) -> Int { @phrase.knock_count() - @alignment.pairs.size }
+pub fn Answer.extra_count(self) -> Int { @taps.count() - @alignment.pairs.size }
+
+// The player's speed as a percentage of the woodpecker's. A lone tap has none.
+pub fn Answer.speed_percent(self) -> Int? {
+  (first, last, knocks) = (@alignment.first(), @alignment.last(), @phrase.knocks())
+  if first == last { return none }
+  heard_ms = knocks[last.knock] - knocks[first.knock]
+  divide_rounded(100 * heard_ms, @taps.times[last.tap] - @taps.times[first.tap])
+}
