@@ -1,0 +1,62 @@
+// What's on the map: an arrow for each complete answer, and the favorites that they add up to.
+import json { Json }
+import ./answer { Answer, Score }
+import ./patterns { Family, Pattern }
+import ./phrase { Length, Phrase }
+import ./rhythm { Rhythm }
+
+pub data Arrow { heard: Rhythm, tapped: Rhythm, score: Score }
+pub Arrow is Json
+
+pub fn Arrow.pull(self) -> Pattern? { patterns.pull(@heard, @tapped) }
+
+// The oldest arrow is first. Other files can't write `arrows`, so `record` is the only way in.
+pub type Chart { pub readonly arrows: List<Arrow> }
+pub Chart is Json
+
+pub fn Chart.new() -> Chart { Chart { arrows: [] } }
+
+// Returns the arrow that the answer added, if it added one.
+pub fn Chart.record(edit self, answer: Answer) -> Arrow? {
+  spec knock_count = answer.phrase.knock_count()
+  claim if answer.taps.count() != knock_count { identical(self, old self) }
+  claim (result is not none) == (answer.taps.count() == knock_count == answer.alignment.pairs.size)
+  claim if result is some(arrow) {
+    @arrows == old @arrows + [arrow]
+      and arrow.score == answer.score
+      and arrow.heard == answer.phrase.rhythm
+      and answer.tapped == arrow.tapped
+  } else {
+    identical(self, old self)
+  }
+
+  added = Arrow { heard: answer.phrase.rhythm, tapped: try answer.tapped, score: answer.score }
+  @arrows.push(added)
+  added
+}
+
+pub fn Chart.next_phrase(self, length: Length, luck: Size) -> Phrase {
+  phrase.probe(@arrows.map(arrow => arrow.heard), length, luck)
+}
+
+// How many answers a family of patterns has pulled in.
+pub data Favorite { key family: Family, pulls: Int }
+
+// Every family, with the strongest first.
+pub fn Chart.favorites(self) -> List<Favorite> {
+  pulled = @arrows.filter_map(arrow => arrow.pull())
+  Family.all
+    .map(family => Favorite { family, pulls: pulled.count(pattern => pattern.family == family) })
+    .sorted_by(favorite => -favorite.pulls)
+}
+
+// The families that tie for the most pulls. There are none until something has been pulled in.
+pub fn Chart.leaders(self) -> List<Favorite> {
+  ranked = @favorites()
+  ranked.filter(favorite => favorite.pulls > 0 and favorite.pulls == ranked[0].pulls)
+}
+
+pub fn average_score(arrows: [Arrow]) -> Int? {
+  if arrows.is_empty() { return none }
+  rhythm.divide_rounded(arrows.sum(arrow => Int(arrow.score)), arrows.size)
+}
