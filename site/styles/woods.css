@@ -45,6 +45,13 @@
 .tree .eye { fill: #15171a; }
 .tree .legs { fill: none; stroke: #3f444b; stroke-width: 4; stroke-linecap: round; stroke-linejoin: round; }
 .tree .spots { fill: none; stroke: #fffdf6; stroke-width: 6; stroke-linecap: round; stroke-dasharray: 0.1 11; }
+.tree .ripple { fill: none; stroke: var(--bright); stroke-width: 4; }
+.tree .chip { fill: #f6dcab; }
+
+@media (prefers-reduced-motion: reduce) {
+  .tree .chip { display: none; }
+  .tree .ripple { r: 22px; }
+}
 
 @media (max-width: 56rem) {
   .woods {

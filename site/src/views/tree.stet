@@ -1,12 +1,33 @@
 // A tree with a bird on it. Both birds are drawn facing right, and the style sheet mirrors one.
 import random
-import ../sound/strokes { Bird }
+import ../sound/drumming { ripple_ms }
+import ../sound/strokes { Voice }
 
-pub view Tree(bird: Bird) {
-  <svg class="tree {bird.name}" viewBox="40 40 280 400" role="img" aria-label={bird.label}>
+pub view Tree(voice: Voice, label: Str) {
+  live ages = drumming.ages(voice)
+
+  <svg class="tree {voice.name}" viewBox="40 40 280 400" role="img" aria-label={label}>
     <Trunk/>
-    <Perched lean={1.0}/>
+    for i, age in @ages key i {
+      if 0 <= age < ripple_ms { <Impact progress={F64(age) / F64(ripple_ms)}/> }
+    }
+    <Perched lean={strokes.lean(@ages)}/>
   </svg>
+}
+
+// A ring spreads from the beak, and chips of bark fly out and fall.
+view Impact(progress: F64) {
+  <g class="impact" opacity={(1.0 - progress).to_fixed(2)} transform="translate(208 150)">
+    <circle class="ripple" r={10.0 + 120.0 * progress.sqrt()}/>
+    for i, (across, up) in [(-70.0, 130.0), (-30.0, 190.0), (-12.0, 40.0), (24.0, 110.0)] key i {
+      (x, y) = (across * progress, (260.0 * progress - up) * progress)
+      <path
+        class="chip"
+        d="M-4 -2L4 -3L3 3Z"
+        transform="translate({x} {y}) rotate({across * progress * 9.0})"
+      />
+    }
+  </g>
 }
 
 const bark: Text = bark_lines()

@@ -1,0 +1,51 @@
+// Keeps the picture in step with the sound. Whatever is played here, a bird is seen to play.
+import ./speaker { Speaker }
+import ./strokes { Stroke, Voice }
+
+// A stroke's ripple and chips of bark last this long.
+pub const ripple_ms = 700
+
+// These are on the page's clock. `now` moves on only while there's a stroke to show.
+var recent = List<Stroke>()
+pub var now = 0
+
+fn clock_ms() -> Int { Clock.monotonic_micros() / 1000 }
+
+// Plays strokes whose times are counted from now. Returns the moment, on the clock that `now`
+// follows, at which a stroke at time 0 is heard.
+pub fn play(strokes: [Stroke]) -> Int {
+  lag = Speaker.play(strokes)
+  @now = clock_ms()
+  for stroke in strokes {
+    @recent.push(Stroke { ..stroke, at: @now + lag + stroke.at })
+  }
+
+  @now + lag
+}
+
+// The player's bird moves with their finger, even if its sound comes later.
+pub fn peck() {
+  _ = Speaker.play([Stroke { voice: :you, at: 0 }])
+  @now = clock_ms()
+  @recent.push(Stroke { voice: :you, at: @now })
+}
+
+pub fn hush() {
+  Speaker.hush()
+  @recent.retain(stroke => stroke.at <= @now)
+}
+
+// The time since each of a voice's recent strokes. It's negative for one that's still to come.
+pub fn ages(voice: Voice) -> List<Int> {
+  @recent.filter(stroke => stroke.voice == voice).map(stroke => @now - stroke.at)
+}
+
+task animate {
+  run while not @recent.is_empty()
+
+  loop {
+    _ = await Window.next_frame()
+    @now = clock_ms()
+    @recent.retain(stroke => @now - stroke.at < ripple_ms)
+  }
+}
