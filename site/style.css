@@ -1,5 +1,6 @@
 @import "stet/look";
 @import "./styles/woods.css";
+@import "./styles/turn.css";
 
 @palette { color: #1f5c4d }
 
@@ -43,4 +44,25 @@
   margin: 0;
   font-size: 1.35rem;
   font-weight: 600;
+}
+
+main { display: grid; grid-template-columns: minmax(0, 1fr); }
+
+.sheet {
+  z-index: 1;
+  padding: 1.5rem 1.75rem;
+  border-radius: 18px;
+  background: var(--paper);
+  box-shadow: 0 12px 40px -12px #17352f80;
+}
+
+.sheet h2 { margin: 0; font-size: 1.75rem; line-height: 1.15; text-wrap: balance; }
+.sheet p { margin: 0; }
+.hint { color: var(--faint); font-size: 0.875rem; }
+
+@media (max-width: 36rem) {
+  .masthead { padding-inline: 0.8rem; }
+  .masthead h1 { font-size: 1.1rem; }
+  .sheet { padding: 1rem; }
+  .sheet h2 { font-size: 1.4rem; }
 }

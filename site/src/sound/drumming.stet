@@ -23,6 +23,8 @@ pub fn play(strokes: [Stroke]) -> Int {
   @now + lag
 }
 
+pub fn wait_until(moment: Int) { await sleep(Duration.from_ms(moment - clock_ms())) }
+
 // The player's bird moves with their finger, even if its sound comes later.
 pub fn peck() {
   _ = Speaker.play([Stroke { voice: :you, at: 0 }])

@@ -1,0 +1,117 @@
+// The turns of a session: the woodpecker drums, the player answers, and the answer is judged.
+import storage
+import ./rules/answer { Answer }
+import ./rules/chart { Arrow, Chart }
+import ./rules/phrase { Length, Phrase }
+import ./rules/taps { Taps }
+import ./sound/drumming
+import ./sound/strokes { strokes_of }
+
+// A session ends when it has added this many arrows to the map.
+pub const session_size = 10
+
+// The woodpecker waits this long before its first knock.
+const lead_in_ms = 800
+
+// The player's turn begins this long after the last knock, so tapping along isn't an answer.
+const handover_ms = 250
+
+pub type Phase =
+  | welcome
+  | listening(Phrase, starts_at: Int)
+  | waiting(Phrase)
+  | answering(Phrase, Taps, first_tap_at: F64)
+  | paused(Phrase)
+  | review(Answer)
+
+pub var phase = Phase.welcome
+pub var length = Length.once
+pub var session = List<Arrow>()
+
+live saved = storage.slot("woodpecker-map", Chart())
+pub live chart = @saved.value
+
+pub live is_session_over = @session.size >= session_size
+
+// The phrase that's being drummed or answered, if one is.
+pub live phrase_in_play: Phrase? = match @phase {
+  :listening(phrase, _) | :waiting(phrase) | :answering(phrase, _, _) => phrase
+  :welcome | :paused(_) | :review(_) => none
+}
+
+pub fn set_length(choice: Length) { @length = choice }
+
+// Starts the next turn. A phrase that hasn't reached the map yet is drummed again, since its region
+// is still the emptiest.
+pub fn carry_on() {
+  if @is_session_over { @session = [] }
+  drum(match @phase {
+    :listening(phrase, _)
+      | :waiting(phrase)
+      | :answering(phrase, _, _)
+      | :paused(phrase) => Phrase { ..phrase, length: @length }
+    :review(answer) if answer.tapped is none => Phrase { ..answer.phrase, length: @length }
+    :welcome | :review(_) => @chart.next_phrase(@length, Random.below(1_000_000))
+  })
+}
+
+action drum(phrase: Phrase) {
+  restart if running
+
+  finish_after_silence.stop()
+  drumming.hush()
+  knocks = phrase.knocks().map(time => time + lead_in_ms)
+  zero = drumming.play(strokes_of(:woodpecker, knocks))
+  @phase = :listening(phrase, zero + lead_in_ms)
+  await drumming.wait_until(zero + knocks[knocks.size - 1] + handover_ms)
+  @phase = :waiting(phrase)
+}
+
+// `time_stamp` is the event's own, since a busy page may run the handler much later.
+pub fn tap(time_stamp: F64) {
+  match @phase {
+    :welcome => drumming.peck()
+    :waiting(phrase) => accept(phrase, Taps(), time_stamp)
+    :answering(phrase, so_far, first_tap_at) => {
+      var longer = copy so_far
+      if longer.add((time_stamp - first_tap_at).round().to_int_clamped()) {
+        accept(phrase, longer, first_tap_at)
+      }
+    }
+    :listening(_, _) | :paused(_) | :review(_) => {}
+  }
+}
+
+fn accept(phrase: Phrase, so_far: Taps, first_tap_at: F64) {
+  drumming.peck()
+  @phase = :answering(phrase, so_far, first_tap_at)
+  finish_after_silence(phrase, so_far)
+}
+
+action finish_after_silence(phrase: Phrase, so_far: Taps) {
+  restart if running
+
+  await sleep(so_far.patience(phrase.knock_count()))
+  judged = Answer(phrase, so_far)
+  if judged.tapped is not none and @saved.change(it => it.record(judged)) is some(arrow) {
+    @session.push(arrow)
+  }
+
+  @phase = :review(judged)
+}
+
+// Stops all sound, and throws away an answer that's only partly tapped.
+pub fn pause() {
+  drum.stop()
+  finish_after_silence.stop()
+  drumming.hush()
+  if @phrase_in_play is some(phrase) { @phase = :paused(phrase) }
+}
+
+// A player who has gone to another window can't hear the phrase out or finish their answer.
+task pause_when_away {
+  loop {
+    await Window.wait_for(["blur", "visibilitychange"])
+    pause()
+  }
+}

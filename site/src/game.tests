@@ -1,0 +1,132 @@
+import test_tabs { css, wait }
+import ./player {
+  FakeSpeaker, answer_with, await_review, listen, open_page, progress, score, tap_gaps,
+}
+import ./sound/speaker { Speaker }
+
+with test_tabs, Speaker = FakeSpeaker {}
+
+test "a true copy scores 100 at double, equal or half speed, and a new phrase follows" {
+  tab = open_page()
+  gaps = listen(tab, "Start listening")
+  halves = each(1, 2, 4)
+  answer_with(tab, gaps.map(gap => gap * halves / 2))
+  expect score(tab) == "100" and progress(tab) == "1 of 10 mapped"
+  expect listen(tab, "Next phrase") != gaps
+}
+
+test "a dropped or an extra tap isn't mapped, and the same phrase comes again" {
+  tab = open_page()
+  gaps = listen(tab, "Start listening")
+  answer_with(tab, gaps[..2])
+  expect score(tab) == "50" and progress(tab) == "0 of 10 mapped"
+  expect listen(tab, "Try it again") == gaps
+  answer_with(tab, gaps + [500])
+  expect score(tab) == "67" and progress(tab) == "0 of 10 mapped"
+}
+
+test "seven knocks are the three gaps twice over" {
+  tab = open_page()
+  tab.click("7 knocks")
+  gaps = listen(tab, "Start listening")
+  expect gaps.size == 6 and gaps[..3] == gaps[3..]
+  answer_with(tab, gaps)
+  expect score(tab) == "100" and progress(tab) == "1 of 10 mapped"
+}
+
+test "the beads count the knocks, and tapping along with them isn't an answer" {
+  tab = open_page()
+  tab.click("Start listening")
+  wait(1s)
+  expect tab.name_of(css(".beads")) == "1 of 4" and tab.count(css(".woodpecker .impact")) == 1
+  tap_gaps(tab, [800, 800])
+  wait(1m)
+  expect tab.is_visible("Your turn") and tab.name_of(css(".beads")) == "0 of 4"
+}
+
+test "any key is a tap, but not a held key, a shortcut or a second finger" {
+  tab = open_page()
+  _ = listen(tab, "Start listening")
+  for key in ["f", "enter", "left", "shift+j", "7"] {
+    tab.press(key)
+    tab.press("k")
+    wait(200ms)
+  }
+
+  tab.key_down("d")
+  wait(200ms)
+  tab.key_repeat("d")
+  tab.press("ctrl+c")
+  tab.press("f2")
+  tab.press("tab")
+  expect tab.name_of(css(".beads")) == "6 of 4" and tab.count(css(".beads .extra")) == 2
+}
+
+test "pressing on the screen is a tap" {
+  tab = open_page()
+  gaps = listen(tab, "Start listening")
+  for gap in gaps + [0] {
+    tab.click(css(".beads"))
+    wait(Duration.from_ms(gap))
+  }
+
+  await_review(tab)
+  expect score(tab) == "100"
+}
+
+test "an interrupted answer is thrown away, and the phrase is drummed again" {
+  tab = open_page()
+  gaps = listen(tab, "Start listening")
+  tap_gaps(tab, gaps[..2])
+  wait(300ms)
+  match each("escape", "button", "hide") {
+    "escape" => tab.press("escape")
+    "button" => tab.click("Pause")
+    else => tab.hide()
+  }
+
+  wait(20s)
+  tab.show()
+  expect tab.is_visible("Paused") and progress(tab) == "0 of 10 mapped"
+  expect listen(tab, "Carry on") == gaps
+}
+
+test "pausing in the middle of a phrase silences it" {
+  tab = open_page()
+  tab.click("Start listening")
+  wait(900ms)
+  hushes = Speaker.hush.calls.size
+  tab.press("escape")
+  expect Speaker.hush.calls.size == hushes + 1
+  wait(5s)
+  expect tab.is_visible("Paused")
+}
+
+test "hearing it again starts the answer afresh, and the space bar still taps" {
+  tab = open_page()
+  gaps = listen(tab, "Start listening")
+  tap_gaps(tab, [300])
+  expect listen(tab, "Hear it again") == gaps
+  answer_with(tab, gaps)
+  expect score(tab) == "100"
+}
+
+test "a late tap doesn't skip the review, but the space bar goes on after a moment" {
+  tab = open_page()
+  tap_gaps(tab, listen(tab, "Start listening"))
+  await_review(tab)
+  tab.press("space")
+  wait(700ms)
+  expect score(tab) == "100"
+  tab.press("space")
+  expect tab.is_visible("Listen…")
+}
+
+test "slow headphones delay the player's turn" with Speaker = FakeSpeaker { lag_ms: 400 } {
+  tab = open_page()
+  tab.click("Start listening")
+  wait(3100ms)
+  expect tab.is_visible("Listen…")
+  wait(50ms)
+  expect tab.is_visible("Your turn")
+}

@@ -1,0 +1,36 @@
+// Which keys and presses are taps.
+import ./game
+
+// Any key is a tap, apart from those that someone needs for getting around the browser.
+fn is_tap(event: KeyEvent) -> Bool {
+  is_function_key = event.key.strip_prefix("F")?.to_int() is not none
+  is_shortcut = event.ctrl or event.alt or event.meta
+  not (is_function_key or is_shortcut or event.key is "Tab" | "Shift" | "Escape")
+}
+
+pub fn press_key(event: KeyEvent) {
+  if event.key == "Escape" { game.pause() }
+  if not is_tap(event) { return }
+
+  // Outside a turn, the arrows and their like go on scrolling the page.
+  if game.phrase_in_play is not none or event.key == " " { event.prevent_default() }
+  if not event.repeat { game.tap(event.time_stamp) }
+}
+
+pub fn press_pointer(event: PointerEvent) {
+  if event.button == 0 { game.tap(event.time_stamp) }
+}
+
+// Buttons among the trees go in here, so that pressing one isn't a tap too.
+pub view Controls(children: view(), ...div) {
+  <div
+    ...
+    on.pointerdown={event.stop_propagation()}
+    on.keydown={
+      if event.key is " " | "Enter" { event.stop_propagation() }
+      if event.key == "Enter" and event.repeat { event.prevent_default() }
+    }
+  >
+    children()
+  </div>
+}

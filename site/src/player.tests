@@ -1,0 +1,53 @@
+// A player for the page tests, who can hear what the page plays and tap an answer.
+import test_tabs { BrowserTab, becomes_true, css, open_blank_tab, wait }
+import ./sound/speaker { Speaker }
+import ./sound/strokes { Stroke }
+
+pub data FakeSpeaker { lag_ms: Int = 0 }
+
+pub FakeSpeaker is Speaker {
+  fn play(self, _strokes: [Stroke]) -> Int { @lag_ms }
+  fn hush(self) {}
+}
+
+pub fn open_page() -> BrowserTab {
+  tab = open_blank_tab()
+  tab.visit("/")
+  tab.set_frame_rate(10)
+  tab
+}
+
+pub fn last_played() -> List<Stroke> {
+  calls = Speaker.play.calls
+  calls[calls.size - 1].args.strokes
+}
+
+// Presses a button that starts a turn, waits for the phrase to end, and returns its gaps.
+pub fn listen(tab: BrowserTab, button: Str) -> List<Int> {
+  tab.click(button)
+  knocks = last_played()
+  expect knocks.all(knock => knock.voice == :woodpecker)
+  expect becomes_true(6s, () => tab.is_visible("Your turn"))
+  List.filled_by(knocks.size - 1, i => knocks[i + 1].at - knocks[i].at)
+}
+
+pub fn tap_gaps(tab: BrowserTab, gaps: [Int], key: Str = "space") {
+  tab.press(key)
+  for gap in gaps {
+    wait(Duration.from_ms(gap))
+    tab.press(key)
+  }
+}
+
+pub fn await_review(tab: BrowserTab) {
+  expect becomes_true(11s, () => tab.count(css(".score")) == 1)
+}
+
+pub fn answer_with(tab: BrowserTab, gaps: [Int]) {
+  tap_gaps(tab, gaps)
+  await_review(tab)
+  wait(700ms)
+}
+
+pub fn score(tab: BrowserTab) -> Text { tab.texts(css(".score strong")).join("") }
+pub fn progress(tab: BrowserTab) -> Text { tab.texts(css(".progress")).join("") }
