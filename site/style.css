@@ -1,6 +1,7 @@
 @import "stet/look";
 @import "./styles/woods.css";
 @import "./styles/turn.css";
+@import "./styles/review.css";
 
 @palette { color: #1f5c4d }
 
@@ -10,6 +11,7 @@
   --ink: #21332f;
   --faint: #5c6b63;
   --paper: #fffaf0;
+  --well: #f6eedb;
   --rule: #e2d8c1;
   --woodpecker: #c93a2e;
   --you: #16708a;
@@ -25,7 +27,7 @@
   min-height: 100dvh;
   overflow: clip;
   color: var(--ink);
-  background: linear-gradient(#f3e6c8, #fbd9a8 35dvh, #f7b98c 60dvh);
+  background: linear-gradient(#f3e6c8, #fbd9a8 35dvh, #f7b98c 60dvh, #2f5f55 100dvh);
 }
 
 .masthead {
@@ -56,13 +58,13 @@ main { display: grid; grid-template-columns: minmax(0, 1fr); }
   box-shadow: 0 12px 40px -12px #17352f80;
 }
 
-.sheet h2 { margin: 0; font-size: 1.75rem; line-height: 1.15; text-wrap: balance; }
-.sheet p { margin: 0; }
+h2 { margin: 0; font: 600 1.9rem/1.15 var(--font-heading); text-wrap: balance; }
+p { margin: 0; }
 .hint { color: var(--faint); font-size: 0.875rem; }
 
 @media (max-width: 36rem) {
   .masthead { padding-inline: 0.8rem; }
   .masthead h1 { font-size: 1.1rem; }
   .sheet { padding: 1rem; }
-  .sheet h2 { font-size: 1.4rem; }
+  h2 { font-size: 1.55rem; }
 }

@@ -5,7 +5,9 @@ import ./rules/chart { Arrow, Chart }
 import ./rules/phrase { Length, Phrase }
 import ./rules/taps { Taps }
 import ./sound/drumming
+import ./sound/playback
 import ./sound/strokes { strokes_of }
+import ./timeline { Timeline }
 
 // A session ends when it has added this many arrows to the map.
 pub const session_size = 10
@@ -59,11 +61,11 @@ action drum(phrase: Phrase) {
   restart if running
 
   finish_after_silence.stop()
-  drumming.hush()
-  knocks = phrase.knocks().map(time => time + lead_in_ms)
-  zero = drumming.play(strokes_of(:woodpecker, knocks))
-  @phase = :listening(phrase, zero + lead_in_ms)
-  await drumming.wait_until(zero + knocks[knocks.size - 1] + handover_ms)
+  playback.stop()
+  knocks = phrase.knocks()
+  start = drumming.play(strokes_of(:woodpecker, knocks), delay_ms: lead_in_ms)
+  @phase = :listening(phrase, start)
+  await drumming.wait_until(start + knocks[knocks.size - 1] + handover_ms)
   @phase = :waiting(phrase)
 }
 
@@ -98,13 +100,15 @@ action finish_after_silence(phrase: Phrase, so_far: Taps) {
   }
 
   @phase = :review(judged)
+  both = Timeline(judged)
+  playback.play([both.pass(:woodpecker), both.pass(:you), both.pass(:together)])
 }
 
 // Stops all sound, and throws away an answer that's only partly tapped.
 pub fn pause() {
   drum.stop()
   finish_after_silence.stop()
-  drumming.hush()
+  playback.stop()
   if @phrase_in_play is some(phrase) { @phase = :paused(phrase) }
 }
 

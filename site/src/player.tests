@@ -1,5 +1,7 @@
 // A player for the page tests, who can hear what the page plays and tap an answer.
+import json
 import test_tabs { BrowserTab, becomes_true, css, open_blank_tab, wait }
+import ./rules/chart { Arrow }
 import ./sound/speaker { Speaker }
 import ./sound/strokes { Stroke }
 
@@ -10,8 +12,13 @@ pub FakeSpeaker is Speaker {
   fn hush(self) {}
 }
 
-pub fn open_page() -> BrowserTab {
+// Opens the page with these arrows already on its map.
+pub fn open_page(arrows: List<Arrow> = []) -> BrowserTab {
   tab = open_blank_tab()
+  if not arrows.is_empty() {
+    tab.store(:local, "woodpecker-map", json.fill(`{"arrows": ?}`, arrows))
+  }
+
   tab.visit("/")
   tab.set_frame_rate(10)
   tab
@@ -51,3 +58,12 @@ pub fn answer_with(tab: BrowserTab, gaps: [Int]) {
 
 pub fn score(tab: BrowserTab) -> Text { tab.texts(css(".score strong")).join("") }
 pub fn progress(tab: BrowserTab) -> Text { tab.texts(css(".progress")).join("") }
+
+// The text of each match, with the spaces taken out of its proportions.
+pub fn read_back(tab: BrowserTab, selector: Str) -> List<Text> {
+  tab.texts(css(selector)).map(text => text.replace("\u{a0}", " ").replace(" : ", ":"))
+}
+
+pub fn number(tab: BrowserTab, selector: Str, attribute: Str) -> F64 {
+  tab.attribute(css(selector), attribute)?.to_float() else panic("{selector} has no {attribute}")
+}

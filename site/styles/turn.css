@@ -66,7 +66,10 @@
 .beads .done { background: var(--bead); }
 .beads .extra { --bead: #b3ab98; }
 
+.turn .segmented { background: var(--well); }
+.turn .segmented button { padding-block: 0.25rem; }
+
 .progress { display: flex; gap: 0.6rem; align-items: center; color: var(--faint); font-size: 0.875rem; }
-.notches { display: flex; gap: 3px; }
-.notches span { width: 6px; height: 16px; border-radius: 3px; background: var(--rule); }
+.notches { display: flex; gap: 2px; }
+.notches span { width: 5px; height: 16px; border-radius: 3px; background: var(--rule); }
 .notches .done { background: var(--you); }

@@ -1,5 +1,6 @@
 // Judges a finished answer: how it lines up, what it scores, and what rhythm it had.
 import ./alignment { Alignment, align }
+import ./patterns { Pattern }
 import ./phrase { Phrase }
 import ./rhythm { Rhythm, divide_rounded }
 import ./taps { Taps, is_rescaled, speed_keeps_shape }
@@ -65,6 +66,7 @@ fn score_of(lined_up: Alignment, knocks: [Int]) -> Score {
   divide_rounded(100 * max(span - 2 * error, 0) * earned, span * possible)
 }
 
+pub fn Answer.pull(self) -> Pattern? { patterns.pull(@phrase.rhythm, try @tapped) }
 pub fn Answer.dropped_count(self) -> Int { @phrase.knock_count() - @alignment.pairs.size }
 pub fn Answer.extra_count(self) -> Int { @taps.count() - @alignment.pairs.size }
 

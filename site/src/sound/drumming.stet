@@ -11,16 +11,14 @@ pub var now = 0
 
 fn clock_ms() -> Int { Clock.monotonic_micros() / 1000 }
 
-// Plays strokes whose times are counted from now. Returns the moment, on the clock that `now`
-// follows, at which a stroke at time 0 is heard.
-pub fn play(strokes: [Stroke]) -> Int {
-  lag = Speaker.play(strokes)
+// Plays strokes after a delay. Returns the moment, on the clock that `now` follows, at which a
+// stroke at time 0 is heard.
+pub fn play(strokes: [Stroke], delay_ms: Int = 0) -> Int {
+  lag = Speaker.play(strokes.map(stroke => stroke.later_by(delay_ms)))
   @now = clock_ms()
-  for stroke in strokes {
-    @recent.push(Stroke { ..stroke, at: @now + lag + stroke.at })
-  }
-
-  @now + lag
+  start = @now + delay_ms + lag
+  @recent.append(strokes.map(stroke => stroke.later_by(start)))
+  start
 }
 
 pub fn wait_until(moment: Int) { await sleep(Duration.from_ms(moment - clock_ms())) }

@@ -10,6 +10,8 @@ pub table Voice | pitch: F64 | pan: F64 {
 // `at` is in milliseconds.
 pub data Stroke { voice: Voice, at: Int }
 
+pub fn Stroke.later_by(self, ms: Int) -> Stroke { Stroke { ..self, at: @at + ms } }
+
 pub fn strokes_of(voice: Voice, times: [Int]) -> List<Stroke> {
   times.map(at => Stroke { voice, at })
 }

@@ -44,9 +44,9 @@ pub view Forest() {
     preserveAspectRatio="xMidYMax slice"
     aria-hidden="true"
   >
-    <circle class="sun-glow" cx="800" cy="400" r="300"/>
-    <circle class="sun-glow" cx="800" cy="400" r="210"/>
-    <circle class="sun" cx="800" cy="400" r="130"/>
+    <circle class="sun-glow" cx="800" cy="270" r="300"/>
+    <circle class="sun-glow" cx="800" cy="270" r="210"/>
+    <circle class="sun" cx="800" cy="270" r="130"/>
     for depth, outline in ridges key depth { <path class="ridge ridge-{depth}" d={outline}/> }
   </svg>
 }

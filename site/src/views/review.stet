@@ -1,8 +1,17 @@
 // What the player is shown once their answer has been judged.
+import icons { Icon }
 import ../keys { Controls }
 import ../rules/answer { Answer }
+import ../sound/playback { Part }
+import ../timeline { Timeline }
+import ./comparison { Comparison }
+import ./words
 
 pub view Review(answer: Answer, on.next) {
+  live timeline = Timeline(answer)
+  live verdict = words.verdict(answer)
+  live parts = Part.all.filter(part => part != :pattern or answer.pull() is not none)
+
   // A tap that comes too late mustn't press a button that has just appeared.
   var is_settled = false
 
@@ -11,9 +20,37 @@ pub view Review(answer: Answer, on.next) {
     @is_settled = true
   }
 
-  <p class="score"><strong>{answer.score}</strong>" rhythm score"</p>
+  <div class="verdict" id="verdict">
+    <p class="score"><strong>{answer.score}</strong>" rhythm score"</p>
+    <div>
+      <h2>{@verdict.headline}</h2>
+      <p>{@verdict.detail}</p>
+    </div>
+  </div>
+  <figure>
+    <Comparison answer={answer} timeline={@timeline}/>
+    if answer.speed_percent() is some(percent) {
+      <figcaption class="hint">{words.speed(percent)}</figcaption>
+    }
+  </figure>
+  <Controls
+    class="actions replays"
+    class.unsettled={not @is_settled}
+    role="group"
+    aria-label="Play back"
+  >
+    for part in @parts {
+      <button
+        class="small {part.name}"
+        class.sounding={playback.part == part}
+        on.click={playback.play([@timeline.pass(part)])}
+      >
+        <Icon name={icons.play}/>{part.label}
+      </button>
+    }
+  </Controls>
   <Controls class="actions" class.unsettled={not @is_settled}>
-    <button class="primary" autofocus={@is_settled} on.click={on.next()}>
+    <button class="primary" aria-describedby="verdict" autofocus={@is_settled} on.click={on.next()}>
       if answer.tapped is none { "Try it again" } else { "Next phrase" }
     </button>
   </Controls>

@@ -1,0 +1,35 @@
+// An answer laid out in time, for drawing it and for playing it back.
+import ./rules/answer { Answer }
+import ./rules/phrase { knock_times }
+import ./sound/playback { Part, Pass }
+import ./sound/strokes { strokes_of }
+
+// Times on a clock that starts with the first sound, which may be an extra tap. `tidy` is the
+// pattern that pulled the answer in, and is empty if none did.
+pub data Timeline { knocks: List<Int>, taps: List<Int>, tidy: List<Int>, length_ms: Int }
+
+pub fn Timeline.new(answer: Answer) -> Timeline {
+  shift = max(-answer.alignment.placed[0], 0)
+  knocks = answer.phrase.knocks().map(time => time + shift)
+  taps = answer.alignment.placed.map(time => time + shift)
+  tidy = if answer.pull() is some(pattern) {
+    knock_times(pattern.rhythm, answer.phrase.length)
+  } else {
+    []
+  }
+
+  Timeline { knocks, taps, tidy, length_ms: max(knocks[knocks.size - 1], taps[taps.size - 1]) }
+}
+
+pub fn Timeline.pass(self, part: Part) -> Pass {
+  (heard, tapped) = (strokes_of(:woodpecker, @knocks), strokes_of(:you, @taps))
+  Pass {
+    part,
+    strokes: match part {
+      :woodpecker => heard
+      :you => tapped
+      :together => heard + tapped
+      :pattern => strokes_of(:pattern, @tidy)
+    },
+  }
+}

@@ -1,0 +1,98 @@
+import test_tabs { BrowserTab, css, wait }
+import ../player {
+  FakeSpeaker, answer_with, await_review, last_played, listen, number, open_page, read_back, score,
+  tap_gaps,
+}
+import ../rules/chart { Arrow }
+import ../rules/helpers { shares }
+import ../rules/phrase { repertoire }
+import ../sound/speaker { Speaker }
+
+with test_tabs, Speaker = FakeSpeaker {}
+
+// The map has just one empty spot, so that's where the woodpecker has to drum.
+fn known_turn() -> BrowserTab {
+  others = repertoire.filter(heard => heard != shares(180, 240))
+  tab = open_page(arrows: others.map(heard => Arrow { heard, tapped: heard, score: 100 }))
+  expect listen(tab, "Start listening") == [360, 480, 840]
+  tab
+}
+
+// What was last played, with each time counted from the first stroke.
+fn sounded() -> Text {
+  strokes = last_played().sorted_by(stroke => stroke.at)
+  strokes.map(stroke => "{stroke.voice.name} {stroke.at - strokes[0].at}").join(", ")
+}
+
+// The drawing's clock runs from 20 to 520.
+fn dots(tab: BrowserTab, lane: Str) -> List<F64> {
+  selector = ".lane.{lane} circle"
+  List.filled_by(
+    tab.count(css(selector)),
+    i => number(tab, "{selector}:nth-of-type({i + 1})", "cx"),
+  )
+}
+
+test "a tidied answer is named, and drawn at the woodpecker's speed" {
+  tab = known_turn()
+  answer_with(tab, [300, 300, 600])
+  expect read_back(tab, ".verdict") == [
+    "86 rhythm score Tidied toward the gallop, 1:1:2 You heard 0.86:1.14:2.00 and tapped 1.00:1.00:2.00.",
+  ]
+  expect tab.has_text(css("figcaption"), "You played at 140% of its speed")
+  expect read_back(tab, ".lane.woodpecker .length") == ["360 ms", "480 ms", "840 ms"]
+  expect read_back(tab, ".lane.you .length") == ["420 ms", "420 ms", "840 ms"]
+  expect dots(tab, "woodpecker") == [20.0, 127.1, 270.0, 520.0]
+  expect dots(tab, "you") == [20.0, 145.0, 270.0, 520.0]
+  expect tab.count(css(`.match[x1="127.1"][x2="145"]`)) == 1 and tab.count(css(".match")) == 4
+  expect tab.count(css(`.tidy[x1="145"]`)) == 1 and tab.count(css(".unmatched")) == 0
+}
+
+test "the two play in turn and then together, each from its own tree" {
+  tab = known_turn()
+  tap_gaps(tab, [300, 300, 600])
+  await_review(tab)
+  wait(500ms)
+  expect sounded() == "woodpecker 0, woodpecker 360, woodpecker 840, woodpecker 1680"
+  expect tab.count(css(".woodpecker .impact")) == 1 and tab.count(css(".you .impact")) == 0
+  wait(2580ms)
+  expect sounded() == "you 0, you 420, you 840, you 1680"
+  expect tab.count(css(".woodpecker .impact")) == 0 and tab.count(css(".you .impact")) == 1
+  wait(2580ms)
+  expect sounded().starts_with("woodpecker 0, you 0, woodpecker 360, you 420,")
+  expect read_back(tab, ".sounding") == ["Together"] and tab.count(css(".playhead")) == 1
+  wait(3s)
+  expect tab.count(css(".sounding, .playhead")) == 0
+}
+
+test "a button plays the exact pattern, in place of whatever was playing" {
+  tab = known_turn()
+  answer_with(tab, [410, 430, 840])
+  tab.click("Pattern")
+  wait(10s)
+  expect sounded() == "pattern 0, pattern 420, pattern 840, pattern 1680"
+}
+
+test "a dropped knock is drawn hollow" {
+  tab = known_turn()
+  answer_with(tab, [360, 1320])
+  expect read_back(tab, ".verdict h2") == ["1 knock dropped"]
+  expect number(tab, ".lane.woodpecker .unmatched", "cx") == 270.0
+  expect tab.count(css(`.match[x1="520"][x2="520"]`)) == 1 and not tab.is_visible("Pattern")
+}
+
+test "an extra tap before the phrase moves the knocks along" {
+  tab = known_turn()
+  answer_with(tab, [820, 360, 480, 840])
+  expect score(tab) == "67" and number(tab, ".lane.you .unmatched", "cx") == 20.0
+  expect dots(tab, "woodpecker") == [184.0, 256.0, 352.0, 520.0]
+}
+
+test "going on to the next phrase ends the playback" {
+  tab = known_turn()
+  answer_with(tab, [300, 300, 600])
+  _ = listen(tab, "Next phrase")
+  calls = Speaker.play.calls.size
+  wait(10s)
+  expect Speaker.play.calls.size == calls and sounded().starts_with("woodpecker")
+}

@@ -1,0 +1,63 @@
+// The sentences that tell a player what happened to their answer.
+import ../rules/answer { Answer }
+import ../rules/patterns { Pattern }
+import ../rules/rhythm { Rhythm, divide_rounded, whole }
+
+pub data Verdict { headline: Text, detail: Text }
+
+// An answer that no pattern pulled in is praised if it scores this much.
+const faithful_score = 90
+
+pub fn verdict(answer: Answer) -> Verdict {
+  tapped = answer.tapped else return slip_verdict(answer)
+  heard = answer.phrase.rhythm
+  if answer.pull() is some(pattern) {
+    return Verdict {
+      headline: "Tidied toward the {pattern.family.title}, {pattern.label}",
+      detail: "You heard {in_beats(heard, pattern)} and tapped {in_beats(tapped, pattern)}.",
+    }
+  }
+
+  Verdict {
+    headline: if answer.score >= faithful_score {
+      "You kept it crooked"
+    } else {
+      "You drifted your own way"
+    },
+    detail: "You heard {in_percent(heard)} and tapped {in_percent(tapped)}. No pattern pulled you in.",
+  }
+}
+
+fn slip_verdict(answer: Answer) -> Verdict {
+  (dropped, extra) = (answer.dropped_count(), answer.extra_count())
+  var slips = List<Text>()
+  if dropped > 0 {
+    slips.push(dropped.with_noun("knock dropped", "knocks dropped"))
+  }
+
+  if extra > 0 { slips.push(extra.with_noun("extra tap", "extra taps")) }
+  Verdict {
+    headline: slips.join(" and "),
+    detail: "This one stays off the map, which needs one tap for each of the {answer.phrase.knock_count()} knocks.",
+  }
+}
+
+pub fn speed(percent: Int) -> Text {
+  if (percent - 100).abs() < 3 { return "You kept the woodpecker’s speed." }
+  "You played at {percent}% of its speed, which is evened out here and costs nothing."
+}
+
+// A rhythm in a pattern's own beats, so that the two are easy to compare.
+fn in_beats(rhythm: Rhythm, pattern: Pattern) -> Text {
+  beats = pattern.family.beats.sum()
+  unbroken(rhythm.shares().map(share => (F64(share * beats) / F64(whole)).to_fixed(2)))
+}
+
+// The boundaries are rounded, and not the gaps, so that the three always add up to 100.
+pub fn in_percent(rhythm: Rhythm) -> Text {
+  early = divide_rounded(100 * rhythm.first, whole)
+  late = divide_rounded(100 * (rhythm.first + rhythm.second), whole)
+  unbroken(["{early}", "{late - early}", "{100 - late}"])
+}
+
+fn unbroken(gaps: [Text]) -> Text { gaps.join("\u{a0}:\u{a0}") }

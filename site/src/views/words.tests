@@ -1,0 +1,23 @@
+import ../rules/helpers { shares, taps_at }
+import ../rules/phrase { Phrase }
+
+// The knocks fall at 0, 360, 840 and 1680.
+fn said(times: [Int]) -> Text {
+  told = verdict(Answer(Phrase { rhythm: shares(180, 240), length: :once }, taps_at(times)))
+  "{told.headline}. {told.detail}".replace("\u{a0}", "")
+}
+
+expect said([0, 400, 800, 1600])
+  == "Tidied toward the gallop, 1:1:2. You heard 0.86:1.14:2.00 and tapped 1.00:1.00:2.00."
+
+expect said([0, 360, 840, 1680])
+  == "You kept it crooked. You heard 21:29:50 and tapped 21:29:50. No pattern pulled you in."
+
+expect said([0, 100, 400, 1000])
+  .starts_with("You drifted your own way. You heard 21:29:50 and tapped 10:30:60.")
+
+expect said([0, 500]).starts_with("2 knocks dropped. This one stays off the map")
+expect said([0, 360, 840, 1300, 1680]).starts_with("1 extra tap.")
+
+expect in_percent(shares(280, 280)).replace("\u{a0}", "") == "33:34:33"
+expect speed(102) == "You kept the woodpecker’s speed." and speed(97).contains("97%")
