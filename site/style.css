@@ -2,6 +2,7 @@
 @import "./styles/woods.css";
 @import "./styles/turn.css";
 @import "./styles/review.css";
+@import "./styles/map.css";
 
 @palette { color: #1f5c4d }
 
@@ -48,7 +49,21 @@
   font-weight: 600;
 }
 
-main { display: grid; grid-template-columns: minmax(0, 1fr); }
+.masthead [role="tablist"] { gap: 0.25rem; margin: 0; border: 0; box-shadow: none; }
+
+.masthead [role="tab"] {
+  min-height: 2rem;
+  padding: 0 0.9rem;
+  border: 0;
+  border-radius: 1rem;
+  box-shadow: none;
+  color: #cfdccf;
+  outline-color: var(--gold);
+}
+
+.masthead [role="tab"][aria-selected="true"] { background: var(--paper); color: var(--ink); }
+
+main, [role="tabpanel"] { display: grid; grid-template-columns: minmax(0, 1fr); margin: 0; padding: 0; }
 
 .sheet {
   z-index: 1;
@@ -63,8 +78,9 @@ p { margin: 0; }
 .hint { color: var(--faint); font-size: 0.875rem; }
 
 @media (max-width: 36rem) {
-  .masthead { padding-inline: 0.8rem; }
-  .masthead h1 { font-size: 1.1rem; }
+  .masthead { gap: 0.25rem; padding-inline: 0.7rem; }
+  .masthead h1 { font-size: 1.05rem; }
+  .masthead [role="tab"] { padding-inline: 0.55rem; font-size: 0.85rem; }
   .sheet { padding: 1rem; }
   h2 { font-size: 1.55rem; }
 }

@@ -114,8 +114,8 @@ pub fn pause() {
 
 // A player who has gone to another window can't hear the phrase out or finish their answer.
 task pause_when_away {
-  loop {
-    await Window.wait_for(["blur", "visibilitychange"])
-    pause()
-  }
+  run while @phrase_in_play is not none
+
+  await Window.wait_for(["blur", "visibilitychange"])
+  pause()
 }

@@ -1,13 +1,15 @@
 // What the player is shown once their answer has been judged.
 import icons { Icon }
+import ../game
 import ../keys { Controls }
 import ../rules/answer { Answer }
+import ../screens
 import ../sound/playback { Part }
 import ../timeline { Timeline }
 import ./comparison { Comparison }
 import ./words
 
-pub view Review(answer: Answer, on.next) {
+pub view Review(answer: Answer) {
   live timeline = Timeline(answer)
   live verdict = words.verdict(answer)
   live parts = Part.all.filter(part => part != :pattern or answer.pull() is not none)
@@ -50,8 +52,19 @@ pub view Review(answer: Answer, on.next) {
     }
   </Controls>
   <Controls class="actions" class.unsettled={not @is_settled}>
-    <button class="primary" aria-describedby="verdict" autofocus={@is_settled} on.click={on.next()}>
-      if answer.tapped is none { "Try it again" } else { "Next phrase" }
+    <button
+      class="primary"
+      aria-describedby="verdict"
+      autofocus={@is_settled}
+      on.click={screens.leave_review()}
+    >
+      if game.is_session_over {
+        "See your map"
+      } else if answer.tapped is none {
+        "Try it again"
+      } else {
+        "Next phrase"
+      }
     </button>
   </Controls>
 }

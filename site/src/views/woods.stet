@@ -2,7 +2,8 @@
 import icons { Icon }
 import ../game { session_size }
 import ../keys { Controls }
-import ../rules/phrase { Length, Phrase }
+import ../rules/phrase { Length }
+import ../screens { start_turn }
 import ../sound/drumming
 import ./review { Review }
 import ./tree { Tree }
@@ -20,7 +21,7 @@ pub view Woods() {
         :welcome => <Welcome/>
         :listening(_, _) | :waiting(_) | :answering(_, _, _) => <Playing/>
         :paused(_) => <Paused/>
-        :review(answer) => <Review answer={answer} on.next={start_turn()}/>
+        :review(answer) => <Review answer={answer}/>
       }
       <footer>
         <Progress/>
@@ -28,12 +29,6 @@ pub view Woods() {
       </footer>
     </section>
   </div>
-}
-
-// The focus leaves the button, or a tap on the space bar would press it again.
-fn start_turn() {
-  game.carry_on()
-  Window.focus("turn")
 }
 
 view Welcome() {

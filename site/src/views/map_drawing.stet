@@ -1,0 +1,69 @@
+// Draws the triangle, with the familiar patterns and an arrow for each answer.
+import ../rules/chart { Arrow }
+import ../rules/patterns { Pattern, patterns }
+import ./triangle { arrow_tip, height, point_of, width }
+
+// A pattern grows a ring for each answer that it has pulled in, up to this many.
+const max_rings = 6
+
+// The arrows that aren't in `latest` are from earlier sessions, and are fainter.
+pub view MapDrawing(arrows: List<Arrow>, latest: List<Arrow>) {
+  live pulls = arrows.filter_map(arrow => arrow.pull())
+
+  <svg
+    class="triangle"
+    viewBox="0 0 {width} {height}"
+    role="img"
+    aria-label="A triangular map of three-gap rhythms, with {arrows.size.with_noun("arrow", "arrows")}"
+  >
+    <radialGradient id="glow">
+      <stop offset="0" stop-color="#ffc94d" stop-opacity="0.75"/>
+      <stop offset="1" stop-color="#ffc94d" stop-opacity="0"/>
+    </radialGradient>
+    <path class="ground" d={triangle.outline}/>
+    <path class="grid" d={triangle.grid}/>
+    <text class="corner" x="14" y="634">"Long first gap"</text>
+    <text class="corner" x={width - 14.0} y="634" text-anchor="end">"Long second gap"</text>
+    <text class="corner" x={width / 2.0} y="18" text-anchor="middle">"Long third gap"</text>
+    for pattern in patterns {
+      <Landmark pattern={pattern} pulls={@pulls.count(other => other == pattern)}/>
+    }
+    for i, arrow in arrows key i {
+      <ArrowMark arrow={arrow} is_old={not latest.is_empty() and not latest.has(arrow)}/>
+    }
+  </svg>
+}
+
+view Landmark(pattern: Pattern, pulls: Int) {
+  live rings = min(pulls, max_rings)
+
+  <g
+    class="landmark"
+    class.pulling={pulls > 0}
+    data-pattern={pattern.label}
+    transform="translate({point_of(pattern.rhythm).text()})"
+  >
+    if pulls > 0 {
+      <circle class="glow" r={26 + 8 * @rings} fill="url(#glow)"/>
+    }
+    for ring in 0..@rings { <circle class="ring" r={11 + 5 * ring}/> }
+    <path d="M0 -6L6 0L0 6L-6 0Z"/>
+    <text y="21">{pattern.label}</text>
+  </g>
+}
+
+view ArrowMark(arrow: Arrow, is_old: Bool) {
+  live start = point_of(arrow.heard)
+  live tip = arrow_tip(arrow.heard, arrow.tapped)
+  live degrees = (@tip.y - @start.y).atan2(@tip.x - @start.x).to_degrees()
+
+  <g class="arrow" class.old={is_old} class.cut-short={not triangle.is_on_map(arrow.tapped)}>
+    <path class="shaft" d="M{@start.text()}L{@tip.text()}"/>
+    <circle class="heard" r="4.5" transform="translate({@start.text()})"/>
+    <path
+      class="head"
+      d="M1 0L-11 -6L-8 0L-11 6Z"
+      transform="translate({@tip.text()}) rotate({@degrees.to_fixed(0)})"
+    />
+  </g>
+}
