@@ -29,8 +29,23 @@
 .arrow .shaft { stroke: var(--tapped); stroke-width: 2.5; }
 .arrow .head { fill: var(--tapped); stroke: #17352f; stroke-width: 2; paint-order: stroke; }
 .arrow .heard { fill: var(--heard); }
+.arrow .target { stroke: transparent; stroke-width: 16; stroke-linecap: round; }
 .arrow.old { opacity: 0.45; }
 .arrow.cut-short .shaft { stroke-dasharray: 5 4; }
+.arrow:hover, .arrow.picked { --tapped: white; opacity: 1; }
+.arrow.picked .target { stroke: #ffffff30; }
+.triangle .ground, .landmark, .arrow { cursor: pointer; }
+.triangle .cursor { fill: none; stroke: white; stroke-width: 2.5; pointer-events: none; }
+
+.strip { display: block; width: 100%; fill: currentColor; }
+.strip line { stroke: currentColor; stroke-width: 16; opacity: 0.35; }
+
+.sample { position: absolute; top: 0; right: 0; display: grid; gap: 0.3rem; width: 29%; }
+.sample > div { padding: 0.4rem 0.6rem 0.55rem; border: 2px solid transparent; border-radius: 10px; background: var(--well); font-weight: 600; }
+.sample .woodpecker { color: var(--woodpecker); }
+.sample .you { color: var(--you); }
+.sample .pattern { color: var(--pattern); }
+.sample .sounding { border-color: currentColor; }
 
 .legend { position: absolute; top: 0.25rem; left: 0; display: grid; gap: 0.35rem; margin: 0; padding: 0; list-style: none; }
 .legend li { display: flex; gap: 0.55rem; align-items: center; margin: 0; }
@@ -44,11 +59,38 @@
 .findings { display: flex; flex-direction: column; gap: 1rem; }
 .findings > .primary { min-height: 2.9rem; font-size: 1.05rem; }
 
+.summary p { margin-top: 0.5rem; font-size: 1rem; }
+
+.favorites { margin: 0 -0.5rem; padding: 0; list-style: none; }
+.favorites li { margin: 0; }
+
+.favorites button {
+  display: grid;
+  grid-template-columns: 7.4rem 5.5rem 1fr 1.8rem;
+  gap: 0.6rem;
+  align-items: center;
+  width: 100%;
+  min-height: 2.6rem;
+  padding: 0 0.5rem;
+  border-radius: 8px;
+  text-align: left;
+}
+
+.favorites button:hover { background: var(--well); }
+.favorites .title { font-weight: 600; text-transform: capitalize; }
+.favorites small { color: var(--faint); font-weight: 400; }
+.favorites .strip { color: var(--pattern); }
+.favorites .bar { height: 0.7rem; border-radius: 0.35rem; background: var(--well); }
+.favorites .bar span { display: block; height: 100%; border-radius: inherit; background: var(--gold); }
+.favorites .number { font-weight: 600; text-align: right; }
+.favorites .unused :is(.title, .strip, .number) { color: var(--faint); font-weight: 400; }
+
 @media (max-width: 66rem) {
   .atlas { grid-template-columns: minmax(0, 1fr); max-width: 48rem; }
 }
 
 @media (max-width: 44rem) {
   .triangle { font-size: 17px; }
+  .sample { position: static; grid-auto-flow: column; grid-auto-columns: 1fr; align-items: center; width: auto; min-height: 4rem; margin-top: 0.5rem; font-size: 0.85rem; }
   .legend { position: static; grid-template-columns: 1fr 1fr; margin-top: 0.75rem; }
 }

@@ -1,17 +1,27 @@
 // The screen that shows what the answers add up to.
 import ../game
 import ../screens
+import ./favorites { Favorites }
 import ./map_drawing { MapDrawing }
+import ./sample { Sample, SampleCard }
 
 pub view MapScreen() {
   live arrows = game.chart.arrows
+  var picked: Sample? = none
+
+  fn pick(choice: Sample) {
+    @picked = choice
+    choice.play()
+  }
 
   <div class="sheet atlas" id="atlas" tabindex="-1">
     <figure>
-      <MapDrawing arrows={@arrows} latest={game.session}/>
+      <MapDrawing arrows={@arrows} latest={game.session} picked={@picked} on.pick={pick(value)}/>
+      <SampleCard sample={@picked}/>
       <Legend/>
     </figure>
     <div class="findings">
+      <Favorites chart={game.chart} on.pick={pick(:pattern(value))}/>
       <button class="primary" on.click={screens.start_turn()}>
         if game.is_session_over { "Play another session" } else { "Answer the woodpecker" }
       </button>

@@ -1,5 +1,7 @@
 import test_tabs { BrowserTab, css, wait }
-import ../player { FakeSpeaker, answer_with, listen, open_page, progress, tap_gaps }
+import ../player {
+  FakeSpeaker, answer_with, last_played, listen, open_page, progress, read_back, tap_gaps,
+}
 import ../rules/chart { Arrow }
 import ../rules/helpers { shares }
 import ../sound/speaker { Speaker }
@@ -8,7 +10,7 @@ with test_tabs, Speaker = FakeSpeaker {}
 
 // The first three are pulled to 1:1:2, 1:1:2 and 2:1:1, the fourth to 1:1:1, and the last to
 // nothing.
-const sample: List<Arrow> = [
+const answers: List<Arrow> = [
   Arrow { heard: shares(180, 240), tapped: shares(210, 210), score: 86 },
   Arrow { heard: shares(240, 180), tapped: shares(215, 205), score: 88 },
   Arrow { heard: shares(420, 180), tapped: shares(420, 210), score: 86 },
@@ -25,7 +27,7 @@ fn open_map(arrows: List<Arrow>) -> BrowserTab {
 fn arrow_count(tab: BrowserTab) -> Int { tab.count(css(".arrow")) }
 
 test "an arrow runs from what was heard to what was tapped" {
-  tab = open_map([sample[3]])
+  tab = open_map([answers[3]])
 
   // It ends at 1:1:1, in the middle. It starts to the right of that, and a little higher.
   expect tab.attribute(css(".shaft"), "d") == "M378.1 405.8L350.0 415.5"
@@ -34,14 +36,14 @@ test "an arrow runs from what was heard to what was tapped" {
 }
 
 test "a pattern has a ring for each answer that it pulled in" {
-  tab = open_map(sample)
+  tab = open_map(answers)
   expect tab.texts(css(".pulling text")) == ["1:1:1", "1:1:2", "2:1:1"]
   expect tab.count(css(`[data-pattern="1:1:2"] .ring`)) == 2 and tab.count(css(".ring")) == 4
   expect arrow_count(tab) == 5 and tab.count(css(".cut-short")) == 1
 }
 
 test "a session of ten different phrases ends at the map, which outlasts a reload" {
-  tab = open_page(arrows: [sample[0]])
+  tab = open_page(arrows: [answers[0]])
   var heard = Set<List<Int>>()
   for turn in 0..10 {
     heard.add(listen(tab, if turn == 0 { "Start listening" } else { "Next phrase" }))
@@ -96,4 +98,65 @@ test "a saved map that can't be read is set aside, and play goes on" {
   answer_with(tab, listen(tab, "Start listening"))
   tab.click("Your map")
   expect arrow_count(tab) == 1
+}
+
+test "the favorites are ranked, and add up" {
+  tab = open_map(answers)
+  expect read_back(tab, ".summary") == [
+    "The gallop pulls you in You tidied 4 of 5 answers toward a familiar pattern. Your average score is 75.",
+  ]
+  expect read_back(tab, ".favorites li")[..3] == ["gallop 1:1:2 3", "march 1:1:1 1", "skip 1:2:2 0"]
+  expect tab.attribute(css(".favorites li:nth-child(2) .bar span"), "style") == "width: 33%;"
+}
+
+test "no favorite is named without a pull, and a tie is called a tie" {
+  skipped = Arrow { heard: shares(140, 370), tapped: shares(168, 336), score: 84 }
+  (arrows, headline) = each<(List<Arrow>, Text)>(
+    ([], "No arrows yet"),
+    ([answers[4]], "Nothing has pulled you in yet"),
+    ([answers[0], answers[3]], "The march and the gallop pull you in"),
+    ([answers[0], answers[3], skipped], "No clear favorite yet"),
+  )
+  expect read_back(open_map(arrows), ".summary h2") == [headline]
+}
+
+fn sounded() -> List<Int> {
+  strokes = last_played()
+  strokes.map(stroke => stroke.at - strokes[0].at)
+}
+
+test "an arrow plays what was heard, and then what was tapped" {
+  tab = open_map([answers[0]])
+  tab.click(css(".arrow .heard"))
+  expect read_back(tab, ".sample p") == ["Heard 21:29:50", "Tapped 25:25:50"]
+  expect sounded() == [0, 360, 840, 1680]
+  wait(3s)
+  expect sounded() == [0, 420, 840, 1680] and last_played()[0].voice == :you
+}
+
+test "a pattern or any other spot can be heard" {
+  tab = open_map([])
+  tab.click("Hear the tresillo, with 0 pulls")
+  expect sounded() == [0, 630, 1260, 1680, 2310, 2940, 3360]
+
+  // The first press is near enough to 1:1:1. The second is near the top, on the line down the
+  // middle.
+  for (x, y, label) in [(355.0, 410.0, "The march, 1:1:1"), (350.0, 116.0, "This spot, 15:15:70")] {
+    tab.point_at(css(".triangle"), x, y)
+    tab.pointer_down()
+    tab.pointer_up()
+    expect read_back(tab, ".sample p") == [label]
+  }
+}
+
+test "the arrow keys walk over the map from its middle" {
+  tab = open_map([])
+  var visited = List<Text>()
+  for _ in 0..4 {
+    tab.press_in(css(".triangle"), "up")
+    visited.append(read_back(tab, ".sample p"))
+  }
+
+  expect visited
+    == ["This spot, 31:32:37", "The aksak, 2:2:3", "This spot, 27:27:47", "The gallop, 1:1:2"]
 }

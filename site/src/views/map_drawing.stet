@@ -1,20 +1,55 @@
 // Draws the triangle, with the familiar patterns and an arrow for each answer.
 import ../rules/chart { Arrow }
-import ../rules/patterns { Pattern, patterns }
-import ./triangle { arrow_tip, height, point_of, width }
+import ../rules/patterns { Family, Pattern, patterns }
+import ./sample { Sample }
+import ./triangle { Point, arrow_tip, height, point_of, width }
 
 // A pattern grows a ring for each answer that it has pulled in, up to this many.
 const max_rings = 6
 
+// A press this near to a pattern is meant for it.
+const snap_distance = 24
+
+// Each step of the arrow keys is long enough to leave a pattern that the cursor has snapped to.
+table step_for(key: Str) -> (F64, F64)? {
+  "ArrowLeft"  => (-30.0, 0.0)
+  "ArrowRight" => (30.0, 0.0)
+  "ArrowUp"    => (0.0, -30.0)
+  "ArrowDown"  => (0.0, 30.0)
+  else         => none
+}
+
 // The arrows that aren't in `latest` are from earlier sessions, and are fainter.
-pub view MapDrawing(arrows: List<Arrow>, latest: List<Arrow>) {
+pub view MapDrawing(arrows: List<Arrow>, latest: List<Arrow>, picked: Sample?, on.pick: Sample) {
   live pulls = arrows.filter_map(arrow => arrow.pull())
+
+  live cursor: Point? = match picked {
+    some(:pattern(Pattern { rhythm, .. }) | :spot(rhythm)) => point_of(rhythm)
+    else => none
+  }
+
+  fn pick_at(point: Point) {
+    rhythm = triangle.rhythm_at(point) else return
+    closest = patterns.nearest(rhythm)
+    is_close = rhythm.squared_distance(closest.rhythm) <= snap_distance * snap_distance
+    on.pick(if is_close { :pattern(closest) } else { :spot(rhythm) })
+  }
+
+  fn walk(event: KeyEvent) {
+    (across, down) = step_for(event.key) else return
+    event.prevent_default()
+    from = @cursor else point_of(Family.march.usual().rhythm)
+    pick_at(Point { x: from.x + across, y: from.y + down })
+  }
 
   <svg
     class="triangle"
     viewBox="0 0 {width} {height}"
-    role="img"
+    role="application"
+    tabindex="0"
     aria-label="A triangular map of three-gap rhythms, with {arrows.size.with_noun("arrow", "arrows")}"
+    on.click={pick_at(Point { x: event.x * width / event.width, y: event.y * width / event.width })}
+    on.keydown={walk(event)}
   >
     <radialGradient id="glow">
       <stop offset="0" stop-color="#ffc94d" stop-opacity="0.75"/>
@@ -29,7 +64,15 @@ pub view MapDrawing(arrows: List<Arrow>, latest: List<Arrow>) {
       <Landmark pattern={pattern} pulls={@pulls.count(other => other == pattern)}/>
     }
     for i, arrow in arrows key i {
-      <ArrowMark arrow={arrow} is_old={not latest.is_empty() and not latest.has(arrow)}/>
+      <ArrowMark
+        arrow={arrow}
+        is_old={not latest.is_empty() and not latest.has(arrow)}
+        is_picked={picked == Sample.arrow(arrow)}
+        on.pick={on.pick(:arrow(arrow))}
+      />
+    }
+    if @cursor is some(point) {
+      <circle class="cursor" r="9" transform="translate({point.text()})"/>
     }
   </svg>
 }
@@ -52,12 +95,23 @@ view Landmark(pattern: Pattern, pulls: Int) {
   </g>
 }
 
-view ArrowMark(arrow: Arrow, is_old: Bool) {
+view ArrowMark(arrow: Arrow, is_old: Bool, is_picked: Bool, on.pick) {
   live start = point_of(arrow.heard)
   live tip = arrow_tip(arrow.heard, arrow.tapped)
   live degrees = (@tip.y - @start.y).atan2(@tip.x - @start.x).to_degrees()
 
-  <g class="arrow" class.old={is_old} class.cut-short={not triangle.is_on_map(arrow.tapped)}>
+  <g
+    role="presentation"
+    class="arrow"
+    class.old={is_old}
+    class.picked={is_picked}
+    class.cut-short={not triangle.is_on_map(arrow.tapped)}
+    on.click={
+      event.stop_propagation()
+      on.pick()
+    }
+  >
+    <path class="target" d="M{@start.text()}L{@tip.text()}"/>
     <path class="shaft" d="M{@start.text()}L{@tip.text()}"/>
     <circle class="heard" r="4.5" transform="translate({@start.text()})"/>
     <path

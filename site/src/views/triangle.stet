@@ -23,6 +23,17 @@ pub fn point_of(rhythm: Rhythm) -> Point {
   Point { x: left + side * (second + third / 2.0), y: base - rise * third }
 }
 
+// The rhythm at a point, or none if that's off the map.
+pub fn rhythm_at(point: Point) -> Rhythm? {
+  up = (base - point.y) / rise
+  across = (point.x - left) / side - up / 2.0
+  if up < 0.0 or across < 0.0 or up + across > 1.0 { return none }
+  (second, third) = (share_at(across), share_at(up))
+  Rhythm { first: whole - second - third, second, third }
+}
+
+fn share_at(fraction: F64) -> Int { least_share + (fraction * range).round().to_int_clamped() }
+
 // Where an arrow ends. One that would leave the map keeps its direction, and stops at the edge.
 pub fn arrow_tip(heard: Rhythm, tapped: Rhythm) -> Point {
   var reach = 1.0

@@ -1,5 +1,6 @@
-// The sentences that tell a player what happened to their answer.
+// The sentences that tell a player what happened to their answers.
 import ../rules/answer { Answer }
+import ../rules/chart { Chart, average_score }
 import ../rules/patterns { Pattern }
 import ../rules/rhythm { Rhythm, divide_rounded, whole }
 
@@ -42,6 +43,27 @@ fn slip_verdict(answer: Answer) -> Verdict {
   }
 }
 
+pub fn summary(chart: Chart) -> Verdict {
+  average = average_score(chart.arrows) else return Verdict {
+    headline: "No arrows yet",
+    detail: "Each answer with one tap for every knock adds an arrow, from what you heard to what you tapped.",
+  }
+
+  headline = match chart.leaders().map(favorite => favorite.family.title) {
+    [] => "Nothing has pulled you in yet"
+    [only] => "The {only} pulls you in"
+    [one, other] => "The {one} and the {other} pull you in"
+    else => "No clear favorite yet"
+  }
+
+  pulled = chart.favorites().sum(favorite => favorite.pulls)
+  answers = chart.arrows.size.with_noun("answer", "answers")
+  Verdict {
+    headline,
+    detail: "You tidied {pulled} of {answers} toward a familiar pattern. Your average score is {average}.",
+  }
+}
+
 pub fn speed(percent: Int) -> Text {
   if (percent - 100).abs() < 3 { return "You kept the woodpecker’s speed." }
   "You played at {percent}% of its speed, which is evened out here and costs nothing."
@@ -53,11 +75,9 @@ fn in_beats(rhythm: Rhythm, pattern: Pattern) -> Text {
   unbroken(rhythm.shares().map(share => (F64(share * beats) / F64(whole)).to_fixed(2)))
 }
 
-// The boundaries are rounded, and not the gaps, so that the three always add up to 100.
+// Each gap is rounded by itself, so that equal gaps look equal even if the three then add up to 99.
 pub fn in_percent(rhythm: Rhythm) -> Text {
-  early = divide_rounded(100 * rhythm.first, whole)
-  late = divide_rounded(100 * (rhythm.first + rhythm.second), whole)
-  unbroken(["{early}", "{late - early}", "{100 - late}"])
+  unbroken(rhythm.shares().map(share => "{divide_rounded(100 * share, whole)}"))
 }
 
 fn unbroken(gaps: [Text]) -> Text { gaps.join("\u{a0}:\u{a0}") }

@@ -19,5 +19,5 @@ expect said([0, 100, 400, 1000])
 expect said([0, 500]).starts_with("2 knocks dropped. This one stays off the map")
 expect said([0, 360, 840, 1300, 1680]).starts_with("1 extra tap.")
 
-expect in_percent(shares(280, 280)).replace("\u{a0}", "") == "33:34:33"
+expect in_percent(shares(280, 280)).replace("\u{a0}", "") == "33:33:33"
 expect speed(102) == "You kept the woodpecker’s speed." and speed(97).contains("97%")
