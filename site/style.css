@@ -28,7 +28,7 @@
   min-height: 100dvh;
   overflow: clip;
   color: var(--ink);
-  background: linear-gradient(#f3e6c8, #fbd9a8 35dvh, #f7b98c 60dvh, #2f5f55 100dvh);
+  background: #2f5f55;
 }
 
 .masthead {

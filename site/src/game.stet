@@ -112,6 +112,13 @@ pub fn pause() {
   if @phrase_in_play is some(phrase) { @phase = :paused(phrase) }
 }
 
+pub fn erase() {
+  pause()
+  @saved.set(Chart())
+  @session = []
+  @phase = :welcome
+}
+
 // A player who has gone to another window can't hear the phrase out or finish their answer.
 task pause_when_away {
   run while @phrase_in_play is not none

@@ -7,8 +7,7 @@
   grid-template-columns: minmax(0, 1fr) 22rem;
   gap: 1.5rem 2.5rem;
   width: min(74rem, 100% - 1.2rem);
-  margin: 1.1rem auto auto;
-  margin-bottom: 1.1rem;
+  margin: 1.1rem auto;
   align-self: start;
   outline: none;
 }
@@ -84,6 +83,13 @@
 .favorites .bar span { display: block; height: 100%; border-radius: inherit; background: var(--gold); }
 .favorites .number { font-weight: 600; text-align: right; }
 .favorites .unused :is(.title, .strip, .number) { color: var(--faint); font-weight: 400; }
+
+.logbook { grid-column: 1 / -1; padding-top: 1rem; border-top: 1px solid var(--rule); }
+.logbook > header { display: flex; align-items: center; justify-content: space-between; margin-bottom: 0.5rem; }
+.logbook h3 { margin: 0; font: 600 1.3rem var(--font-heading); }
+.logbook :is(table, thead, tbody, tr, th, td, div) { border-color: var(--rule); background: transparent; }
+.logbook table { margin-bottom: 0.5rem; }
+.logbook td button { background: var(--well); }
 
 @media (max-width: 66rem) {
   .atlas { grid-template-columns: minmax(0, 1fr); max-width: 48rem; }

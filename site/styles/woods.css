@@ -1,6 +1,6 @@
 /* The forest, the two trees and their birds. */
 
-.forest { position: fixed; inset: 0; z-index: -1; width: 100%; height: 100%; }
+.forest { position: fixed; inset: 0; z-index: -1; width: 100%; height: 100lvh; background: linear-gradient(#f3e6c8, #fbd9a8 35%, #f7b98c 60%); }
 .sun { fill: #fff6dc; }
 .sun-glow { fill: #fff3cf; opacity: 0.3; }
 .ridge-0 { fill: #dcc39c; }

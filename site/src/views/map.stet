@@ -1,7 +1,9 @@
 // The screen that shows what the answers add up to.
+import widgets/dialog
 import ../game
 import ../screens
 import ./favorites { Favorites }
+import ./logbook { Logbook }
 import ./map_drawing { MapDrawing }
 import ./sample { Sample, SampleCard }
 
@@ -12,6 +14,19 @@ pub view MapScreen() {
   fn pick(choice: Sample) {
     @picked = choice
     choice.play()
+  }
+
+  fn ask_to_erase() {
+    detail = "This removes {@arrows.size.with_noun("arrow", "arrows")}, and can’t be undone."
+    if await dialog.confirm(
+      "Erase your map?",
+      detail: detail,
+      accept: "Erase",
+      is_destructive: true,
+    ) {
+      game.erase()
+      @picked = none
+    }
   }
 
   <div class="sheet atlas" id="atlas" tabindex="-1">
@@ -26,6 +41,16 @@ pub view MapScreen() {
         if game.is_session_over { "Play another session" } else { "Answer the woodpecker" }
       </button>
     </div>
+    if not @arrows.is_empty() {
+      <section class="logbook">
+        <header>
+          <h3>"Your answers"</h3>
+          <button class="ghost small" on.click={await ask_to_erase()}>"Erase the map"</button>
+        </header>
+        <Logbook arrows={@arrows} on.pick={pick(:arrow(value))}/>
+      </section>
+    }
+    <dialog.ConfirmDialog/>
   </div>
 }
 

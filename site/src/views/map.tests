@@ -160,3 +160,33 @@ test "the arrow keys walk over the map from its middle" {
   expect visited
     == ["This spot, 31:32:37", "The aksak, 2:2:3", "This spot, 27:27:47", "The gallop, 1:1:2"]
 }
+
+test "the table lists the newest answer first, and plays the right one once it's sorted" {
+  tab = open_map(answers)
+  expect read_back(tab, "tbody tr")[..3] == [
+    "5 22:29:50 4:36:60 None 28",
+    "4 30:36:35 33:33:33 The march, 1:1:1 85",
+    "3 50:21:29 50:25:25 The gallop, 2:1:1 86",
+  ]
+  tab.click("Score")
+  expect read_back(tab, "tbody td:last-child") == ["28", "85", "86", "86", "88"]
+  tab.click("Hear answer 3")
+  expect sounded() == [0, 840, 1200, 1680] and tab.count(css(".arrow.picked")) == 1
+}
+
+test "erasing asks first, and then starts everything over" {
+  tab = open_page(arrows: answers)
+  answer_with(tab, listen(tab, "Start listening"))
+  tab.click("Your map")
+  tab.click("Hear answer 6")
+  tab.click("Erase the map")
+  tab.click("Cancel")
+  expect arrow_count(tab) == 6
+
+  tab.click("Erase the map")
+  tab.click("Erase")
+  expect arrow_count(tab) == 0 and tab.count(css(".sample .strip")) == 0
+  tab.click("The woods")
+  expect tab.is_visible("Start listening") and progress(tab) == "0 of 10 mapped"
+  expect tab.stored(:local, "woodpecker-map") == `{"arrows":[]}`
+}
