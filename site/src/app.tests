@@ -1,4 +1,6 @@
+// These use the real speaker and real layout, so they run in Chromium.
 import test_tabs { css, open_tab, wait }
+import ./player { answer_with, open_page }
 
 with test_tabs
 
@@ -14,4 +16,39 @@ test "a key makes your bird peck, through the browser's real audio" {
   expect tab.count(css(".you .impact")) == 1 and tab.count(css(".woodpecker .impact")) == 0
   wait(1s)
   expect tab.count(css(".impact")) == 0
+}
+
+test "someone can tap with the pointer just where they pressed to start the turn" {
+  set_time_limit(2m)
+  tab = open_page()
+  (width, height) = each((1280, 800), (390, 800))
+  tab.resize(width, height)
+  for _ in 0..2 {
+    button = tab.bounding_box(css("button.primary"))
+    tab.click(css("button.primary"))
+    wait(3500ms)
+    expect tab.is_visible("Your turn")
+    expect not tab.bounding_boxes(css(".turn button")).any(other => other.overlaps(button))
+    answer_with(tab, [400, 400, 400])
+  }
+}
+
+test "every screen fits a narrow phone" {
+  set_time_limit(2m)
+  tab = open_page()
+  tab.resize(340, 700)
+  for button in ["Start listening", "Your map"] {
+    expect not tab.overflows_horizontally(css(".sheet"))
+    tab.click(button)
+    wait(3500ms)
+    expect not tab.overflows_horizontally(css(".sheet"))
+    if tab.is_visible("Your turn") { answer_with(tab, [400, 400, 400]) }
+  }
+
+  expect tab.count(css(".arrow")) == 1 and not tab.overflows_horizontally(css("html"))
+}
+
+test "the page survives random use" {
+  set_time_limit(2m)
+  open_page().run_random_steps(60)
 }

@@ -25,8 +25,6 @@
   border-top: 1px solid var(--rule);
 }
 
-.in-play .turn > footer { justify-content: center; }
-
 .steps {
   display: grid;
   grid-template-columns: repeat(3, 1fr);
@@ -60,8 +58,23 @@
 .actions .primary { min-height: 2.9rem; padding-inline: 1.6rem; font-size: 1.05rem; }
 .unsettled { pointer-events: none; }
 
-.beads { --bead: var(--woodpecker); display: flex; flex-wrap: wrap; gap: 0.7rem; justify-content: center; padding: 1rem 0; }
-.beads.yours { --bead: var(--you); }
+.pad {
+  --bead: var(--woodpecker);
+  display: grid;
+  gap: 1.75rem;
+  place-content: center;
+  min-height: min(24.5rem, 48dvh);
+  padding: 1rem;
+  border: 2px dashed transparent;
+  border-radius: 14px;
+  background: var(--well);
+}
+
+.pad.yours { --bead: var(--you); border-color: var(--you); background: #e3f1f0; }
+.pad h2 { color: var(--bead); font-size: 2.6rem; }
+.pad .lead { min-height: 2lh; }
+
+.beads { display: flex; flex-wrap: wrap; gap: 0.6rem; justify-content: center; }
 .beads span { width: 2rem; height: 2rem; border: 2.5px solid var(--bead); border-radius: 50%; }
 .beads .done { background: var(--bead); }
 .beads .extra { --bead: #b3ab98; }
@@ -73,3 +86,15 @@
 .notches { display: flex; gap: 2px; }
 .notches span { width: 5px; height: 16px; border-radius: 3px; background: var(--rule); }
 .notches .done { background: var(--you); }
+
+@media (max-width: 36rem) {
+  .turn { gap: 0.8rem; }
+  .turn > footer { column-gap: 0; }
+  .turn > footer .actions { gap: 0; }
+  .turn > footer .actions svg, .in-play .notches { display: none; }
+  .steps { gap: 0.5rem; font-size: 0.85rem; }
+}
+
+@media (max-height: 30rem) {
+  .pad { gap: 0.6rem; }
+}

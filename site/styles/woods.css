@@ -10,8 +10,8 @@
 
 .woods {
   display: grid;
-  grid-template: "woodpecker panel you" 1fr / minmax(0, 1fr) minmax(0, 37rem) minmax(0, 1fr);
-  gap: 0 1.5rem;
+  grid-template: "woodpecker panel you" 1fr / minmax(15%, 1fr) minmax(0, 37rem) minmax(15%, 1fr);
+  gap: 0 min(1.5rem, 2vw);
   align-items: center;
   padding: 1rem 0;
 }
@@ -53,7 +53,8 @@
   .tree .ripple { r: 22px; }
 }
 
-@media (max-width: 56rem) {
+/* On a narrow screen the birds go above the card, unless it's a phone that's held sideways. */
+@media (max-width: 56rem) and (orientation: portrait) {
   .woods {
     grid-template: "woodpecker you" auto "panel panel" 1fr / 1fr 1fr;
     gap: 0 1rem;

@@ -1,4 +1,5 @@
 import ./helpers { taps_at }
+import ./phrase { Length, knock_times, repertoire }
 
 expect taps_at([0, 200, 500, 1000]).shape() == [0, 200_000, 500_000, 1_000_000]
 expect taps_at([0]).shape() == [0]
@@ -22,4 +23,17 @@ test "the wait is longer while taps are missing, and for a slow player" {
   expect taps_at([0, 400, 800, 1600]).patience(4) == 1200ms
   expect taps_at([0, 800, 1600, 3200]).patience(4) == 2s
   expect taps_at([0, 2900]).patience(4) == 10s
+}
+
+test "no phrase is cut off or loses a tap, from two fifths of its speed to five times" {
+  (stretch, length) = (each(2, 25), each(Length.all))
+  for rhythm in repertoire {
+    knocks = knock_times(rhythm, length)
+    var taps = Taps()
+    for knock in knocks[1..] {
+      time = knock * stretch / 10
+      expect Duration.from_ms(time - taps.length_ms()) < taps.patience(knocks.size)
+      expect taps.add(time)
+    }
+  }
 }

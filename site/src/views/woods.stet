@@ -25,7 +25,7 @@ pub view Woods() {
       }
       <footer>
         <Progress/>
-        if game.phrase_in_play is none { <LengthChoice/> }
+        if game.phrase_in_play is none { <LengthChoice/> } else { <TurnControls/> }
       </footer>
     </section>
   </div>
@@ -59,28 +59,33 @@ view Playing() {
     else => 0
   }
 
-  <h2 aria-live="assertive">
-    if @is_listening { "Listen…" } else { "Your turn" }
-  </h2>
-
-  // The beads are evenly spaced, so they count the knocks without giving the rhythm away.
-  <div class="beads" class.yours={not @is_listening} role="img" aria-label="{@done} of {@expected}">
-    for i in 0..max(@expected, @done) {
-      <span class.done={i < @done} class.extra={i >= @expected}></span>
-    }
+  <div class="pad" class.yours={not @is_listening}>
+    <h2 aria-live="assertive">
+      if @is_listening { "Listen…" } else { "Your turn" }
+    </h2>
+    // The beads are evenly spaced, so they count the knocks without giving the rhythm away.
+    <div class="beads" role="img" aria-label="{@done} of {@expected}">
+      for i in 0..max(@expected, @done) {
+        <span class.done={i < @done} class.extra={i >= @expected}></span>
+      }
+    </div>
+    <p class="lead">
+      if @is_listening {
+        "Hold the {@expected} knocks in your head."
+      } else {
+        "Tap here, or on any key. Faster or slower is fine."
+      }
+    </p>
   </div>
-  <p class="lead">
-    if @is_listening {
-      "Hold the {@expected} knocks in your head."
-    } else {
-      "Tap any key or the screen, at any speed you like."
-    }
-  </p>
+}
+
+// These keep to the card's corner, away from a pointer that has just started the turn.
+view TurnControls() {
   <Controls class="actions">
-    <button class="ghost" on.click={start_turn()}>
+    <button class="ghost small" on.click={start_turn()}>
       <Icon name={icons.rotate_ccw}/>"Hear it again"
     </button>
-    <button class="ghost" on.click={game.pause()}><Icon name={icons.pause}/>"Pause"</button>
+    <button class="ghost small" on.click={game.pause()}><Icon name={icons.pause}/>"Pause"</button>
   </Controls>
 }
 
