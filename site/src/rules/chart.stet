@@ -2,7 +2,7 @@
 import json { Json }
 import ./answer { Answer, Score }
 import ./patterns { Family, Pattern }
-import ./phrase { Length, Phrase }
+import ./phrase { Length, Phrase, repertoire, room_around }
 import ./rhythm { Rhythm }
 
 pub data Arrow { heard: Rhythm, tapped: Rhythm, score: Score }
@@ -36,6 +36,11 @@ pub fn Chart.record(edit self, answer: Answer) -> Arrow? {
 }
 
 pub fn Chart.next_phrase(self, length: Length, luck: Size) -> Phrase {
+  spec starts = @arrows.map(arrow => arrow.heard)
+  claim every other in repertoire {
+    room_around(other, starts) <= room_around(result.rhythm, starts)
+  }
+
   phrase.probe(@arrows.map(arrow => arrow.heard), length, luck)
 }
 

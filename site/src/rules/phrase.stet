@@ -29,6 +29,13 @@ pub fn is_between(rhythm: Rhythm) -> Bool {
 // Every rhythm that the woodpecker may drum.
 pub const repertoire: List<Rhythm> = grid().filter(rhythm => is_between(rhythm))
 
+// The woodpecker never drums anything that's already close to a familiar pattern.
+pub proof fn repertoire_is_uneven() {
+  claim every rhythm in repertoire {
+    every pattern in patterns { rhythm.squared_distance(pattern.rhythm) >= 36 * 36 }
+  }
+}
+
 fn grid() -> List<Rhythm> {
   var points = List<Rhythm>()
   for first in 0..=whole by grid_step {
@@ -58,7 +65,7 @@ pub fn Phrase.knocks(self) -> List<Int> { knock_times(@rhythm, @length) }
 pub fn Phrase.knock_count(self) -> Int { 3 * @length.rounds + 1 }
 
 // How empty the map is around a rhythm: the squared distance to the nearest one that's been heard.
-fn room_around(rhythm: Rhythm, heard: [Rhythm]) -> Int {
+pub fn room_around(rhythm: Rhythm, heard: [Rhythm]) -> Int {
   claim every other in heard { result <= rhythm.squared_distance(other) }
   claim heard.is_empty() or any other in heard { result == rhythm.squared_distance(other) }
 
@@ -78,7 +85,7 @@ fn emptiest(candidates: [Rhythm], heard: [Rhythm], luck: Size) -> Rhythm {
 
 // The phrase to drum next, given the rhythms that the map's arrows already start from.
 pub fn probe(heard: [Rhythm], length: Length, luck: Size) -> Phrase {
-  claim result.length == length and is_between(result.rhythm)
+  claim result.length == length and repertoire.has(result.rhythm)
   claim every other in repertoire {
     room_around(other, heard) <= room_around(result.rhythm, heard)
   }

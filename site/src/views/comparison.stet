@@ -42,7 +42,7 @@ pub view Comparison(answer: Answer, timeline: Timeline) {
       <Lane
         timeline={timeline}
         times={timeline.knocks}
-        matched={@pairs.map(pair => pair.knock)}
+        matched={@pairs.map(pair => Int(pair.knock))}
         label_y={-11.0}
       />
     </g>
@@ -55,7 +55,7 @@ pub view Comparison(answer: Answer, timeline: Timeline) {
       <Lane
         timeline={timeline}
         times={timeline.taps}
-        matched={@pairs.map(pair => pair.tap)}
+        matched={@pairs.map(pair => Int(pair.tap))}
         label_y={21.0}
       />
     </g>
@@ -73,7 +73,7 @@ pub view Comparison(answer: Answer, timeline: Timeline) {
 }
 
 // One performance, as a dot for each stroke and the length of each gap that has room for it.
-view Lane(timeline: Timeline, times: List<Int>, matched: List<Size>, label_y: F64) {
+view Lane(timeline: Timeline, times: List<Int>, matched: List<Int>, label_y: F64) {
   for i in 1..times.size {
     (left, right) = (x_of(timeline, times[i - 1]), x_of(timeline, times[i]))
     <line class="gap" x1={left} x2={right}/>

@@ -35,6 +35,11 @@ pub view MapDrawing(arrows: List<Arrow>, latest: List<Arrow>, picked: Sample?, o
     on.pick(if is_close { :pattern(closest) } else { :spot(rhythm) })
   }
 
+  fn press(event: PointerEvent) {
+    scale = width / event.width
+    pick_at(Point { x: event.x * scale, y: event.y * scale })
+  }
+
   fn walk(event: KeyEvent) {
     (across, down) = step_for(event.key) else return
     event.prevent_default()
@@ -42,39 +47,40 @@ pub view MapDrawing(arrows: List<Arrow>, latest: List<Arrow>, picked: Sample?, o
     pick_at(Point { x: from.x + across, y: from.y + down })
   }
 
-  <svg
-    class="triangle"
-    viewBox="0 0 {width} {height}"
-    role="application"
-    tabindex="0"
-    aria-label="A triangular map of three-gap rhythms, with {arrows.size.with_noun("arrow", "arrows")}"
-    on.click={pick_at(Point { x: event.x * width / event.width, y: event.y * width / event.width })}
-    on.keydown={walk(event)}
-  >
-    <radialGradient id="glow">
-      <stop offset="0" stop-color="#ffc94d" stop-opacity="0.75"/>
-      <stop offset="1" stop-color="#ffc94d" stop-opacity="0"/>
-    </radialGradient>
-    <path class="ground" d={triangle.outline}/>
-    <path class="grid" d={triangle.grid}/>
-    <text class="corner" x="14" y="634">"Long first gap"</text>
-    <text class="corner" x={width - 14.0} y="634" text-anchor="end">"Long second gap"</text>
-    <text class="corner" x={width / 2.0} y="18" text-anchor="middle">"Long third gap"</text>
-    for pattern in patterns {
-      <Landmark pattern={pattern} pulls={@pulls.count(other => other == pattern)}/>
-    }
-    for i, arrow in arrows key i {
-      <ArrowMark
-        arrow={arrow}
-        is_old={not latest.is_empty() and not latest.has(arrow)}
-        is_picked={picked == Sample.arrow(arrow)}
-        on.pick={on.pick(:arrow(arrow))}
-      />
-    }
-    if @cursor is some(point) {
-      <circle class="cursor" r="9" transform="translate({point.text()})"/>
-    }
-  </svg>
+  <div role="presentation" on.click={press(event)}>
+    <svg
+      class="triangle"
+      viewBox="0 0 {width} {height}"
+      role="application"
+      tabindex="0"
+      aria-label="A triangular map of three-gap rhythms, with {arrows.size.with_noun("arrow", "arrows")}"
+      on.keydown={walk(event)}
+    >
+      <radialGradient id="glow">
+        <stop offset="0" stop-color="#ffc94d" stop-opacity="0.75"/>
+        <stop offset="1" stop-color="#ffc94d" stop-opacity="0"/>
+      </radialGradient>
+      <path class="ground" d={triangle.outline}/>
+      <path class="grid" d={triangle.grid}/>
+      <text class="corner" x="14" y="634">"Long first gap"</text>
+      <text class="corner" x={width - 14.0} y="634" text-anchor="end">"Long second gap"</text>
+      <text class="corner" x={width / 2.0} y="18" text-anchor="middle">"Long third gap"</text>
+      for pattern in patterns {
+        <Landmark pattern={pattern} pulls={@pulls.count(other => other == pattern)}/>
+      }
+      for i, arrow in arrows key i {
+        <ArrowMark
+          arrow={arrow}
+          is_old={not latest.is_empty() and not latest.has(arrow)}
+          is_picked={picked == Sample.arrow(arrow)}
+          on.pick={on.pick(:arrow(arrow))}
+        />
+      }
+      if @cursor is some(point) {
+        <circle class="cursor" r="9" transform="translate({point.text()})"/>
+      }
+    </svg>
+  </div>
 }
 
 view Landmark(pattern: Pattern, pulls: Int) {
