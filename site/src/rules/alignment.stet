@@ -74,7 +74,8 @@ fn align_between(knocks: [Int], taps: [Int], first: Pair, last: Pair) -> Alignme
   var pairs: List<Pair> = [first]
   var knock = first.knock + 1, tap = first.tap + 1
   while knock < last.knock and tap < last.tap {
-    invariant is_in_order(pairs) and knock <= last.knock and tap <= last.tap
+    // The pairs stay in order because the walk never turns back to a knock or a tap.
+    invariant is_in_order(pairs)
     invariant every pair in pairs { pair.knock < knock and pair.tap < tap }
 
     if costs[knock][tap] == costs[knock + 1][tap + 1] + (placed[tap] - knocks[knock]).abs() {

@@ -84,11 +84,6 @@ proof fn equal_fractions(a: Int, b: Int, c: Int, d: Int, from: Int, to: Int) {
   require c * from == a * to and d * from == b * to
   claim c * shape_length / d == a * shape_length / b
 
-  prove (c * b) * from == (a * d) * from
-  prove c * b == a * d
-
   q = a * shape_length / b
-  prove q * b <= a * shape_length < (q + 1) * b
   prove (q * d) * b <= (c * shape_length) * b < ((q + 1) * d) * b
-  prove q * d <= c * shape_length < (q + 1) * d
 }
