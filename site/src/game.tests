@@ -1,6 +1,6 @@
 import test_tabs { css, wait }
 import ./player {
-  FakeSpeaker, answer_with, await_review, listen, open_page, progress, score, tap_gaps,
+  FakeSpeaker, answer_with, await_review, last_played, listen, open_page, progress, score, tap_gaps,
 }
 import ./sound/speaker { Speaker }
 
@@ -12,6 +12,7 @@ test "a true copy scores 100 at double, equal or half speed, and a new phrase fo
   halves = each(1, 2, 4)
   answer_with(tab, gaps.map(gap => gap * halves / 2))
   expect score(tab) == "100" and progress(tab) == "1 of 10 mapped"
+  expect tab.count(css(".notches .done")) == 1
   expect listen(tab, "Next phrase") != gaps
 }
 
@@ -98,6 +99,10 @@ test "pausing in the middle of a phrase silences it" {
   hushes = Speaker.hush.calls.size
   tab.press("escape")
   expect Speaker.hush.calls.size == hushes + 1
+
+  // The bird stops too, or one of its later knocks would be showing a ripple by now.
+  wait(1700ms)
+  expect tab.count(css(".impact")) == 0
   wait(5s)
   expect tab.is_visible("Paused")
 }
@@ -129,4 +134,48 @@ test "slow headphones delay the player's turn" with Speaker = FakeSpeaker { lag_
   expect tab.is_visible("Listen…")
   wait(50ms)
   expect tab.is_visible("Your turn")
+}
+
+test "an answer that's abandoned for a second hearing is never judged" {
+  tab = open_page()
+  tap_gaps(tab, listen(tab, "Start listening"))
+  _ = listen(tab, "Hear it again")
+  wait(10s)
+  expect tab.is_visible("Your turn") and progress(tab) == "0 of 10 mapped"
+}
+
+test "pressing a button isn't a tap" {
+  tab = open_page()
+  _ = listen(tab, "Start listening")
+  tab.click("Pause")
+  expect last_played()[0].voice == :woodpecker
+}
+
+test "someone who misses a long phrase can try it short" {
+  tab = open_page()
+  tab.click("7 knocks")
+  gaps = listen(tab, "Start listening")
+  answer_with(tab, gaps[..4])
+  tab.click("4 knocks")
+  expect listen(tab, "Try it again") == gaps[..3]
+}
+
+test "holding Enter down doesn't skip the review" {
+  tab = open_page()
+  tap_gaps(tab, listen(tab, "Start listening")[..2])
+  wait(400ms)
+  tab.key_down("enter")
+  await_review(tab)
+  wait(1s)
+  tab.key_repeat("enter")
+  expect tab.is_focused("Next phrase")
+}
+
+test "play goes on when the browser has no room to save" {
+  tab = open_page()
+  tab.set_storage_full(true)
+  gaps = listen(tab, "Start listening")
+  answer_with(tab, gaps)
+  expect score(tab) == "100" and progress(tab) == "1 of 10 mapped"
+  expect listen(tab, "Next phrase") != gaps
 }

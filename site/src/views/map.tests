@@ -40,6 +40,9 @@ test "a pattern has a ring for each answer that it pulled in" {
   expect tab.texts(css(".pulling text")) == ["1:1:1", "1:1:2", "2:1:1"]
   expect tab.count(css(`[data-pattern="1:1:2"] .ring`)) == 2 and tab.count(css(".ring")) == 4
   expect arrow_count(tab) == 5 and tab.count(css(".cut-short")) == 1
+
+  // The last arrow stops on the right edge, a third of the way down from the top.
+  expect tab.attribute(css(".cut-short .shaft"), "d")?.ends_with("L460.0 224.9") == true
 }
 
 test "a session of ten different phrases ends at the map, which outlasts a reload" {
@@ -130,6 +133,7 @@ test "an arrow plays what was heard, and then what was tapped" {
   tab.click(css(".arrow .heard"))
   expect read_back(tab, ".sample p") == ["Heard 21:29:50", "Tapped 25:25:50"]
   expect sounded() == [0, 360, 840, 1680]
+  for x in [0, 180, 420, 840] { expect tab.count(css(".sample .woodpecker [cx='{x}']")) == 1 }
   wait(3s)
   expect sounded() == [0, 420, 840, 1680] and last_played()[0].voice == :you
 }

@@ -61,6 +61,9 @@ test "the two play in turn and then together, each from its own tree" {
   wait(2580ms)
   expect sounded().starts_with("woodpecker 0, you 0, woodpecker 360, you 420,")
   expect read_back(tab, ".sounding") == ["Together"] and tab.count(css(".playhead")) == 1
+  before = number(tab, ".playhead", "x1")
+  wait(500ms)
+  expect (number(tab, ".playhead", "x1") - before).is_near(500.0 * 500.0 / 1680.0, 1.0)
   wait(3s)
   expect tab.count(css(".sounding, .playhead")) == 0
 }
