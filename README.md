@@ -26,7 +26,7 @@ and it has only been tried in Chromium.
 | Each tap matches at most one knock, and matches keep their order. | All of it, for any taps. | That the matching is the best one, against a search of them all, and that dropped and extra taps are found. |
 | Playing the whole phrase faster or slower doesn't change its score. | Two answers whose times are in exact proportion get the same matches, score and arrow. | That the score is the right number, and that a true copy scores 100. |
 | Only answers with the right number of taps enter the map. | Recording any other answer leaves the map as it was. One whose taps and knocks all match adds one arrow, and keeps the rest. | That the arrow ends at the rhythm that was tapped. |
-| New phrases probe the map's emptiest regions. | Of all the rhythms that the woodpecker knows, it picks one that's farthest from the start of any arrow. So it repeats none until all are on the map. | That those rhythms cover the space between the patterns. |
+| New phrases probe the map's emptiest regions. | Of all the rhythms that the woodpecker knows, it picks one that's farthest from the start of any arrow. So it repeats none until all are on the map. | The formula for distance, and that those rhythms cover the space between the patterns. |
 | Phrases fall between familiar proportions. | None of the woodpecker's rhythms is close to any of the 22 patterns. | The list of patterns. |
 | A pattern gets credit only for answers that moved toward it. | All of it. | Counting and ranking the favorites. |
 

@@ -6,7 +6,9 @@
   display: grid;
   grid-template-columns: minmax(0, 1fr) 22rem;
   gap: 1.5rem 2.5rem;
-  width: min(74rem, 100% - 1.2rem);
+
+  /* The last limit keeps the whole triangle in view on a short screen. */
+  width: min(74rem, 100% - 1.2rem, max(62rem, (100dvh - 7rem) * 1.09 + 28rem));
   margin: 1.1rem auto;
   align-self: start;
   outline: none;
