@@ -160,15 +160,22 @@ test "someone who misses a long phrase can try it short" {
   expect listen(tab, "Try it again") == gaps[..3]
 }
 
-test "holding Enter down doesn't skip the review" {
+test "holding the last tap down doesn't skip the review, but holding a fresh press goes on" {
+  key = each("enter", "space")
   tab = open_page()
   tap_gaps(tab, listen(tab, "Start listening")[..2])
   wait(400ms)
-  tab.key_down("enter")
+  tab.key_down(key)
   await_review(tab)
   wait(1s)
-  tab.key_repeat("enter")
+  tab.key_repeat(key)
+  tab.key_up(key)
   expect tab.is_focused("Next phrase")
+
+  tab.key_down(key)
+  tab.key_repeat(key)
+  tab.key_up(key)
+  expect tab.is_visible("Listen…")
 }
 
 test "play goes on when the browser has no room to save" {

@@ -28,7 +28,10 @@ pub view Controls(children: view(), ...div) {
     on.pointerdown={event.stop_propagation()}
     on.keydown={
       if event.key is " " | "Enter" { event.stop_propagation() }
-      if event.key == "Enter" and event.repeat { event.prevent_default() }
+
+      // A last tap may still be held when the review's button takes the focus. Its repeats would
+      // push that button down, and letting go would press it. Stet already drops Enter's repeats.
+      if event.key == " " and event.repeat { event.prevent_default() }
     }
   >
     children()
