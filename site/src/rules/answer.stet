@@ -1,6 +1,6 @@
 // Judges a finished answer: how it lines up, what it scores, and what rhythm it had.
 import ./alignment { Alignment, align }
-import ./patterns { Pattern }
+import ./patterns { Pattern, is_right_credit, moved_toward }
 import ./phrase { Phrase }
 import ./rhythm { Rhythm, divide_rounded }
 import ./taps { Taps, is_rescaled, speed_keeps_shape }
@@ -66,7 +66,20 @@ fn score_of(lined_up: Alignment, knocks: [Int]) -> Score {
   divide_rounded(100 * max(span - 2 * error, 0) * earned, span * possible)
 }
 
-pub fn Answer.pull(self) -> Pattern? { patterns.pull(@phrase.rhythm, try @tapped) }
+pub fn Answer.pull(self) -> Pattern? {
+  claim if @tapped is some(tapped) {
+    is_right_credit(result, @phrase.rhythm, tapped)
+  } else {
+    result is none
+  }
+
+  claim if result is some(pattern) {
+    @tapped is some(tapped) and moved_toward(pattern, @phrase.rhythm, tapped)
+  }
+
+  patterns.pull(@phrase.rhythm, try @tapped)
+}
+
 pub fn Answer.dropped_count(self) -> Int { @phrase.knock_count() - @alignment.pairs.size }
 pub fn Answer.extra_count(self) -> Int { @taps.count() - @alignment.pairs.size }
 

@@ -43,13 +43,27 @@ pub fn nearest(rhythm: Rhythm) -> Pattern {
   patterns.min_by(pattern => rhythm.squared_distance(pattern.rhythm)) else panic("no patterns")
 }
 
+pub spec fn moved_toward(pattern: Pattern, heard: Rhythm, tapped: Rhythm) -> Bool {
+  tapped.squared_distance(pattern.rhythm) < heard.squared_distance(pattern.rhythm)
+}
+
+// Whether `credited` is the right pattern, or the right lack of one, for an answer. Only the
+// nearest can pull it in. It has to end within 52 parts, with at most two thirds of the way left.
+pub spec fn is_right_credit(credited: Pattern?, heard: Rhythm, tapped: Rhythm) -> Bool {
+  pattern = nearest(tapped)
+  (before, after) =
+    (heard.squared_distance(pattern.rhythm), tapped.squared_distance(pattern.rhythm))
+  is_pulled = after <= 52 * 52 and 3 * 3 * after <= 2 * 2 * before and heard != tapped
+  if is_pulled { credited == pattern } else { credited is none }
+}
+
 // The pattern that pulled an answer in, if any did. It's the one nearest to the answer, as long as
 // the answer is within its reach and has come at least a third of the way from what was heard.
 pub fn pull(heard: Rhythm, tapped: Rhythm) -> Pattern? {
+  claim is_right_credit(result, heard, tapped)
+
   // No pattern gets the credit for an answer that stayed put, or that moved away from it.
-  claim if result is some(pattern) {
-    tapped.squared_distance(pattern.rhythm) < heard.squared_distance(pattern.rhythm)
-  }
+  claim if result is some(pattern) { moved_toward(pattern, heard, tapped) }
 
   pattern = nearest(tapped)
   before = heard.squared_distance(pattern.rhythm)
