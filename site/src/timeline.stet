@@ -9,6 +9,8 @@ import ./sound/strokes { strokes_of }
 pub data Timeline { knocks: List<Int>, taps: List<Int>, tidy: List<Int>, length_ms: Int }
 
 pub fn Timeline.new(answer: Answer) -> Timeline {
+  claim never panics
+
   shift = max(-answer.alignment.placed[0], 0)
   knocks = answer.phrase.knocks().map(time => time + shift)
   taps = answer.alignment.placed.map(time => time + shift)

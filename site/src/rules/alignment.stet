@@ -4,6 +4,7 @@
 // speed. So every choice of them is tried, the taps in between are matched as an edit distance
 // would match letters, and the cheapest result wins.
 import ./rhythm { divide_rounded }
+import ./taps { is_performance, max_taps, shape_length }
 
 // A knock and the tap that answers it, by their positions.
 pub data Pair { knock: Size, tap: Size }
@@ -12,6 +13,10 @@ pub data Pair { knock: Size, tap: Size }
 pub type Alignment { pub readonly pairs: List<Pair>, pub readonly placed: List<Int> }
   claim is_in_order(@pairs) and not @pairs.is_empty()
   claim every pair in @pairs { pair.tap < @placed.size }
+  claim @pairs.size <= @placed.size <= max_taps and every time in @placed { time.abs() <= farthest }
+
+// No tap is placed farther from the first knock than this, which keeps the sums from overflowing.
+pub const farthest = shape_length * (shape_length + 1)
 
 pub fn Alignment.first(self) -> Pair { @pairs[0] }
 pub fn Alignment.last(self) -> Pair { @pairs[@pairs.size - 1] }
@@ -29,10 +34,13 @@ spec fn is_in_order(pairs: [Pair]) -> Bool {
 // so that a badly timed tap isn't taken for a dropped one and an extra one.
 const slip_cost = 420
 
-// The knocks are in milliseconds. The taps may be in any unit, and no two may be at the same time.
+// The knocks are in milliseconds. The taps may be in any unit.
 pub fn align(knocks: [Int], taps: [Int]) -> Alignment {
   require not knocks.is_empty() and not taps.is_empty()
-  claim result.placed.size == taps.size
+  proved require is_performance(knocks) and is_performance(taps)
+  claim never panics
+  claim terminates
+  claim result.placed.size == taps.size and result.pairs.size <= knocks.size
   claim every pair in result.pairs { pair.knock < knocks.size }
 
   // A lone tap has no speed, and is taken to answer the first knock.
@@ -48,6 +56,12 @@ pub fn align(knocks: [Int], taps: [Int]) -> Alignment {
 }
 
 fn possible_ends(knock_count: Size, tap_count: Size) -> List<(Pair, Pair)> {
+  proved require 1 <= knock_count <= max_taps and 1 <= tap_count <= max_taps
+  claim never panics
+  claim every (first, last) in result {
+    first.knock < last.knock < knock_count and first.tap < last.tap < tap_count
+  }
+
   pairs =
     List.filled_by(knock_count * tap_count, i => Pair { knock: i / tap_count, tap: i % tap_count })
   pairs.flat_map(first => {
@@ -58,6 +72,9 @@ fn possible_ends(knock_count: Size, tap_count: Size) -> List<(Pair, Pair)> {
 }
 
 fn Alignment.cost(self, knocks: [Int]) -> Int {
+  proved require is_performance(knocks) and every pair in @pairs { pair.knock < knocks.size }
+  claim never panics
+
   slips = knocks.size + @placed.size - 2 * @pairs.size
   slips * slip_cost + @pairs.sum(pair => (@placed[pair.tap] - knocks[pair.knock]).abs())
 }
@@ -65,6 +82,10 @@ fn Alignment.cost(self, knocks: [Int]) -> Int {
 // The best alignment that begins with `first` and ends with `last`.
 fn align_between(knocks: [Int], taps: [Int], first: Pair, last: Pair) -> Alignment {
   require first.knock < last.knock < knocks.size and first.tap < last.tap < taps.size
+  proved require is_performance(knocks) and is_performance(taps)
+  claim never panics
+  claim result.placed.size == taps.size and result.pairs.size <= knocks.size
+  claim every pair in result.pairs { pair.knock < knocks.size }
 
   (start, origin) = (knocks[first.knock], taps[first.tap])
   (heard_span, tapped_span) = (knocks[last.knock] - start, taps[last.tap] - origin)
@@ -75,7 +96,7 @@ fn align_between(knocks: [Int], taps: [Int], first: Pair, last: Pair) -> Alignme
   var knock = first.knock + 1, tap = first.tap + 1
   while knock < last.knock and tap < last.tap {
     // The pairs stay in order because the walk never turns back to a knock or a tap.
-    invariant is_in_order(pairs)
+    invariant is_in_order(pairs) and pairs.size <= min(knock, tap)
     invariant every pair in pairs { pair.knock < knock and pair.tap < tap }
 
     if costs[knock][tap] == costs[knock + 1][tap + 1] + (placed[tap] - knocks[knock]).abs() {
@@ -95,9 +116,19 @@ fn align_between(knocks: [Int], taps: [Int], first: Pair, last: Pair) -> Alignme
 
 // Entry [k][t] is the least that it costs to line up knocks[k..] with taps[t..].
 fn remaining_costs(knocks: [Int], taps: [Int]) -> List<List<Int>> {
+  proved require knocks.size <= max_taps and taps.size <= max_taps
+  proved require knocks.all(time => time.abs() <= farthest)
+    and taps.all(time => time.abs() <= farthest)
+  claim never panics
+  claim is_table(result, knocks.size, taps.size)
+
   var costs = List.filled(knocks.size + 1, List.filled(taps.size + 1, 0))
   for k in reverse 0..=knocks.size {
+    invariant is_table(costs, knocks.size, taps.size)
+
     for t in reverse 0..=taps.size {
+      invariant is_table(costs, knocks.size, taps.size)
+
       costs[k][t] = if k == knocks.size or t == taps.size {
         (knocks.size - k + taps.size - t) * slip_cost
       } else {
@@ -108,4 +139,13 @@ fn remaining_costs(knocks: [Int], taps: [Int]) -> List<List<Int>> {
   }
 
   costs
+}
+
+// No entry costs more than leaving everything that's left unmatched.
+spec fn is_table(costs: [List<Int>], knock_count: Int, tap_count: Int) -> Bool {
+  costs.size == knock_count + 1 and every k in 0..=knock_count {
+    costs[k].size == tap_count + 1 and every t in 0..=tap_count {
+      0 <= costs[k][t] <= (knock_count - k + tap_count - t) * slip_cost
+    }
+  }
 }

@@ -1,9 +1,9 @@
 // Judges a finished answer: how it lines up, what it scores, and what rhythm it had.
-import ./alignment { Alignment, align }
+import ./alignment { Alignment, align, farthest }
 import ./patterns { Pattern, is_right_credit, moved_toward }
 import ./phrase { Phrase }
 import ./rhythm { Rhythm, divide_rounded }
-import ./taps { Taps, is_rescaled, speed_keeps_shape }
+import ./taps { Taps, is_performance, is_rescaled, speed_keeps_shape }
 
 pub type Score = Int where 0 <= it <= 100
 
@@ -22,6 +22,9 @@ pub type Answer {
   claim (@tapped is not none) == (@taps.count() == @phrase.knock_count() == @alignment.pairs.size)
 
 pub fn Answer.new(phrase: Phrase, taps: Taps) -> Answer {
+  // Any taps at all can be judged.
+  claim never panics
+  claim terminates
   claim result.phrase == phrase and result.taps == taps
 
   (knocks, shape) = (phrase.knocks(), taps.shape())
@@ -43,14 +46,27 @@ pub proof fn speed_is_ignored(phrase: Phrase, taps: Taps, other: Taps, from: Int
 
 // If the three gaps come round twice, each is added to its repeat.
 fn rhythm_of(times: [Int]) -> Rhythm {
+  proved require is_performance(times) and times.size >= 2
+  claim never panics
+
   var gaps = [0, 0, 0]
-  for i in 1..times.size { gaps[(i - 1) % 3] += times[i] - times[i - 1] }
+  for i in 1..times.size {
+    invariant gaps[0] >= 0 and gaps[1] >= 0 and gaps[2] >= 0
+    invariant gaps[0] + gaps[1] + gaps[2] == times[i - 1]
+
+    gaps[(i - 1) % 3] += times[i] - times[i - 1]
+  }
+
   Rhythm.of_gaps(gaps[0], gaps[1], gaps[2])
 }
 
 // The errors in the gaps are added up, and each hundredth of the phrase that they come to costs two
 // points. What's left is scaled down by the share of knocks and taps that found no match.
 fn score_of(lined_up: Alignment, knocks: [Int]) -> Score {
+  proved require is_performance(knocks) and lined_up.pairs.size <= knocks.size
+  proved require every pair in lined_up.pairs { pair.knock < knocks.size }
+  claim never panics
+
   pairs = lined_up.pairs
 
   // Any two taps fit any two knocks at some speed, so the first two matches earn nothing.
@@ -60,9 +76,15 @@ fn score_of(lined_up: Alignment, knocks: [Int]) -> Score {
 
   lateness = pairs.map(pair => lined_up.placed[pair.tap] - knocks[pair.knock])
   var error = 0
-  for i in 1..pairs.size { error += (lateness[i] - lateness[i - 1]).abs() }
+  for i in 1..pairs.size {
+    invariant 0 <= error <= i * 4 * farthest
+
+    error += (lateness[i] - lateness[i - 1]).abs()
+  }
 
   span = knocks[lined_up.last().knock] - knocks[lined_up.first().knock]
+  prove 0 < span <= 1_000_000 and 0 < earned <= possible <= 40
+  prove 0 <= max(span - 2 * error, 0) * earned <= span * possible <= 40_000_000
   divide_rounded(100 * max(span - 2 * error, 0) * earned, span * possible)
 }
 
@@ -85,6 +107,8 @@ pub fn Answer.extra_count(self) -> Int { @taps.count() - @alignment.pairs.size }
 
 // The player's speed as a percentage of the woodpecker's. A lone tap has none.
 pub fn Answer.speed_percent(self) -> Int? {
+  claim never panics
+
   (first, last, knocks) = (@alignment.first(), @alignment.last(), @phrase.knocks())
   if first == last { return none }
   heard_ms = knocks[last.knock] - knocks[first.knock]

@@ -24,6 +24,7 @@ pub fn Chart.new() -> Chart { Chart { arrows: [] } }
 // Returns the arrow that the answer added, if it added one.
 pub fn Chart.record(edit self, answer: Answer) -> Arrow? {
   spec knock_count = answer.phrase.knock_count()
+  claim never panics
   claim if answer.taps.count() != knock_count { identical(self, old self) }
   claim (result is not none) == (answer.taps.count() == knock_count == answer.alignment.pairs.size)
   claim if result is some(arrow) {
@@ -42,6 +43,8 @@ pub fn Chart.record(edit self, answer: Answer) -> Arrow? {
 
 pub fn Chart.next_phrase(self, length: Length, luck: Size) -> Phrase {
   spec starts = @arrows.map(arrow => arrow.heard)
+  claim never panics
+  claim terminates
   claim result.length == length and repertoire.has(result.rhythm)
   claim every other in repertoire {
     room_around(other, starts) <= room_around(result.rhythm, starts)
@@ -89,6 +92,7 @@ proof fn pulls_are_counted(arrows: [Arrow], family: Family) {
 
 // The families that tie for the most pulls. There are none until something has been pulled in.
 pub fn Chart.leaders(self) -> List<Favorite> {
+  claim never panics
   claim every family: Family {
     result.any(leader => leader.family == family)
       == (@pulls_by(family) > 0 and every other: Family { @pulls_by(other) <= @pulls_by(family) })

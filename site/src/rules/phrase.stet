@@ -1,6 +1,7 @@
 // The phrases that the woodpecker can drum, and how it picks the next one.
 import ./patterns { patterns }
 import ./rhythm { Rhythm, square, whole }
+import ./taps { is_performance }
 
 // The woodpecker drums its three gaps once, or twice over without a break.
 pub table Length | rounds: Int | label: Str {
@@ -22,6 +23,8 @@ const grid_step = 10
 // Whether a rhythm lies between the familiar patterns. That means that it's clear of them all, and
 // that no gap is shorter or longer than any of theirs, which run from a sixth to three fifths.
 pub fn is_between(rhythm: Rhythm) -> Bool {
+  claim never panics
+
   rhythm.shares().all(share => whole / 6 <= share <= whole * 3 / 5)
     and patterns.all(pattern => rhythm.squared_distance(pattern.rhythm) >= square(clearance))
 }
@@ -49,7 +52,10 @@ fn grid() -> List<Rhythm> {
 
 // When each knock falls, in milliseconds from the first.
 pub fn knock_times(rhythm: Rhythm, length: Length) -> List<Int> {
-  claim result.size == 3 * length.rounds + 1
+  claim result.size == 3 * length.rounds + 1 and result[0] == 0
+  claim every i in 1..result.size {
+    result[i] - result[i - 1] == rhythm.shares()[(i - 1) % 3] * ms_per_part
+  }
 
   var times: List<Int> = [0]
   for round in 0..length.rounds {
@@ -61,7 +67,12 @@ pub fn knock_times(rhythm: Rhythm, length: Length) -> List<Int> {
   times
 }
 
-pub fn Phrase.knocks(self) -> List<Int> { knock_times(@rhythm, @length) }
+pub fn Phrase.knocks(self) -> List<Int> {
+  claim result.size == @knock_count() and is_performance(result)
+
+  knock_times(@rhythm, @length)
+}
+
 pub fn Phrase.knock_count(self) -> Int { 3 * @length.rounds + 1 }
 
 // How empty the map is around a rhythm: the squared distance to the nearest one that's been heard.
@@ -75,6 +86,7 @@ pub fn room_around(rhythm: Rhythm, heard: [Rhythm]) -> Int {
 // The candidate that's farthest from all that have been heard. `luck` chooses among any that tie.
 fn emptiest(candidates: [Rhythm], heard: [Rhythm], luck: Size) -> Rhythm {
   require not candidates.is_empty()
+  claim never panics
   claim candidates.has(result)
   claim every other in candidates { room_around(other, heard) <= room_around(result, heard) }
 
@@ -85,6 +97,7 @@ fn emptiest(candidates: [Rhythm], heard: [Rhythm], luck: Size) -> Rhythm {
 
 // The phrase to drum next, given the rhythms that the map's arrows already start from.
 pub fn probe(heard: [Rhythm], length: Length, luck: Size) -> Phrase {
+  claim never panics
   claim result.length == length and repertoire.has(result.rhythm)
   claim every other in repertoire {
     room_around(other, heard) <= room_around(result.rhythm, heard)
@@ -95,5 +108,8 @@ pub fn probe(heard: [Rhythm], length: Length, luck: Size) -> Phrase {
     every other in repertoire { heard.has(other) }
   }
 
-  Phrase { rhythm: emptiest(repertoire, heard, luck), length }
+  prove every i in 0..repertoire.size { is_between(repertoire[i]) }
+  rhythm = emptiest(repertoire, heard, luck)
+  prove is_between(rhythm)
+  Phrase { rhythm, length }
 }

@@ -35,6 +35,7 @@ pub fn square(n: Int) -> Int { n * n }
 // Divides to the nearest whole number. A half is rounded up.
 pub fn divide_rounded(amount: Int, divisor: Int) -> Int {
   require divisor > 0
+  claim -divisor <= 2 * (amount - result * divisor) < divisor
 
   (2 * amount + divisor).floor_div(2 * divisor)
 }

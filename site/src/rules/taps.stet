@@ -6,17 +6,23 @@ pub const max_taps = 20
 // Two fingers that land together are one tap. No woodpecker's gap is near this short.
 const min_gap_ms = 50
 
-// The length of every answer, once its speed has been taken away. None lasts more milliseconds than
-// this, so stretching one never brings two of its taps together.
-const shape_length = 1_000_000
+// The length of every answer, once its speed has been taken away. None lasts more milliseconds.
+pub const shape_length = 1_000_000
+
+// Whether some knocks or taps are fit to be lined up: they start at 0, each comes after the one
+// before, and there aren't too many.
+pub spec fn is_performance(times: [Int]) -> Bool {
+  1 <= times.size <= max_taps
+    and times[0] == 0
+    and (every time in times { 0 <= time <= shape_length })
+    and every later in 0..times.size {
+      every earlier in 0..later { times[earlier] < times[later] }
+    }
+}
 
 // Each time is in milliseconds from the first tap.
 pub type Taps { pub readonly times: List<Int> }
-  claim 1 <= @times.size <= max_taps and @times[0] == 0
-  claim every time in @times { 0 <= time <= shape_length }
-  claim every later in 0..@times.size {
-    every earlier in 0..later { @times[earlier] < @times[later] }
-  }
+  claim is_performance(@times)
 
 // An answer begins with its first tap.
 pub fn Taps.new() -> Taps { Taps { times: [0] } }
@@ -26,6 +32,7 @@ pub fn Taps.length_ms(self) -> Int { @times[@times.size - 1] }
 
 // Returns false if the tap doesn't count.
 pub fn Taps.add(edit self, time: Int) -> Bool {
+  claim never panics
   claim result
     == (old @count() < max_taps and old @length_ms() + min_gap_ms <= time <= shape_length)
   claim if result { @times == old @times + [time] } else { identical(self, old self) }
@@ -41,6 +48,8 @@ pub fn Taps.add(edit self, time: Int) -> Bool {
 // How long a silence ends the answer. It stretches with the player's own gaps, so that a slow
 // answer isn't cut off. It doesn't end at the last knock, since an extra tap may follow.
 pub fn Taps.patience(self, knock_count: Int) -> Duration {
+  claim never panics
+
   var longest_gap = 0
   for i in 1..@count() { longest_gap = max(longest_gap, @times[i] - @times[i - 1]) }
 
@@ -54,6 +63,9 @@ pub fn Taps.patience(self, knock_count: Int) -> Duration {
 // none of them can depend on how fast the answer was.
 pub fn Taps.shape(self) -> List<Int> {
   claim result.size == @count()
+
+  // Stretching never brings two taps together.
+  claim is_performance(result)
 
   length = max(@length_ms(), 1)
   @times.map(time => time * shape_length / length)
