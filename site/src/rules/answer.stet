@@ -2,8 +2,8 @@
 import ./alignment { Alignment, align, farthest }
 import ./patterns { Pattern, is_right_credit, moved_toward }
 import ./phrase { Phrase }
-import ./rhythm { Rhythm, divide_rounded }
-import ./taps { Taps, is_performance, is_rescaled, speed_keeps_shape }
+import ./rhythm { Rhythm, divide_rounded, whole }
+import ./taps { Taps, is_performance, is_rescaled, shape_length, speed_keeps_shape }
 
 pub type Score = Int where 0 <= it <= 100
 
@@ -20,6 +20,26 @@ pub type Answer {
   }
   // An answer has a rhythm just when it has the right number of taps, and they all match.
   claim (@tapped is not none) == (@taps.count() == @phrase.knock_count() == @alignment.pairs.size)
+  claim if @tapped is some(tapped) { is_rhythm_of(tapped, @taps.times) }
+
+// Whether each share is its gap's share of the time, to within a hundredth more than one part.
+pub spec fn is_rhythm_of(tapped: Rhythm, times: [Int]) -> Bool {
+  length = times.last() else 0
+  every gap in 0..3 {
+    100 * (tapped.shares()[gap] * length - time_in(gap, times) * whole).abs() <= 101 * length
+  }
+}
+
+// The time that's spent in one of the three gaps, over one round or two.
+spec fn time_in(gap: Int, times: [Int]) -> Int {
+  require 0 <= gap < 3
+
+  match times {
+    [a, b, c, d] => [b - a, c - b, d - c][gap]
+    [a, b, c, d, e, f, g] => [b - a + e - d, c - b + f - e, d - c + g - f][gap]
+    else => 0
+  }
+}
 
 pub fn Answer.new(phrase: Phrase, taps: Taps) -> Answer {
   // Any taps at all can be judged.
@@ -31,6 +51,7 @@ pub fn Answer.new(phrase: Phrase, taps: Taps) -> Answer {
   lined_up = align(knocks, shape)
   is_complete = shape.size == knocks.size == lined_up.pairs.size
   tapped: Rhythm? = if is_complete { rhythm_of(shape) } else { none }
+  proof if tapped is some(found) { shape_keeps_rhythm(found, taps) }
   Answer { phrase, taps, alignment: lined_up, score: score_of(lined_up, knocks), tapped }
 }
 
@@ -44,15 +65,39 @@ pub proof fn speed_is_ignored(phrase: Phrase, taps: Taps, other: Taps, from: Int
   speed_keeps_shape(taps, other, from, to)
 }
 
+// A shape is so finely cut that its rounding hardly moves a rhythm.
+proof fn shape_keeps_rhythm(tapped: Rhythm, taps: Taps) {
+  require taps.count() is 4 | 7
+  require every gap in 0..3 {
+    (tapped.shares()[gap] * shape_length - time_in(gap, taps.shape()) * whole).abs() <= shape_length
+  }
+
+  claim is_rhythm_of(tapped, taps.times)
+
+  prove every gap in 0..3 {
+    (time_in(gap, taps.shape()) * taps.length_ms() - time_in(gap, taps.times) * shape_length).abs()
+      <= 2 * taps.length_ms()
+  }
+}
+
 // If the three gaps come round twice, each is added to its repeat.
 fn rhythm_of(times: [Int]) -> Rhythm {
-  proved require is_performance(times) and times.size >= 2
+  proved require is_performance(times) and times.size is 4 | 7
   claim never panics
+  claim every gap in 0..3 {
+    (result.shares()[gap] * times[times.size - 1] - time_in(gap, times) * whole).abs()
+      <= times[times.size - 1]
+  }
 
   var gaps = [0, 0, 0]
   for i in 1..times.size {
     invariant gaps[0] >= 0 and gaps[1] >= 0 and gaps[2] >= 0
     invariant gaps[0] + gaps[1] + gaps[2] == times[i - 1]
+    invariant every gap in 0..3 {
+      gaps[gap]
+        == (if i > gap + 1 { times[gap + 1] - times[gap] } else { 0 })
+          + (if i > gap + 4 { times[gap + 4] - times[gap + 3] } else { 0 })
+    }
 
     gaps[(i - 1) % 3] += times[i] - times[i - 1]
   }

@@ -1,6 +1,6 @@
 // What's on the map: an arrow for each complete answer, and the favorites that they add up to.
 import json { Json }
-import ./answer { Answer, Score }
+import ./answer { Answer, Score, is_rhythm_of }
 import ./patterns { Family, Pattern, is_right_credit, moved_toward }
 import ./phrase { Length, Phrase, repertoire, room_around }
 import ./rhythm { Rhythm }
@@ -32,6 +32,7 @@ pub fn Chart.record(edit self, answer: Answer) -> Arrow? {
       and arrow.score == answer.score
       and arrow.heard == answer.phrase.rhythm
       and answer.tapped == arrow.tapped
+      and is_rhythm_of(arrow.tapped, answer.taps.times)
   } else {
     identical(self, old self)
   }

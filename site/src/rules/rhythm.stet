@@ -13,6 +13,12 @@ pub Rhythm is Json
 pub fn Rhythm.of_gaps(first: Int, second: Int, third: Int) -> Rhythm {
   require first >= 0 and second >= 0 and third >= 0 and first + second + third > 0
 
+  // Each share is within one part of its gap's.
+  spec gaps = [first, second, third]
+  claim every i in 0..3 {
+    (result.shares()[i] * gaps.sum() - gaps[i] * whole).abs() <= gaps.sum()
+  }
+
   // Rounding the two boundaries, and not the three gaps, keeps the total exact.
   total = first + second + third
   early = divide_rounded(first * whole, total)

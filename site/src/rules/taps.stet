@@ -63,6 +63,9 @@ pub fn Taps.patience(self, knock_count: Int) -> Duration {
 // none of them can depend on how fast the answer was.
 pub fn Taps.shape(self) -> List<Int> {
   claim result.size == @count()
+  claim every i in 1..@count() {
+    0 <= @times[i] * shape_length - result[i] * @length_ms() < @length_ms()
+  }
 
   // Stretching never brings two taps together.
   claim is_performance(result)
