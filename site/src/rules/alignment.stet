@@ -30,6 +30,18 @@ spec fn is_in_order(pairs: [Pair]) -> Bool {
   }
 }
 
+// Whether `placed` is the taps at one steady speed, to the nearest millisecond. That speed puts the
+// first and last matched taps on their knocks.
+pub spec fn Alignment.is_placing_of(self, knocks: [Int], taps: [Int]) -> Bool {
+  (first, last) = (@first(), @last())
+  if @placed.size != taps.size or max(first.knock, last.knock) >= knocks.size { return false }
+  (heard, tapped) = (knocks[last.knock] - knocks[first.knock], taps[last.tap] - taps[first.tap])
+  every i in 0..taps.size {
+    2 * ((@placed[i] - knocks[first.knock]) * tapped - (taps[i] - taps[first.tap]) * heard).abs()
+      <= tapped
+  }
+}
+
 // Leaving a knock or a tap unmatched costs as much as being this many milliseconds out. It's high,
 // so that a badly timed tap isn't taken for a dropped one and an extra one.
 const slip_cost = 420
@@ -42,6 +54,7 @@ pub fn align(knocks: [Int], taps: [Int]) -> Alignment {
   claim terminates
   claim result.placed.size == taps.size and result.pairs.size <= knocks.size
   claim every pair in result.pairs { pair.knock < knocks.size }
+  claim result.is_placing_of(knocks, taps)
 
   // A lone tap has no speed, and is taken to answer the first knock.
   var best = Alignment { pairs: [Pair { knock: 0, tap: 0 }], placed: taps.map(_ => knocks[0]) }
@@ -86,6 +99,7 @@ fn align_between(knocks: [Int], taps: [Int], first: Pair, last: Pair) -> Alignme
   claim never panics
   claim result.placed.size == taps.size and result.pairs.size <= knocks.size
   claim every pair in result.pairs { pair.knock < knocks.size }
+  claim result.is_placing_of(knocks, taps)
 
   (start, origin) = (knocks[first.knock], taps[first.tap])
   (heard_span, tapped_span) = (knocks[last.knock] - start, taps[last.tap] - origin)
@@ -98,6 +112,7 @@ fn align_between(knocks: [Int], taps: [Int], first: Pair, last: Pair) -> Alignme
     // The pairs stay in order because the walk never turns back to a knock or a tap.
     invariant is_in_order(pairs) and pairs.size <= min(knock, tap)
     invariant every pair in pairs { pair.knock < knock and pair.tap < tap }
+    invariant pairs.first() == first
 
     if costs[knock][tap] == costs[knock + 1][tap + 1] + (placed[tap] - knocks[knock]).abs() {
       pairs.push(Pair { knock, tap })

@@ -46,6 +46,11 @@ pub fn Answer.new(phrase: Phrase, taps: Taps) -> Answer {
   claim never panics
   claim terminates
   claim result.phrase == phrase and result.taps == taps
+  claim result.alignment.is_placing_of(phrase.knocks(), taps.shape())
+  claim is_right_score(result.score, result.alignment, phrase.knocks())
+
+  // Nobody gets full marks for an answer with a slip in it.
+  claim if result.score == 100 { result.tapped is not none }
 
   (knocks, shape) = (phrase.knocks(), taps.shape())
   lined_up = align(knocks, shape)
@@ -105,12 +110,40 @@ fn rhythm_of(times: [Int]) -> Rhythm {
   Rhythm.of_gaps(gaps[0], gaps[1], gaps[2])
 }
 
+// The score as README.md gives it, to the nearest point.
+spec fn is_right_score(score: Int, lined_up: Alignment, knocks: [Int]) -> Bool {
+  require every pair in lined_up.pairs { pair.knock < knocks.size }
+
+  matches = lined_up.pairs.size
+  if matches <= 2 { return score == 0 }
+  slips = (knocks.size - matches) + (lined_up.placed.size - matches)
+  span = knocks[lined_up.pairs[matches - 1].knock] - knocks[lined_up.pairs[0].knock]
+  error = range_list(1, matches).sum(i => gap_error(lined_up, knocks, i))
+
+  // The exact score is points / parts.
+  points = max(100 * span - 200 * error, 0) * (matches - 2)
+  parts = span * (matches - 2 + slips)
+  2 * (score * parts - points).abs() <= parts
+}
+
+// How far out the gap that ends at a match is, in milliseconds.
+spec fn gap_error(lined_up: Alignment, knocks: [Int], end: Int) -> Int {
+  from = lined_up.pairs.get(end - 1) else return 0
+  to = lined_up.pairs.get(end) else return 0
+  if max(from.knock, to.knock) >= knocks.size { return 0 }
+  heard = knocks[to.knock] - knocks[from.knock]
+  tapped = lined_up.placed[to.tap] - lined_up.placed[from.tap]
+  (tapped - heard).abs()
+}
+
 // The errors in the gaps are added up, and each hundredth of the phrase that they come to costs two
 // points. What's left is scaled down by the share of knocks and taps that found no match.
 fn score_of(lined_up: Alignment, knocks: [Int]) -> Score {
   proved require is_performance(knocks) and lined_up.pairs.size <= knocks.size
   proved require every pair in lined_up.pairs { pair.knock < knocks.size }
   claim never panics
+  claim is_right_score(result, lined_up, knocks)
+  claim if result == 100 { lined_up.pairs.size == knocks.size == lined_up.placed.size }
 
   pairs = lined_up.pairs
 
@@ -123,6 +156,7 @@ fn score_of(lined_up: Alignment, knocks: [Int]) -> Score {
   var error = 0
   for i in 1..pairs.size {
     invariant 0 <= error <= i * 4 * farthest
+    invariant error == range_list(1, i).sum(end => gap_error(lined_up, knocks, end))
 
     error += (lateness[i] - lateness[i - 1]).abs()
   }
@@ -130,6 +164,11 @@ fn score_of(lined_up: Alignment, knocks: [Int]) -> Score {
   span = knocks[lined_up.last().knock] - knocks[lined_up.first().knock]
   prove 0 < span <= 1_000_000 and 0 < earned <= possible <= 40
   prove 0 <= max(span - 2 * error, 0) * earned <= span * possible <= 40_000_000
+  prove if earned < possible { 100 * earned <= 99 * possible }
+  prove if earned < possible {
+    100 * max(span - 2 * error, 0) * earned <= 99 * span * possible
+  }
+
   divide_rounded(100 * max(span - 2 * error, 0) * earned, span * possible)
 }
 
