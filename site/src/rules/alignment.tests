@@ -1,3 +1,4 @@
+import ./model { plain_cost }
 import ./phrase { knock_times, repertoire }
 
 const four: List<Int> = [0, 360, 840, 1680]
@@ -48,18 +49,6 @@ fn all_matchings(pairs: List<Pair>, knock_count: Size, tap_count: Size) -> List<
   }
 
   found
-}
-
-fn plain_cost(pairs: [Pair], knocks: [Int], taps: [Int]) -> F64 {
-  (first, last) = (pairs[0], pairs[pairs.size - 1])
-  speed = F64(knocks[last.knock] - knocks[first.knock]) / F64(taps[last.tap] - taps[first.tap])
-  var total = 420.0 * F64(knocks.size - pairs.size + taps.size - pairs.size)
-  for pair in pairs {
-    tapped = F64(taps[pair.tap] - taps[first.tap]) * speed
-    total += (tapped - F64(knocks[pair.knock] - knocks[first.knock])).abs()
-  }
-
-  total
 }
 
 type Gaps = List<u8> where 1 <= it.size <= 7

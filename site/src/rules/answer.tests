@@ -1,5 +1,10 @@
+import ./alignment { Pair }
 import ./helpers { shares, taps_at }
-import ./phrase { Length, repertoire }
+import ./model {
+  Tenths, Wobble, gaps_of, is_plain_score, one_for_one, plain_cost, plain_fractions, times_of,
+  wobbled,
+}
+import ./phrase { Length, knock_times, repertoire }
 
 // The knocks fall at 0, 360, 840 and 1680, and then at 2040, 2520 and 3360.
 fn answer(times: [Int], length: Length = :once) -> Answer {
@@ -47,6 +52,92 @@ test "a true copy scores 100 at any speed" (choice: u16, length: Length, stretch
   phrase = Phrase { rhythm: repertoire[choice % repertoire.size], length }
   copied = Answer(phrase, taps_at(phrase.knocks().map(time => time * stretch / 20)))
   expect copied.score == 100 and copied.tapped == phrase.rhythm
+}
+
+// With `speed_is_ignored`, this covers every exact copy that there is.
+test "a true copy of every phrase scores 100, and its arrow goes nowhere" {
+  length = each(Length.all)
+  for heard in repertoire {
+    phrase = Phrase { rhythm: heard, length }
+    copied = Answer(phrase, taps_at(phrase.knocks()))
+    expect copied.score == 100 and copied.tapped == heard
+  }
+}
+
+test "an uneven answer has the plain score and rhythm" (
+  choice: u16,
+  length: Length,
+  wobble: Wobble,
+  tenths: Tenths,
+) {
+  phrase = Phrase { rhythm: repertoire[choice % repertoire.size], length }
+  knocks = phrase.knocks()
+  times = times_of(wobbled(gaps_of(knocks), wobble, tenths))
+  judged = Answer(phrase, taps_at(times))
+  (pairs, meant) = (judged.alignment.pairs, one_for_one(knocks.size))
+  expect is_plain_score(judged.score, pairs, knocks, times)
+
+  // Only seven taps can be so far out that slips explain them better.
+  expect pairs == meant
+    or (length == :twice
+      and plain_cost(pairs, knocks, times) <= plain_cost(meant, knocks, times) + 5.0)
+  expect (judged.tapped is not none) == (pairs == meant)
+  tapped = judged.tapped else return
+  for i, fraction in plain_fractions(gaps_of(times)) {
+    expect F64(tapped.shares()[i]).is_near(840.0 * fraction, 1.01)
+  }
+}
+
+test "the last of seven taps counts as two slips, once it's about half its gap late" {
+  phrase = Phrase { rhythm: shares(140, 200), length: :twice }
+  expect Answer(phrase, taps_at([0, 280, 680, 1680, 1960, 2360, 3810])).tapped is not none
+  late = Answer(phrase, taps_at([0, 280, 680, 1680, 1960, 2360, 3830]))
+  expect (late.dropped_count(), late.extra_count(), late.score) == (1, 1, 67)
+}
+
+// These are the answers that the map is there to show.
+test "tidying a phrase into any pattern nearby is never taken for a slip" {
+  set_time_limit(2m)
+  length = each(Length.all)
+  for heard in repertoire {
+    for pattern in patterns.patterns.filter(
+      other => other.rhythm.squared_distance(heard) <= 120 * 120
+    ) {
+      tidied =
+        Answer(Phrase { rhythm: heard, length }, taps_at(knock_times(pattern.rhythm, length)))
+      expect tidied.tapped == pattern.rhythm
+    }
+  }
+}
+
+// What a player does about one knock. The extra tap comes 55 ms after the right one.
+type Reply = tap | drop | double
+
+test "an uneven answer with slips has the plain score" (
+  choice: u16,
+  length: Length,
+  wobble: Wobble,
+  tenths: Tenths,
+  replies: [Reply; 7],
+) {
+  phrase = Phrase { rhythm: repertoire[choice % repertoire.size], length }
+  knocks = phrase.knocks()
+  var times = List<Int>(), meant = List<Pair>()
+  for knock, time in times_of(wobbled(gaps_of(knocks), wobble, tenths)) {
+    if replies[knock] == :drop { continue }
+    meant.push(Pair { knock, tap: times.size })
+    times.push(time)
+    if replies[knock] == :double { times.push(time + 55) }
+  }
+
+  if meant.size < 2 { return }
+  judged = Answer(phrase, taps_at(times))
+  pairs = judged.alignment.pairs
+  expect is_plain_score(judged.score, pairs, knocks, times)
+  expect judged.extra_count() - judged.dropped_count() == times.size - knocks.size
+
+  // The taps may fit the knocks better than they were meant to, but never worse.
+  expect plain_cost(pairs, knocks, times) <= plain_cost(meant, knocks, times) + 5.0
 }
 
 test "any taps at all can be judged" (choice: u16, length: Length, gaps: List<u16>) {

@@ -1,9 +1,13 @@
 import test_tabs { BrowserTab, css, wait }
 import ../player {
-  FakeSpeaker, answer_with, last_played, listen, open_page, progress, read_back, tap_gaps,
+  FakeSpeaker, answer_with, last_played, listen, open_page, progress, read_back, score, tap_gaps,
 }
+import ../rules/alignment { align }
 import ../rules/chart { Arrow }
 import ../rules/helpers { shares }
+import ../rules/model {
+  Tenths, Wobble, is_plain_score, one_for_one, plain_fractions, times_of, wobbled,
+}
 import ../sound/speaker { Speaker }
 
 with test_tabs, Speaker = FakeSpeaker {}
@@ -33,6 +37,45 @@ test "an arrow runs from what was heard to what was tapped" {
   expect tab.attribute(css(".shaft"), "d") == "M378.1 405.8L350.0 415.5"
   expect tab.attribute(css(".head"), "transform") == "translate(350.0 415.5) rotate(161)"
   expect tab.attribute(css(`[data-pattern="1:1:1"]`), "transform") == "translate(350.0 415.5)"
+}
+
+// The triangle's corners are where one gap has eight tenths of the time, and the others one each.
+fn plain_point(gaps: [Int]) -> List<F64> {
+  weights = plain_fractions(gaps).map(fraction => (fraction - 0.1) / 0.7)
+  [
+    20.0 * weights[0] + 680.0 * weights[1] + 350.0 * weights[2],
+    606.0 * weights[0] + 606.0 * weights[1] + 34.4 * weights[2],
+  ]
+}
+
+test "an uneven answer's score and arrow are shown" (
+  is_long: Bool,
+  wobble: Wobble,
+  tenths: Tenths,
+) {
+  set_time_limit(2m)
+  tab = open_page()
+  if is_long { tab.click("7 knocks") }
+  heard = listen(tab, "Start listening")
+  tapped = wobbled(heard, wobble, tenths)
+  answer_with(tab, tapped)
+  shown = score(tab).to_int() else panic("there's no score")
+  pairs = align(times_of(heard), times_of(tapped)).pairs
+  expect is_plain_score(shown, pairs, times_of(heard), times_of(tapped))
+
+  tab.click("Your map")
+  expect arrow_count(tab) == if pairs == one_for_one(heard.size + 1) { 1 } else { 0 }
+  if arrow_count(tab) == 0 { return }
+  path = tab.attribute(css(".shaft"), "d") else ""
+  drawn = path.replace("M", "").replace("L", " ").words().list().filter_map(word => word.to_float())
+
+  // Rounding a rhythm to whole parts moves it up to 0.85 across and 0.5 down, and the path has
+  // tenths.
+  for i, exact in plain_point(heard) + plain_point(tapped) {
+    expect drawn[i].is_near(exact, if i % 2 == 0 { 0.9 } else { 0.6 })
+  }
+
+  expect read_back(tab, "tbody td:last-child") == ["{shown}"]
 }
 
 test "a pattern has a ring for each answer that it pulled in" {

@@ -1,0 +1,58 @@
+// README.md's rules, worked out plainly in floats from the times of the knocks and the taps. It
+// shares no code with the rules that it checks.
+import ./alignment { Pair }
+
+// How long each of a performance's gaps is, as a percentage of the woodpecker's.
+pub type Percent = Int where 80 <= it <= 120
+pub type Wobble = [Percent; 6]
+
+// An answer that wobbles, and that lasts this many tenths as long as the phrase.
+pub type Tenths = Int where 5 <= it <= 20
+
+pub fn wobbled(gaps: [Int], wobble: Wobble, tenths: Tenths) -> List<Int> {
+  List.filled_by(gaps.size, i => gaps[i] * wobble[i] * tenths / 1000)
+}
+
+pub fn gaps_of(times: [Int]) -> List<Int> {
+  List.filled_by(times.size - 1, i => times[i + 1] - times[i])
+}
+
+pub fn times_of(gaps: [Int]) -> List<Int> { List.filled_by(gaps.size + 1, i => gaps[..i].sum()) }
+
+pub fn one_for_one(count: Size) -> List<Pair> {
+  List.filled_by(count, i => Pair { knock: i, tap: i })
+}
+
+// Each of the three gaps' fraction of the time.
+pub fn plain_fractions(gaps: [Int]) -> List<F64> {
+  List.filled_by(3, i => F64(gaps.chunks(3).map(round => round[i]).sum()) / F64(gaps.sum()))
+}
+
+// Whether a score is right for these matches. The page rounds the score, and before that it moves
+// each inner tap by up to half a millisecond, which changes the gaps on both sides of it.
+pub fn is_plain_score(score: Int, pairs: [Pair], knocks: [Int], taps: [Int]) -> Bool {
+  if pairs.size <= 2 { return score == 0 }
+  heard = gaps_of(pairs.map(pair => knocks[pair.knock]))
+  tapped = gaps_of(pairs.map(pair => taps[pair.tap]))
+  var error = 0.0
+  for i in 0..heard.size {
+    error += (F64(tapped[i]) / F64(tapped.sum()) - F64(heard[i]) / F64(heard.sum())).abs()
+  }
+
+  (inner, slips) = (pairs.size - 2, knocks.size + taps.size - 2 * pairs.size)
+  exact = max(100.0 - 2.0 * 100.0 * error, 0.0) * F64(inner) / F64(inner + slips)
+  F64(score).is_near(exact, 0.5 + 200.0 * F64(inner) / F64(heard.sum()))
+}
+
+// How far out the matched taps are in all, in milliseconds, and 420 for each slip.
+pub fn plain_cost(pairs: [Pair], knocks: [Int], taps: [Int]) -> F64 {
+  (first, last) = (pairs[0], pairs[pairs.size - 1])
+  speed = F64(knocks[last.knock] - knocks[first.knock]) / F64(taps[last.tap] - taps[first.tap])
+  var total = 420.0 * F64(knocks.size - pairs.size + taps.size - pairs.size)
+  for pair in pairs {
+    tapped = F64(taps[pair.tap] - taps[first.tap]) * speed
+    total += (tapped - F64(knocks[pair.knock] - knocks[first.knock])).abs()
+  }
+
+  total
+}
