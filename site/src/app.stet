@@ -1,5 +1,8 @@
+import widgets/dialog
 import widgets/tabs
 import ./keys
+import ./rules/chart { Chart }
+import ./saved_map
 import ./screens { Screen }
 import ./sound/speaker { Speaker, WebSpeaker }
 import ./views/forest { Forest }
@@ -7,6 +10,20 @@ import ./views/map { MapScreen }
 import ./views/woods { Woods }
 
 with Speaker = WebSpeaker {}
+
+// Nothing writes to the browser's storage, except to record an answer or to erase the map.
+claim never uses Storage.set except [saved_map.record, saved_map.erase]
+
+// Each write follows an arrow that `Chart.record` has just added, or the player's yes.
+claim before Storage.set(_, _, _) { has_reason_to_save() }
+claim before Storage.set_if_unchanged(_, _, _, _) { has_reason_to_save() }
+
+spec fn has_reason_to_save() -> Bool {
+  Chart.record returned some(_) or dialog.confirm returned true
+}
+
+// The map is erased only once the player has agreed.
+claim before saved_map.erase() { dialog.confirm returned true }
 
 view Page() {
   <div class="app light" on.keydown={if screens.screen == :woods { keys.press_key(event) }}>

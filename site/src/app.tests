@@ -1,6 +1,6 @@
 // These use the real speaker and real layout, so they run in Chromium.
 import test_tabs { css, open_tab, wait }
-import ./player { answer_with, open_page }
+import ./player { answer_with, open_page, tap_gaps }
 
 with test_tabs
 
@@ -16,6 +16,20 @@ test "a key makes your bird peck, through the browser's real audio" {
   expect tab.count(css(".you .impact")) == 1 and tab.count(css(".woodpecker .impact")) == 0
   wait(1s)
   expect tab.count(css(".impact")) == 0
+}
+
+// A fake speaker can't be called while its tab unloads, so this needs the real one.
+test "a reload throws away an answer that hasn't been judged" {
+  is_judged = each(false, true)
+  tab = open_page()
+  tab.click("Start listening")
+  wait(3500ms)
+  tap_gaps(tab, [400, 400, 400])
+  wait(if is_judged { 2s } else { 500ms })
+  tab.reload()
+  wait(2s)
+  tab.click("Your map")
+  expect tab.count(css(".arrow")) == if is_judged { 1 } else { 0 }
 }
 
 test "someone can tap with the pointer just where they pressed to start the turn" {

@@ -1,9 +1,9 @@
 // The turns of a session: the woodpecker drums, the player answers, and the answer is judged.
-import storage
 import ./rules/answer { Answer }
-import ./rules/chart { Arrow, Chart }
+import ./rules/chart { Arrow }
 import ./rules/phrase { Length, Phrase }
 import ./rules/taps { Taps }
+import ./saved_map
 import ./sound/drumming
 import ./sound/playback
 import ./sound/strokes { strokes_of }
@@ -30,9 +30,6 @@ pub var phase = Phase.welcome
 pub var length = Length.once
 pub var session = List<Arrow>()
 
-live saved = storage.slot("woodpecker-map", Chart())
-pub live chart = @saved.value
-
 pub live is_session_over = @session.size >= session_size
 
 // The phrase that's being drummed or answered, if one is.
@@ -53,7 +50,7 @@ pub fn carry_on() {
       | :answering(phrase, _, _)
       | :paused(phrase) => Phrase { ..phrase, length: @length }
     :review(answer) if answer.tapped is none => Phrase { ..answer.phrase, length: @length }
-    :welcome | :review(_) => @chart.next_phrase(@length, Random.below(1_000_000))
+    :welcome | :review(_) => saved_map.chart.next_phrase(@length, Random.below(1_000_000))
   })
 }
 
@@ -95,9 +92,7 @@ action finish_after_silence(phrase: Phrase, so_far: Taps) {
 
   await sleep(so_far.patience(phrase.knock_count()))
   judged = Answer(phrase, so_far)
-  if judged.tapped is not none and @saved.change(it => it.record(judged)) is some(arrow) {
-    @session.push(arrow)
-  }
+  if saved_map.record(judged) is some(arrow) { @session.push(arrow) }
 
   @phase = :review(judged)
   both = Timeline(judged)
@@ -114,7 +109,7 @@ pub fn pause() {
 
 pub fn erase() {
   pause()
-  @saved.set(Chart())
+  saved_map.erase()
   @session = []
   @phase = :welcome
 }

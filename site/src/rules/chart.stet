@@ -17,6 +17,11 @@ pub fn Arrow.pull(self) -> Pattern? {
 
 // The oldest arrow is first. Other files can't write `arrows`, so `record` is the only way in.
 pub type Chart { pub readonly arrows: List<Arrow> }
+  // No method changes an arrow or takes one away, including any that's added later.
+  claim every method {
+    @arrows.size >= old @arrows.size and @arrows[..old @arrows.size] == old @arrows
+  }
+
 pub Chart is Json
 
 pub fn Chart.new() -> Chart { Chart { arrows: [] } }

@@ -1,6 +1,7 @@
 // The screen that shows what the answers add up to.
 import widgets/dialog
 import ../game
+import ../saved_map
 import ../screens
 import ./favorites { Favorites }
 import ./logbook { Logbook }
@@ -8,7 +9,7 @@ import ./map_drawing { MapDrawing }
 import ./sample { Sample, SampleCard }
 
 pub view MapScreen() {
-  live arrows = game.chart.arrows
+  live arrows = saved_map.chart.arrows
   var picked: Sample? = none
 
   fn pick(choice: Sample) {
@@ -36,7 +37,7 @@ pub view MapScreen() {
       <Legend/>
     </figure>
     <div class="findings">
-      <Favorites chart={game.chart} on.pick={pick(:pattern(value))}/>
+      <Favorites chart={saved_map.chart} on.pick={pick(:pattern(value))}/>
       <button class="primary" on.click={screens.start_turn()}>
         if game.is_session_over { "Play another session" } else { "Answer the woodpecker" }
       </button>
