@@ -142,8 +142,6 @@ fn remaining_costs(knocks: [Int], taps: [Int]) -> List<List<Int>> {
     invariant is_table(costs, knocks.size, taps.size)
 
     for t in reverse 0..=taps.size {
-      invariant is_table(costs, knocks.size, taps.size)
-
       costs[k][t] = if k == knocks.size or t == taps.size {
         (knocks.size - k + taps.size - t) * slip_cost
       } else {

@@ -63,9 +63,10 @@ pub fn Answer.new(phrase: Phrase, taps: Taps) -> Answer {
 // Playing the whole phrase faster or slower changes neither its score nor its place on the map.
 pub proof fn speed_is_ignored(phrase: Phrase, taps: Taps, other: Taps, from: Int, to: Int) {
   require is_rescaled(taps, other, from, to)
-  claim if Answer(phrase, taps) returns a and Answer(phrase, other) returns b {
-    a.score == b.score and a.alignment == b.alignment and a.tapped == b.tapped
-  }
+
+  spec a = Answer(phrase, taps)
+  spec b = Answer(phrase, other)
+  claim a.score == b.score and a.alignment == b.alignment and a.tapped == b.tapped
 
   speed_keeps_shape(taps, other, from, to)
 }
@@ -126,7 +127,7 @@ spec fn is_right_score(score: Int, lined_up: Alignment, knocks: [Int]) -> Bool {
   2 * (score * parts - points).abs() <= parts
 }
 
-// How far out the gap that ends at a match is, in milliseconds.
+// How far out the gap that ends at a match is, in milliseconds. It's 0 if there's no such gap.
 spec fn gap_error(lined_up: Alignment, knocks: [Int], end: Int) -> Int {
   from = lined_up.pairs.get(end - 1) else return 0
   to = lined_up.pairs.get(end) else return 0
@@ -162,8 +163,12 @@ fn score_of(lined_up: Alignment, knocks: [Int]) -> Score {
   }
 
   span = knocks[lined_up.last().knock] - knocks[lined_up.first().knock]
-  prove 0 < span <= 1_000_000 and 0 < earned <= possible <= 40
+
+  // These keep the products in range, and the score from 0 to 100.
+  prove 0 < span <= shape_length and 0 < earned <= possible <= 40
   prove 0 <= max(span - 2 * error, 0) * earned <= span * possible <= 40_000_000
+
+  // One slip costs at least a point, so it can't be lost in the rounding.
   prove if earned < possible { 100 * earned <= 99 * possible }
   prove if earned < possible {
     100 * max(span - 2 * error, 0) * earned <= 99 * span * possible

@@ -9,7 +9,8 @@ pub table Length | rounds: Int | label: Str {
   twice          | 2           | "7 knocks"
 }
 
-pub data Phrase { rhythm: Rhythm, length: Length } where is_between(rhythm)
+pub type Crooked = Rhythm where is_between(it)
+pub data Phrase { rhythm: Crooked, length: Length }
 
 // One round of three gaps lasts 1.68 seconds.
 const ms_per_part = 2
@@ -30,7 +31,7 @@ pub fn is_between(rhythm: Rhythm) -> Bool {
 }
 
 // Every rhythm that the woodpecker may drum.
-pub const repertoire: List<Rhythm> = grid().filter(rhythm => is_between(rhythm))
+pub const repertoire: List<Crooked> = grid().filter_map(rhythm => Crooked.of(rhythm))
 
 // The woodpecker never drums anything that's already close to a familiar pattern.
 pub proof fn repertoire_is_uneven() {
@@ -108,8 +109,7 @@ pub fn probe(heard: [Rhythm], length: Length, luck: Size) -> Phrase {
     every other in repertoire { heard.has(other) }
   }
 
+  // `emptiest` returns a plain Rhythm, and a Phrase needs a crooked one.
   prove every i in 0..repertoire.size { is_between(repertoire[i]) }
-  rhythm = emptiest(repertoire, heard, luck)
-  prove is_between(rhythm)
-  Phrase { rhythm, length }
+  Phrase { rhythm: emptiest(repertoire, heard, luck), length }
 }
