@@ -65,8 +65,8 @@ fn take_step(tab: BrowserTab, step: Step, edit model: List<Arrow>) {
 }
 
 test "the saved map is a plain list of the complete answers since it was erased" (steps: Steps) {
-  set_time_limit(5m)
   tab = open_page()
+  tab.set_frame_rate(1)
   tab.click("Your map")
   var model = List<Arrow>()
   for step in steps {

@@ -53,8 +53,8 @@ test "an uneven answer's score and arrow are shown" (
   wobble: Wobble,
   tenths: Tenths,
 ) {
-  set_time_limit(2m)
   tab = open_page()
+  tab.set_frame_rate(1)
   if is_long { tab.click("7 knocks") }
   heard = listen(tab, "Start listening")
   tapped = wobbled(heard, wobble, tenths)
