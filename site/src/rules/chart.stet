@@ -111,6 +111,10 @@ pub fn Chart.leaders(self) -> List<Favorite> {
 }
 
 pub fn average_score(arrows: [Arrow]) -> Int? {
+  spec total = arrows.sum(arrow => Int(arrow.score))
+  claim (result is none) == arrows.is_empty()
+  claim if result is some(average) { 2 * (average * arrows.size - total).abs() <= arrows.size }
+
   if arrows.is_empty() { return none }
   rhythm.divide_rounded(arrows.sum(arrow => Int(arrow.score)), arrows.size)
 }

@@ -3,6 +3,10 @@ import ./helpers { shares }
 fn pulled_to(heard: Rhythm, tapped: Rhythm) -> Text { pull(heard, tapped)?.label else "nothing" }
 
 expect patterns.size == 22
+
+expect Family.all.map(family => family.usual().label)
+  == ["1:1:1", "1:1:2", "1:2:2", "1:1:3", "1:2:3", "2:2:3", "3:3:2"]
+
 expect orders_of(:gallop).map(pattern => pattern.label) == ["1:1:2", "1:2:1", "2:1:1"]
 expect Family.tresillo.usual().rhythm == shares(315, 315)
 expect nearest(shares(400, 220)).label == "2:1:1"

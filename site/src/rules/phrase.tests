@@ -12,6 +12,16 @@ test "the repertoire is large, and favors none of the three gaps" {
   for rhythm in repertoire { expect repertoire.has(shares(rhythm.second, rhythm.third)) }
 }
 
+type Gap = Int where 140 <= it <= 504
+
+test "the woodpecker knows a rhythm near to any that's between the patterns" (
+  first: Gap,
+  second: Gap,
+) {
+  if first + second > 700 or not is_between(shares(first, second)) { return }
+  expect repertoire.any(known => known.squared_distance(shares(first, second)) <= 25 * 25)
+}
+
 test "the first phrase may be any of them" {
   firsts = List.filled_by(repertoire.size, luck => probe([], :once, luck).rhythm)
   expect firsts == repertoire

@@ -89,6 +89,7 @@ test "an extra tap before the phrase moves the knocks along" {
   answer_with(tab, [820, 360, 480, 840])
   expect score(tab) == "67" and number(tab, ".lane.you .unmatched", "cx") == 20.0
   expect dots(tab, "woodpecker") == [184.0, 256.0, 352.0, 520.0]
+  for x in [184, 256, 352, 520] { expect tab.count(css(".match[x1='{x}'][x2='{x}']")) == 1 }
 }
 
 test "going on to the next phrase ends the playback" {

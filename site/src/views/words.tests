@@ -16,6 +16,10 @@ expect said([0, 360, 840, 1680])
 expect said([0, 100, 400, 1000])
   .starts_with("You drifted your own way. You heard 21:29:50 and tapped 10:30:60.")
 
+// These score 90 and 89.
+expect said([0, 360, 882, 1680]).starts_with("You kept it crooked.")
+expect said([0, 360, 886, 1680]).starts_with("You drifted your own way.")
+
 expect said([0, 500]).starts_with("2 knocks dropped. This one stays off the map")
 expect said([0, 360, 840, 1300, 1680]).starts_with("1 extra tap.")
 
