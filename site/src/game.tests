@@ -63,6 +63,42 @@ test "any key is a tap, but not a held key, a shortcut or a second finger" {
   expect tab.name_of(css(".beads")) == "6 of 4" and tab.count(css(".beads .extra")) == 2
 }
 
+test "keys that are left to the browser aren't taps, and nor is a right click" {
+  tab = open_page()
+  _ = listen(tab, "Start listening")
+  for key in ["alt+j", "meta+j", "ctrl+j", "shift", "f2"] { tab.press(key) }
+  tab.right_click(css(".beads"))
+  expect tab.name_of(css(".beads")) == "0 of 4"
+  tab.press("j")
+  expect tab.name_of(css(".beads")) == "1 of 4"
+}
+
+test "the arrow keys don't scroll the page during a turn, but do after it" {
+  tab = open_page()
+  tab.resize(800, 300)
+  _ = listen(tab, "Start listening")
+  for is_in_turn in [true, false] {
+    top = tab.bounding_box(css("h1")).y
+    tab.press(if top < 0.0 { "up" } else { "down" })
+    wait(500ms)
+    expect (tab.bounding_box(css("h1")).y == top) == is_in_turn
+    tab.press("escape")
+  }
+}
+
+test "a long phrase waits for a player who hesitates after four taps" {
+  tab = open_page()
+  tab.click("7 knocks")
+  _ = listen(tab, "Start listening")
+  tap_gaps(tab, [400, 400, 400, 2900, 400, 400])
+  expect tab.name_of(css(".beads")) == "7 of 7"
+}
+
+test "an empty map doesn't always begin with the same phrase" {
+  firsts = List.filled_by(3, _ => listen(open_page(), "Start listening"))
+  expect Set.of(firsts).size > 1
+}
+
 test "pressing on the screen is a tap" {
   tab = open_page()
   gaps = listen(tab, "Start listening")
@@ -125,6 +161,20 @@ test "a late tap doesn't skip the review, but the space bar goes on after a mome
   expect score(tab) == "100"
   tab.press("space")
   expect tab.is_visible("Listen…")
+}
+
+test "a late press on the screen doesn't skip the review, even where its button has appeared" {
+  tab = open_page()
+  tap_gaps(tab, listen(tab, "Start listening"))
+  await_review(tab)
+  (button, sheet) = (tab.bounding_box(css("button.primary")), tab.bounding_box(css(".turn")))
+  for is_late_tap in [true, false] {
+    tab.point_at(css(".turn"), button.x - sheet.x + 20.0, button.y - sheet.y + 20.0)
+    tab.pointer_down()
+    tab.pointer_up()
+    expect tab.is_visible("Listen…") == not is_late_tap
+    wait(700ms)
+  }
 }
 
 test "slow headphones delay the player's turn" with Speaker = FakeSpeaker { lag_ms: 400 } {

@@ -27,8 +27,8 @@ window.AudioContext = class extends OfflineAudioContext {
     await reached;
   }
 
-  // Plays to the end. For each ear, gives its loudest sample, and the millisecond at which each
-  // knock on that side begins. The other side's knocks and the forest's wash are too faint to count.
+  // Plays to the end. For each ear, gives its loudest sample, the millisecond at which each knock on
+  // that side begins, and the first one's pitch. The other side and the wash are too faint to count.
   async listen() {
     this.#go();
     const sound = await this.#rendering;
@@ -40,7 +40,16 @@ window.AudioContext = class extends OfflineAudioContext {
         if (Math.abs(sample) > 0.22 && ms > (knocks.at(-1) ?? -Infinity) + 40) knocks.push(ms);
         peak = Math.max(peak, Math.abs(sample));
       });
-      return { knocks, peak };
+      return { knocks, peak, pitch: knocks.length ? pitch_of(sound, side, knocks[0]) : null };
     });
   }
 };
+
+// The strongest frequency in the 50 ms after a knock, to the nearest 20 Hz.
+function pitch_of(sound, side, ms) {
+  const samples = sound.getChannelData(side).subarray(ms * 48, (ms + 50) * 48);
+  const strength = hertz => Math.hypot(...[Math.sin, Math.cos].map(wave =>
+    samples.reduce((sum, sample, i) => sum + sample * wave(2 * Math.PI * hertz * i / 48000), 0)));
+  const pitches = Array.from({ length: 100 }, (_, i) => 20 * (i + 1));
+  return pitches.reduce((best, hertz) => strength(hertz) > strength(best) ? hertz : best);
+}

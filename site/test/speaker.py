@@ -23,6 +23,7 @@ def expect_knocks(tab, left, right):
     ears = tab.run("recorder.listen()")
     assert [ear["knocks"] for ear in ears] == [left, right], f"expected {left} and {right} in {ears}"
     assert all(ear["peak"] < 1 for ear in ears), f"the sound clips: {ears}"
+    assert [ear["pitch"] for ear in ears] == [520, 780 if right else None], f"a wrong voice: {ears}"
 
 
 def a_tap_sounds_at_once_on_the_right_and_a_phrase_keeps_its_gaps_on_the_left(tab):
@@ -40,6 +41,14 @@ def pausing_silences_the_rest_of_a_phrase_but_not_the_next(tab):
     tab.run("recorder.playUntil(4000)")
     tab.click("Carry on")
     expect_knocks(tab, left=[800, 1160, 4800, 5160, 5640, 6480], right=[])
+
+
+def going_to_another_window_pauses_too(tab):
+    tab.click("Start listening")
+    tab.run("recorder.playUntil(1000)")
+    tab.run("window.dispatchEvent(new Event('blur'))")
+    tab.wait_for("Paused")
+    expect_knocks(tab, left=[800], right=[])
 
 
 def an_answer_is_timed_by_the_keyboard_and_played_beside_its_phrase(tab):
@@ -72,6 +81,7 @@ with chromium.open_tab(os.environ["SITE"]) as tab:
     for test in [
         a_tap_sounds_at_once_on_the_right_and_a_phrase_keeps_its_gaps_on_the_left,
         pausing_silences_the_rest_of_a_phrase_but_not_the_next,
+        going_to_another_window_pauses_too,
         an_answer_is_timed_by_the_keyboard_and_played_beside_its_phrase,
         the_turn_waits_for_slow_headphones,
     ]:
