@@ -138,12 +138,19 @@ test "two tabs that answer at the same time both reach the map" {
 }
 
 test "a saved map that can't be read is set aside, and play goes on" {
+  (good, bad) = (`{"first":180,"second":240,"third":420}`, `{"first":1,"second":1,"third":1}`)
+  (fields, kept) = each<(Text, Int)>(
+    ("\"heard\":{bad}", 0),
+    ("\"heard\":{good},\"tapped\":{bad},\"score\":100", 0),
+    ("\"heard\":{good},\"tapped\":{good},\"score\":101", 0),
+    ("\"heard\":{good},\"tapped\":{good},\"score\":100", 1),
+  )
   tab = open_page()
-  tab.store(:local, "woodpecker-map", `{"arrows":[{"heard":{"first":1,"second":1,"third":1}}]}`)
+  tab.store(:local, "woodpecker-map", `{"arrows":[{` + fields + `}]}`)
   tab.reload()
   answer_with(tab, listen(tab, "Start listening"))
   tab.click("Your map")
-  expect arrow_count(tab) == 1
+  expect arrow_count(tab) == kept + 1
 }
 
 test "the favorites are ranked, and add up" {
