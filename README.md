@@ -24,22 +24,40 @@ and it has only been tried in Chromium.
 | Rule | Proved | Only tested |
 |-|-|-|
 | Each tap matches at most one knock, and matches keep their order. | All of it, for any taps. | That the matching is the best one, against a search of them all, and that dropped and extra taps are found. |
-| Playing the whole phrase faster or slower doesn't change its score. | Two answers whose times are in exact proportion get the same matches, score and arrow. | That the score is the right number, and that a true copy scores 100. |
-| Only answers with the right number of taps enter the map. | Recording any other answer leaves the map as it was. One whose taps and knocks all match adds one arrow, and keeps the rest. | That the arrow ends at the rhythm that was tapped. |
-| New phrases probe the map's emptiest regions. | Of all the rhythms that the woodpecker knows, it picks one that's farthest from the start of any arrow. So it repeats none until all are on the map. | The formula for distance, and that those rhythms cover the space between the patterns. |
+| Any taps can be judged. | Judging them always ends, and never panics. Nor does collecting them, or laying them out for the review. | Drawing the review. |
+| Playing the whole phrase faster or slower doesn't change its score. | Two answers whose times are in exact proportion get the same matches, score and arrow. | That a true copy scores 100, which is tried for every phrase. |
+| The score is the one that's described below. | It is, to the nearest point, for the matches that were found, once the taps have been scaled to the woodpecker's speed and rounded to milliseconds. No answer with a slip scores 100. | That it agrees with a plain model on uneven answers, with and without slips, and that the page shows it. |
+| Only answers with the right number of taps enter the map. | Recording any other answer leaves the map as it was. One whose taps and knocks all match adds one arrow, and keeps the rest. | That tidying a phrase into a nearby pattern is never taken for a slip. |
+| An arrow runs from what was heard to what was tapped. | It starts at the phrase's rhythm. At its end, each gap's share is within 1.01 parts in 840 of what was tapped. | Where it's drawn. |
+| The saved map changes only by recording an answer, or by erasing. | Only `record` and `erase` in saved_map.stet write to storage. Each write follows an arrow being added or a yes in a dialog, and `erase` is called only after a yes. | That what's written is the map with that arrow, or the empty map, and that it's written at all. |
+| New phrases probe the map's emptiest regions. | Given a map, the woodpecker always finds a phrase of the chosen length. Of all the rhythms that it knows, it picks one that's farthest from the start of any arrow. So it repeats none until all are on the map. | That the page gives it the saved map, that distances are as they look on the triangle, and that those rhythms cover the space between the patterns. |
 | Phrases fall between familiar proportions. | None of the woodpecker's rhythms is close to any of the 22 patterns. | The list of patterns. |
-| A pattern gets credit only for answers that moved toward it. | All of it. | Counting and ranking the favorites. |
+| A pattern gets credit only for answers that moved toward it. | That, and that the nearest pattern gets it whenever there's a pull, both for an answer under review and for an arrow. The favorites' counts, order and leaders are right, and so is the average score. | The formula for distance, and the words, rings and bars that show all this. |
 
-The proofs are about the functions in site/src/rules, for calls that return. Everything else is only
-tested: timing the taps, the turns, saving, the drawings and the words. Tests check the samples of
-each sound and which strokes are played, but nobody has listened to them.
+**Where the proofs stop.** They're about the functions in site/src/rules and timeline.stet, apart from
+the claims on saving in app.stet, which cover every handler and task. Where the table doesn't rule
+out a panic, a proof is about the calls that return. They take Stet's own libraries and its page
+runtime on trust. No proof says that the page passes the rules the taps that the player made, or
+shows what the rules return.
+
+**Checked as it runs.** A saved map is set aside if a rhythm's shares don't add up, or a score is out
+of range. Nothing checks that its arrows came from real answers. Indexes and sums outside the proved
+functions are checked too, and panic if they fail.
+
+**Only tested.** That's everything else: timing the taps, the turns, the sound, the drawings and the
+words. Most page tests use a fake speaker. site/test/speaker.py plays the built page's real one into
+a recording, in Chromium, and checks each knock's millisecond and side, the birds' pitches, and that
+pausing silences a phrase. It needs Python 3.10. Nobody has listened to the sound.
 
 ## Choices that the brief left open
 
 - **The score** starts at 100. The errors in the gaps are added up, and each hundredth of the phrase
   that they come to costs two points. A dropped or extra tap then costs its share of what's left.
+  Only the stretch from the first match to the last is measured. Any two taps fit at some speed, so
+  two matches earn nothing, and the share that's kept is (matches − 2) / (matches − 2 + slips).
 - **Two slips don't cancel out.** An answer with a dropped knock and an extra tap has the right
-  count, but its gaps aren't the phrase's gaps, so it stays off the map too.
+  count, but its gaps aren't the phrase's gaps, so it stays off the map too. Seven badly timed
+  taps can be read that way, as when the last is about half its gap late.
 - **A phrase that misses the map is drummed again,** since its region is still the emptiest.
 - **Speed has practical limits.** Taps are timed to the millisecond, two within 50 ms count as one,
   an answer holds 20, and a silence ends it. Any phrase can be copied at from 40% to 500% of its speed.
@@ -57,6 +75,7 @@ each sound and which strokes are played, but nobody has listened to them.
 | rules/ | Rhythms, phrases, alignment, scores and the map's arrows, with no state or views |
 | sound/ | The synthesis, the speaker, and the clock that keeps the birds in step with it |
 | game.stet, keys.stet, screens.stet, timeline.stet | The turns, and what starts and stops them |
+| saved_map.stet | The map that's kept in the browser |
 | views/ | The woods, the review and the map. Their styles are in site/styles |
 
 The page uses Stet's look, icons, tabs, dialog and data table. It leaves out widgets/shortcuts, since
