@@ -142,6 +142,9 @@ fn remaining_costs(knocks: [Int], taps: [Int]) -> List<List<Int>> {
     invariant is_table(costs, knocks.size, taps.size)
 
     for t in reverse 0..=taps.size {
+      // Each entry that's written keeps to its bound, so adding to it can't overflow.
+      invariant is_table(costs, knocks.size, taps.size)
+
       costs[k][t] = if k == knocks.size or t == taps.size {
         (knocks.size - k + taps.size - t) * slip_cost
       } else {
