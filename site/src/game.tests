@@ -1,7 +1,9 @@
 import test_tabs { css, wait }
 import ./player {
-  FakeSpeaker, answer_with, await_review, last_played, listen, open_page, progress, score, tap_gaps,
+  FakeSpeaker, answer_with, await_review, last_played, listen, open_page, open_page_to_hear,
+  progress, score, tap_gaps,
 }
+import ./rules/helpers { shares }
 import ./sound/speaker { Speaker }
 
 with test_tabs, Speaker = FakeSpeaker {}
@@ -23,6 +25,14 @@ test "a dropped or an extra tap isn't mapped, and the same phrase comes again" {
   expect score(tab) == "50" and progress(tab) == "0 of 10 mapped"
   expect listen(tab, "Try it again") == gaps
   answer_with(tab, gaps + [500])
+  expect score(tab) == "67" and progress(tab) == "0 of 10 mapped"
+}
+
+test "an answer with an extra tap is heard to its end, and scores the same when it's slower" {
+  tab = open_page_to_hear(shares(140, 200))
+  expect listen(tab, "Start listening") == [280, 400, 1000]
+  tenths = each(10, 14, 20)
+  answer_with(tab, [280, 70, 330, 1000].map(gap => gap * tenths / 10))
   expect score(tab) == "67" and progress(tab) == "0 of 10 mapped"
 }
 

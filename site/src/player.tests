@@ -2,6 +2,8 @@
 import json
 import test_tabs { BrowserTab, becomes_true, css, open_blank_tab, wait }
 import ./rules/chart { Arrow }
+import ./rules/phrase { repertoire }
+import ./rules/rhythm { Rhythm }
 import ./sound/speaker { Speaker }
 import ./sound/strokes { Stroke }
 
@@ -22,6 +24,12 @@ pub fn open_page(arrows: List<Arrow> = []) -> BrowserTab {
   tab.visit("/")
   tab.set_frame_rate(10)
   tab
+}
+
+// The map has just one empty spot, so that's where the woodpecker has to drum.
+pub fn open_page_to_hear(rhythm: Rhythm) -> BrowserTab {
+  others = repertoire.filter(heard => heard != rhythm)
+  open_page(arrows: others.map(heard => Arrow { heard, tapped: heard, score: 100 }))
 }
 
 pub fn last_played() -> List<Stroke> {

@@ -1,19 +1,15 @@
 import test_tabs { BrowserTab, css, wait }
 import ../player {
-  FakeSpeaker, answer_with, await_review, last_played, listen, number, open_page, read_back, score,
-  tap_gaps,
+  FakeSpeaker, answer_with, await_review, last_played, listen, number, open_page_to_hear, read_back,
+  score, tap_gaps,
 }
-import ../rules/chart { Arrow }
 import ../rules/helpers { shares }
-import ../rules/phrase { repertoire }
 import ../sound/speaker { Speaker }
 
 with test_tabs, Speaker = FakeSpeaker {}
 
-// The map has just one empty spot, so that's where the woodpecker has to drum.
 fn known_turn() -> BrowserTab {
-  others = repertoire.filter(heard => heard != shares(180, 240))
-  tab = open_page(arrows: others.map(heard => Arrow { heard, tapped: heard, score: 100 }))
+  tab = open_page_to_hear(shares(180, 240))
   expect listen(tab, "Start listening") == [360, 480, 840]
   tab
 }
