@@ -90,7 +90,7 @@ fn accept(phrase: Phrase, so_far: Taps, first_tap_at: F64) {
 action finish_after_silence(phrase: Phrase, so_far: Taps) {
   restart if running
 
-  await sleep(so_far.patience(phrase.knock_count()))
+  await sleep(so_far.patience(phrase))
   judged = Answer(phrase, so_far)
   if saved_map.record(judged) is some(arrow) { @session.push(arrow) }
 

@@ -1,4 +1,5 @@
 // The player's taps: collecting them, telling when they've finished, and taking their speed away.
+import ./phrase { Phrase }
 
 // An answer stops here, so that drumming on the keys can't make one too long to line up.
 pub const max_taps = 20
@@ -47,14 +48,23 @@ pub fn Taps.add(edit self, time: Int) -> Bool {
 
 // How long a silence ends the answer. It stretches with the player's own gaps, so that a slow
 // answer isn't cut off. It doesn't end at the last knock, since an extra tap may follow.
-pub fn Taps.patience(self, knock_count: Int) -> Duration {
+pub fn Taps.patience(self, phrase: Phrase) -> Duration {
+  spec knocks = phrase.knocks()
   claim never panics
+
+  // Someone who plays at half speed is never cut off in a gap, whatever extra taps they've made.
+  claim every i in 1..knocks.size { result.ms() > 2 * (knocks[i] - knocks[i - 1]) }
+
+  // Nor are they if they drop a knock, while their taps are still too few.
+  claim if @count() < knocks.size {
+    every i in 2..knocks.size { result.ms() > 2 * (knocks[i] - knocks[i - 2]) }
+  }
 
   var longest_gap = 0
   for i in 1..@count() { longest_gap = max(longest_gap, @times[i] - @times[i - 1]) }
 
   // A phrase's longest gap is under four times its shortest.
-  is_unfinished = @count() < knock_count
+  is_unfinished = @count() < phrase.knock_count()
   wait_ms = if is_unfinished { max(3000, longest_gap * 4) } else { max(1200, longest_gap * 5 / 4) }
   Duration.from_ms(min(wait_ms, 10_000))
 }

@@ -1,4 +1,4 @@
-import ./helpers { taps_at }
+import ./helpers { shares, taps_at }
 import ./phrase { Length, knock_times, repertoire }
 
 expect taps_at([0, 200, 500, 1000]).shape() == [0, 200_000, 500_000, 1_000_000]
@@ -18,11 +18,12 @@ test "an answer has room for twenty taps" {
 }
 
 test "the wait is longer while taps are missing, and for a slow player" {
-  expect taps_at([0]).patience(4) == 3s
-  expect taps_at([0, 1000, 1500]).patience(4) == 4s
-  expect taps_at([0, 400, 800, 1600]).patience(4) == 1200ms
-  expect taps_at([0, 800, 1600, 3200]).patience(4) == 2s
-  expect taps_at([0, 2900]).patience(4) == 10s
+  phrase = Phrase { rhythm: shares(180, 240), length: :once }
+  expect taps_at([0]).patience(phrase) == 3s
+  expect taps_at([0, 1000, 1500]).patience(phrase) == 4s
+  expect taps_at([0, 400, 800, 1600]).patience(phrase) == 1200ms
+  expect taps_at([0, 800, 1600, 3200]).patience(phrase) == 2s
+  expect taps_at([0, 2900]).patience(phrase) == 10s
 }
 
 test "no phrase is cut off or loses a tap, from two fifths of its speed to five times" {
@@ -32,7 +33,7 @@ test "no phrase is cut off or loses a tap, from two fifths of its speed to five 
     var taps = Taps()
     for knock in knocks[1..] {
       time = knock * stretch / 10
-      expect Duration.from_ms(time - taps.length_ms()) < taps.patience(knocks.size)
+      expect Duration.from_ms(time - taps.length_ms()) < taps.patience(Phrase { rhythm, length })
       expect taps.add(time)
     }
   }
