@@ -25,7 +25,7 @@ and it has only been tried in Chromium.
 |-|-|-|
 | Each tap matches at most one knock, and matches keep their order. | All of it, for any taps. | That the matching is the best one, against a search of them all, and that dropped and extra taps are found. |
 | Any taps can be judged. | Judging them always ends, and never panics. Nor does collecting them, or laying them out for the review. | Drawing the review. |
-| Playing the whole phrase faster or slower doesn't change its score. | Two answers whose times are in exact proportion get the same matches, score and arrow. | That a true copy scores 100, which is tried for every phrase. |
+| Playing the whole phrase faster or slower doesn't change its score. | Two answers whose times are in exact proportion get the same matches, score and arrow. The silence that ends an answer is longer than any of the phrase's gaps at half speed, and than any two in a row while there are too few taps. | That a true copy scores 100, which is tried for every phrase, and that the page waits for that silence. |
 | The score is the one that's described below. | It is, to the nearest point, for the matches that were found, once the taps have been scaled to the woodpecker's speed and rounded to milliseconds. No answer with a slip scores 100. | That it agrees with a plain model on uneven answers, with and without slips, and that the page shows it. |
 | Only answers with the right number of taps enter the map. | Recording any other answer leaves the map as it was. One whose taps and knocks all match adds one arrow, and keeps the rest. | That tidying a phrase into a nearby pattern is never taken for a slip. |
 | An arrow runs from what was heard to what was tapped. | It starts at the phrase's rhythm. At its end, each gap's share is within 1.01 parts in 840 of what was tapped. | Where it's drawn. |
@@ -60,7 +60,9 @@ pausing silences a phrase. It needs Python 3.10. Nobody has listened to the soun
   taps can be read that way, as when the last is about half its gap late.
 - **A phrase that misses the map is drummed again,** since its region is still the emptiest.
 - **Speed has practical limits.** Taps are timed to the millisecond, two within 50 ms count as one,
-  an answer holds 20, and a silence ends it. Any phrase can be copied at from 40% to 500% of its speed.
+  an answer holds 20, and a silence ends it. Once there are enough taps, that's a little over twice
+  the phrase's longest gap, or more for a slow player. Any phrase can be copied at from 40% to 500%
+  of its speed. Below 50%, an answer with a slip may be judged before it's over.
 - **A pull** is an answer that ends near a pattern, having come at least a third of the way to it.
   Unsteady tapping can do that by chance, so the map is a toy and not a measurement.
 - **The triangle** leaves out rhythms with a gap under a tenth of the phrase. An arrow toward one is

@@ -25,9 +25,9 @@ test "a reload throws away an answer that hasn't been judged" {
   tab.click("Start listening")
   wait(3500ms)
   tap_gaps(tab, [400, 400, 400])
-  wait(if is_judged { 2s } else { 500ms })
+  wait(if is_judged { 3s } else { 500ms })
   tab.reload()
-  wait(2s)
+  wait(3s)
   tab.click("Your map")
   expect tab.count(css(".arrow")) == if is_judged { 1 } else { 0 }
 }

@@ -57,7 +57,7 @@ fn take_step(tab: BrowserTab, step: Step, edit model: List<Arrow>) {
     else => {
       tap_gaps(tab, gaps)
       tab.press("escape")
-      wait(2s)
+      wait(3s)
     }
   }
 

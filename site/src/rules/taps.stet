@@ -60,13 +60,20 @@ pub fn Taps.patience(self, phrase: Phrase) -> Duration {
     every i in 2..knocks.size { result.ms() > 2 * (knocks[i] - knocks[i - 2]) }
   }
 
-  var longest_gap = 0
-  for i in 1..@count() { longest_gap = max(longest_gap, @times[i] - @times[i - 1]) }
+  longest_tapped = longest_gap(@times)
+  wait_ms = if @count() < phrase.knock_count() {
+    // A phrase's longest gap is under four times its shortest.
+    max(3000, longest_tapped * 4)
+  } else {
+    // There are enough taps, but if some were extra, the longest gap may be still to come.
+    max(2 * longest_gap(phrase.knocks()) + 100, longest_tapped * 5 / 4)
+  }
 
-  // A phrase's longest gap is under four times its shortest.
-  is_unfinished = @count() < phrase.knock_count()
-  wait_ms = if is_unfinished { max(3000, longest_gap * 4) } else { max(1200, longest_gap * 5 / 4) }
   Duration.from_ms(min(wait_ms, 10_000))
+}
+
+fn longest_gap(times: [Int]) -> Int {
+  List.filled_by(times.size - 1, i => times[i + 1] - times[i]).max() else 0
 }
 
 // The taps, stretched to a standard length. The lining up, the score and the map see only this, so

@@ -21,7 +21,7 @@ test "the wait is longer while taps are missing, and for a slow player" {
   phrase = Phrase { rhythm: shares(180, 240), length: :once }
   expect taps_at([0]).patience(phrase) == 3s
   expect taps_at([0, 1000, 1500]).patience(phrase) == 4s
-  expect taps_at([0, 400, 800, 1600]).patience(phrase) == 1200ms
+  expect taps_at([0, 400, 800, 1600]).patience(phrase) == 1780ms
   expect taps_at([0, 800, 1600, 3200]).patience(phrase) == 2s
   expect taps_at([0, 2900]).patience(phrase) == 10s
 }
