@@ -45,6 +45,18 @@ test "seven knocks are the three gaps twice over" {
   expect score(tab) == "100" and progress(tab) == "1 of 10 mapped"
 }
 
+test "someone who plays a familiar pattern in place of the phrase reaches the map" {
+  (choice, gaps, headline) = each<(Text, List<Int>, Text)>(
+    ("7 knocks", [500, 500, 500, 500, 500, 500], "Tidied toward the march, 1:1:1"),
+    ("4 knocks", [800, 400, 400], "Tidied toward the gallop, 2:1:1"),
+  )
+  tab = open_page_to_hear(shares(140, 200))
+  tab.click(choice)
+  _ = listen(tab, "Start listening")
+  answer_with(tab, gaps)
+  expect tab.texts(css(".verdict h2")) == [headline] and progress(tab) == "1 of 10 mapped"
+}
+
 test "the beads count the knocks, and tapping along with them isn't an answer" {
   tab = open_page()
   tab.click("Start listening")
