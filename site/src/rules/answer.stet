@@ -21,6 +21,24 @@ pub type Answer {
   // An answer has a rhythm just when it has the right number of taps, and they all match.
   claim (@tapped is not none) == (@taps.count() == @phrase.knock_count() == @alignment.pairs.size)
   claim if @tapped is some(tapped) { is_rhythm_of(tapped, @taps.times) }
+  // Nobody is told that they slipped for playing another rhythm, however far it is from the phrase.
+  claim if @taps.count() == @phrase.knock_count() and plays_one_rhythm(@taps.times) {
+    @tapped is not none
+  }
+
+// Whether some taps play three gaps, once or twice alike, with none under a ninth of the three.
+pub spec fn plays_one_rhythm(times: [Int]) -> Bool {
+  match times {
+    [a, b, c, d] => 9 * min(b - a, min(c - b, d - c)) >= d - a
+    [a, b, c, d, e, f, g] => {
+      9 * min(b - a, min(c - b, d - c)) >= d - a
+        and e - d == b - a
+        and f - e == c - b
+        and g - f == d - c
+    }
+    else => false
+  }
+}
 
 // Whether each share is its gap's share of the time, to within a hundredth more than one part.
 pub spec fn is_rhythm_of(tapped: Rhythm, times: [Int]) -> Bool {

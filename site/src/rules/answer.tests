@@ -110,6 +110,25 @@ test "tidying a phrase into any pattern nearby is never taken for a slip" {
   }
 }
 
+test "any pattern, played unevenly in answer to any phrase, has its own rhythm" (
+  choice: u16,
+  favorite: u8,
+  length: Length,
+  wobble: Wobble,
+  tenths: Tenths,
+) {
+  phrase = Phrase { rhythm: repertoire[choice % repertoire.size], length }
+  pattern = patterns.patterns[favorite % patterns.patterns.size]
+  gaps = wobbled(gaps_of(knock_times(pattern.rhythm, length)), wobble, tenths)
+  judged = Answer(phrase, taps_at(times_of(gaps)))
+  expect judged.alignment.pairs == one_for_one(phrase.knock_count())
+  expect is_plain_score(judged.score, judged.alignment.pairs, phrase.knocks(), times_of(gaps))
+  tapped = judged.tapped else panic("it has no rhythm")
+  for i, fraction in plain_fractions(gaps) {
+    expect F64(tapped.shares()[i]).is_near(840.0 * fraction, 1.01)
+  }
+}
+
 // What a player does about one knock. The extra tap comes 55 ms after the right one.
 type Reply = tap | drop | double
 
