@@ -23,11 +23,11 @@ and it has only been tried in Chromium.
 
 | Rule | Proved | Only tested |
 |-|-|-|
-| Each tap matches at most one knock, and matches keep their order. | All of it, for any taps. | That the matching is the best one, against a search of them all, and that dropped and extra taps are found. |
+| Each tap matches at most one knock, and matches keep their order. | All of it, for any taps. | That the search finds the best matching, against a list of them all, and that dropped and extra taps are found. |
 | Any taps can be judged. | Judging them always ends, and never panics. Nor does collecting them, or laying them out for the review. | Drawing the review. |
 | Playing the whole phrase faster or slower doesn't change its score. | Two answers whose times are in exact proportion get the same matches, score and arrow. The silence that ends an answer is longer than any of the phrase's gaps at half speed, and than any two in a row while there are too few taps. | That a true copy scores 100, which is tried for every phrase, and that the page waits for that silence. |
 | The score is the one that's described below. | It is, to the nearest point, for the matches that were found, once the taps have been scaled to the woodpecker's speed and rounded to milliseconds. No answer with a slip scores 100. | That it agrees with a plain model on uneven answers, with and without slips, and that the page shows it. |
-| Only answers with the right number of taps enter the map. | Recording any other answer leaves the map as it was. One whose taps and knocks all match adds one arrow, and keeps the rest. | That tidying a phrase into a nearby pattern is never taken for a slip. |
+| Only answers with the right number of taps enter the map. | Recording any other answer leaves the map as it was. One whose taps and knocks all match adds one arrow, and keeps the rest. They all match whenever the right number of taps play one rhythm, exactly alike in each round, with no gap under a ninth of it. | That they do for any pattern that's played unevenly, with each gap up to a fifth out. |
 | An arrow runs from what was heard to what was tapped. | It starts at the phrase's rhythm. At its end, each gap's share is within 1.01 parts in 840 of what was tapped. | Where it's drawn. |
 | The saved map changes only by recording an answer, or by erasing. | Only `record` and `erase` in saved_map.stet write to storage. Each write follows an arrow being added or a yes in a dialog, and `erase` is called only after a yes. | That what's written is the map with that arrow, or the empty map, and that it's written at all. |
 | New phrases probe the map's emptiest regions. | Given a map, the woodpecker always finds a phrase of the chosen length. Of all the rhythms that it knows, it picks one that's farthest from the start of any arrow. So it repeats none until all are on the map. | That the page gives it the saved map, that distances are as they look on the triangle, and that those rhythms cover the space between the patterns. |
@@ -55,9 +55,11 @@ pausing silences a phrase. It needs Python 3.10. Nobody has listened to the soun
   that they come to costs two points. A dropped or extra tap then costs its share of what's left.
   Only the stretch from the first match to the last is measured. Any two taps fit at some speed, so
   two matches earn nothing, and the share that's kept is (matches − 2) / (matches − 2 + slips).
-- **Two slips don't cancel out.** An answer with a dropped knock and an extra tap has the right
-  count, but its gaps aren't the phrase's gaps, so it stays off the map too. Seven badly timed
-  taps can be read that way, as when the last is about half its gap late.
+- **A steady answer has no slips,** however far it is from the phrase. That's one with the right
+  number of taps, in which no gap is under a tenth of a round, or over two thirds longer than it is
+  in the other round. Each of its taps matches its own knock.
+- **Otherwise two slips don't cancel out.** If an answer with the right count is better explained by
+  a dropped knock and an extra tap, its gaps aren't the phrase's gaps, so it stays off the map too.
 - **A phrase that misses the map is drummed again,** since its region is still the emptiest.
 - **Speed has practical limits.** Taps are timed to the millisecond, two within 50 ms count as one,
   an answer holds 20, and a silence ends it. Once there are enough taps, that's a little over twice

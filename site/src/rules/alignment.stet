@@ -68,6 +68,19 @@ pub fn align(knocks: [Int], taps: [Int]) -> Alignment {
   best
 }
 
+// Matches each tap with its own knock, however far apart they are.
+pub fn align_in_order(knocks: [Int], taps: [Int]) -> Alignment {
+  require 2 <= knocks.size == taps.size
+  proved require is_performance(knocks) and is_performance(taps)
+  claim never panics
+  claim result.placed.size == taps.size == result.pairs.size
+  claim every pair in result.pairs { pair.knock < knocks.size }
+  claim result.is_placing_of(knocks, taps)
+
+  pairs = List.filled_by(taps.size, i => Pair { knock: i, tap: i })
+  Alignment { pairs, placed: place(knocks, taps, pairs[0], pairs[pairs.size - 1]) }
+}
+
 fn possible_ends(knock_count: Size, tap_count: Size) -> List<(Pair, Pair)> {
   proved require 1 <= knock_count <= max_taps and 1 <= tap_count <= max_taps
   claim never panics
@@ -101,9 +114,7 @@ fn align_between(knocks: [Int], taps: [Int], first: Pair, last: Pair) -> Alignme
   claim every pair in result.pairs { pair.knock < knocks.size }
   claim result.is_placing_of(knocks, taps)
 
-  (start, origin) = (knocks[first.knock], taps[first.tap])
-  (heard_span, tapped_span) = (knocks[last.knock] - start, taps[last.tap] - origin)
-  placed = taps.map(tap => start + divide_rounded((tap - origin) * heard_span, tapped_span))
+  placed = place(knocks, taps, first, last)
   costs = remaining_costs(knocks[..last.knock], placed[..last.tap])
 
   var pairs: List<Pair> = [first]
@@ -127,6 +138,13 @@ fn align_between(knocks: [Int], taps: [Int], first: Pair, last: Pair) -> Alignme
 
   pairs.push(last)
   Alignment { pairs, placed }
+}
+
+// Each tap's time, at the speed that puts the taps of `first` and `last` on their knocks.
+fn place(knocks: [Int], taps: [Int], first: Pair, last: Pair) -> List<Int> {
+  (start, origin) = (knocks[first.knock], taps[first.tap])
+  (heard_span, tapped_span) = (knocks[last.knock] - start, taps[last.tap] - origin)
+  taps.map(tap => start + divide_rounded((tap - origin) * heard_span, tapped_span))
 }
 
 // Entry [k][t] is the least that it costs to line up knocks[k..] with taps[t..].

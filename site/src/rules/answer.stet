@@ -1,5 +1,5 @@
 // Judges a finished answer: how it lines up, what it scores, and what rhythm it had.
-import ./alignment { Alignment, align, farthest }
+import ./alignment { Alignment, align, align_in_order, farthest }
 import ./patterns { Pattern, is_right_credit, moved_toward }
 import ./phrase { Phrase }
 import ./rhythm { Rhythm, divide_rounded, whole }
@@ -71,11 +71,57 @@ pub fn Answer.new(phrase: Phrase, taps: Taps) -> Answer {
   claim if result.score == 100 { result.tapped is not none }
 
   (knocks, shape) = (phrase.knocks(), taps.shape())
-  lined_up = align(knocks, shape)
+  proof if plays_one_rhythm(taps.times) { one_rhythm_is_steady(taps) }
+  lined_up = if shape.size == knocks.size and is_steady(shape) {
+    align_in_order(knocks, shape)
+  } else {
+    align(knocks, shape)
+  }
+
   is_complete = shape.size == knocks.size == lined_up.pairs.size
   tapped: Rhythm? = if is_complete { rhythm_of(shape) } else { none }
+  prove if is_complete { shape[shape.size - 1] == shape_length }
   proof if tapped is some(found) { shape_keeps_rhythm(found, taps) }
   Answer { phrase, taps, alignment: lined_up, score: score_of(lined_up, knocks), tapped }
+}
+
+// Whether four or seven taps show no sign of a slip, whatever the phrase was. An extra tap tends to
+// leave a gap under a tenth of a round, and a slip puts the second round out of step with the
+// first.
+fn is_steady(times: [Int]) -> Bool {
+  proved require is_performance(times) and times.size is 4 | 7
+  claim never panics
+
+  gaps = List.filled_by(times.size - 1, i => times[i + 1] - times[i])
+  if gaps.size == 3 { return gaps.all(gap => 10 * gap >= times[3]) }
+  [0, 1, 2].all(i => {
+    (shorter, longer) = (min(gaps[i], gaps[i + 3]), max(gaps[i], gaps[i + 3]))
+    20 * shorter >= times[6] and 3 * longer <= 5 * shorter
+  })
+}
+
+// A shape's rounding is too fine to make one rhythm look unsteady.
+proof fn one_rhythm_is_steady(taps: Taps) {
+  require plays_one_rhythm(taps.times)
+  claim is_steady(taps.shape())
+
+  (times, shape, length) = (taps.times, taps.shape(), taps.length_ms())
+  prove every i in 1..times.size {
+    ((shape[i] - shape[i - 1]) * length - (times[i] - times[i - 1]) * shape_length).abs() < length
+  }
+
+  prove shape[shape.size - 1] == shape_length
+  if times.size == 4 {
+    prove every i in 1..4 { 9 * (times[i] - times[i - 1]) >= length }
+    prove every i in 1..4 { shape[i] - shape[i - 1] >= 100_000 }
+  } else {
+    prove every i in 1..7 { 18 * (times[i] - times[i - 1]) >= length }
+    prove every i in 1..7 { shape[i] - shape[i - 1] >= 50_000 }
+    prove every i in 1..4 { times[i] - times[i - 1] == times[i + 3] - times[i + 2] }
+    prove every i in 1..4 {
+      ((shape[i] - shape[i - 1]) - (shape[i + 3] - shape[i + 2])).abs() <= 1
+    }
+  }
 }
 
 // Playing the whole phrase faster or slower changes neither its score nor its place on the map.

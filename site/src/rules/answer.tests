@@ -1,8 +1,8 @@
 import ./alignment { Pair }
 import ./helpers { shares, taps_at }
 import ./model {
-  Tenths, Wobble, gaps_of, is_plain_score, one_for_one, plain_cost, plain_fractions, times_of,
-  wobbled,
+  Tenths, Wobble, could_be_meant, gaps_of, is_plain_score, one_for_one, plain_cost, plain_fractions,
+  times_of, wobbled,
 }
 import ./phrase { Length, knock_times, repertoire }
 
@@ -28,6 +28,10 @@ test "a slip costs its share of the score, and leaves the answer with no rhythm"
 test "two slips that cancel out in the count still leave it with no rhythm" {
   slipped = answer([0, 840, 1680, 2040, 2520, 2950, 3360], length: :twice)
   expect slipped.score == 67 and slipped.tapped is none
+}
+
+test "four taps can hide two slips too, if a gap is under a tenth of them" {
+  expect answer([0, 360, 840, 933]).tapped is none and answer([0, 360, 840, 934]).tapped is not none
 }
 
 test "one or two taps score nothing" {
@@ -74,24 +78,18 @@ test "an uneven answer has the plain score and rhythm" (
   knocks = phrase.knocks()
   times = times_of(wobbled(gaps_of(knocks), wobble, tenths))
   judged = Answer(phrase, taps_at(times))
-  (pairs, meant) = (judged.alignment.pairs, one_for_one(knocks.size))
-  expect is_plain_score(judged.score, pairs, knocks, times)
-
-  // Only seven taps can be so far out that slips explain them better.
-  expect pairs == meant
-    or (length == :twice
-      and plain_cost(pairs, knocks, times) <= plain_cost(meant, knocks, times) + 5.0)
-  expect (judged.tapped is not none) == (pairs == meant)
-  tapped = judged.tapped else return
+  expect judged.alignment.pairs == one_for_one(knocks.size)
+  expect is_plain_score(judged.score, judged.alignment.pairs, knocks, times)
+  tapped = judged.tapped else panic("it has no rhythm")
   for i, fraction in plain_fractions(gaps_of(times)) {
     expect F64(tapped.shares()[i]).is_near(840.0 * fraction, 1.01)
   }
 }
 
-test "the last of seven taps counts as two slips, once it's about half its gap late" {
+test "the last of seven taps counts as two slips, once it's over two thirds of its gap late" {
   phrase = Phrase { rhythm: shares(140, 200), length: :twice }
-  expect Answer(phrase, taps_at([0, 280, 680, 1680, 1960, 2360, 3810])).tapped is not none
-  late = Answer(phrase, taps_at([0, 280, 680, 1680, 1960, 2360, 3830]))
+  expect Answer(phrase, taps_at([0, 280, 680, 1680, 1960, 2360, 4026])).tapped is not none
+  late = Answer(phrase, taps_at([0, 280, 680, 1680, 1960, 2360, 4027]))
   expect (late.dropped_count(), late.extra_count(), late.score) == (1, 1, 67)
 }
 
@@ -155,8 +153,12 @@ test "an uneven answer with slips has the plain score" (
   expect is_plain_score(judged.score, pairs, knocks, times)
   expect judged.extra_count() - judged.dropped_count() == times.size - knocks.size
 
-  // The taps may fit the knocks better than they were meant to, but never worse.
+  // The taps may fit the knocks better than they were meant to. They fit worse only where two
+  // slips have left just what a player who meant another rhythm would have tapped.
   expect plain_cost(pairs, knocks, times) <= plain_cost(meant, knocks, times) + 5.0
+    or (times.size == knocks.size
+      and could_be_meant(gaps_of(times))
+      and pairs == one_for_one(times.size))
 }
 
 test "any taps at all can be judged" (choice: u16, length: Length, gaps: List<u16>) {

@@ -28,6 +28,20 @@ pub fn plain_fractions(gaps: [Int]) -> List<F64> {
   List.filled_by(3, i => F64(gaps.chunks(3).map(round => round[i]).sum()) / F64(gaps.sum()))
 }
 
+// Whether no gap is under a tenth of a round, or more than a quarter away from its average over the
+// rounds. The page measures in millionths, so each limit is eased by a little more than that.
+pub fn could_be_meant(gaps: [Int]) -> Bool {
+  round = F64(3 * gaps.sum()) / F64(gaps.size)
+  for i, gap in gaps {
+    average = plain_fractions(gaps)[i % 3] * round
+    if F64(gap) < 0.09999 * round or not F64(gap).is_near(average, 0.25001 * average) {
+      return false
+    }
+  }
+
+  true
+}
+
 // Whether a score is right for these matches. The page rounds the score, and before that it moves
 // each inner tap by up to half a millisecond, which changes the gaps on both sides of it.
 pub fn is_plain_score(score: Int, pairs: [Pair], knocks: [Int], taps: [Int]) -> Bool {

@@ -2,7 +2,6 @@ import test_tabs { BrowserTab, css, wait }
 import ../player {
   FakeSpeaker, answer_with, last_played, listen, open_page, progress, read_back, score, tap_gaps,
 }
-import ../rules/alignment { align }
 import ../rules/chart { Arrow }
 import ../rules/helpers { shares }
 import ../rules/model {
@@ -60,12 +59,11 @@ test "an uneven answer's score and arrow are shown" (
   tapped = wobbled(heard, wobble, tenths)
   answer_with(tab, tapped)
   shown = score(tab).to_int() else panic("there's no score")
-  pairs = align(times_of(heard), times_of(tapped)).pairs
+  pairs = one_for_one(heard.size + 1)
   expect is_plain_score(shown, pairs, times_of(heard), times_of(tapped))
 
   tab.click("Your map")
-  expect arrow_count(tab) == if pairs == one_for_one(heard.size + 1) { 1 } else { 0 }
-  if arrow_count(tab) == 0 { return }
+  expect arrow_count(tab) == 1
   path = tab.attribute(css(".shaft"), "d") else ""
   drawn = path.replace("M", "").replace("L", " ").words().list().filter_map(word => word.to_float())
 
