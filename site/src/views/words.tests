@@ -23,5 +23,8 @@ expect said([0, 360, 886, 1680]).starts_with("You drifted your own way.")
 expect said([0, 500]).starts_with("2 knocks dropped. This one stays off the map")
 expect said([0, 360, 840, 1300, 1680]).starts_with("1 extra tap.")
 
+expect said([0, 360, 840, 900])
+  == "1 knock dropped and 1 extra tap. That’s 4 taps, but they don’t all line up with the knocks, so this one stays off the map."
+
 expect in_percent(shares(280, 280)).replace("\u{a0}", "") == "33:33:33"
 expect speed(102) == "You kept the woodpecker’s speed." and speed(97).contains("97%")
