@@ -1,4 +1,5 @@
 import ../rules/helpers { shares, taps_at }
+import ../rules/model { times_of }
 import ../rules/phrase { Phrase }
 
 // The knocks fall at 0, 360, 840 and 1680.
@@ -25,6 +26,13 @@ expect said([0, 360, 840, 1300, 1680]).starts_with("1 extra tap.")
 
 expect said([0, 360, 840, 900])
   == "1 knock dropped and 1 extra tap. That’s 4 taps, but they don’t all line up with the knocks, so this one stays off the map."
+
+type Gaps = List<u8> where 2 <= it.size <= 4
+
+test "the review asks for one tap for each knock just when the count is wrong" (gaps: Gaps) {
+  times = times_of(gaps.map(gap => 50 + 4 * Int(gap)))
+  expect said(times).contains("one tap for each") == (times.size != 4)
+}
 
 expect in_percent(shares(280, 280)).replace("\u{a0}", "") == "33:33:33"
 expect speed(102) == "You kept the woodpecker’s speed." and speed(97).contains("97%")
