@@ -37,16 +37,21 @@ fn slip_verdict(answer: Answer) -> Verdict {
   }
 
   if extra > 0 { slips.push(extra.with_noun("extra tap", "extra taps")) }
+  count = answer.phrase.knock_count()
   Verdict {
     headline: slips.join(" and "),
-    detail: "This one stays off the map, which needs one tap for each of the {answer.phrase.knock_count()} knocks.",
+    detail: if answer.taps.count() == count {
+      "That’s {count} taps, but they don’t all line up with the knocks, so this one stays off the map."
+    } else {
+      "This one stays off the map, which needs one tap for each of the {count} knocks."
+    },
   }
 }
 
 pub fn summary(chart: Chart) -> Verdict {
   average = average_score(chart.arrows) else return Verdict {
     headline: "No arrows yet",
-    detail: "Each answer with one tap for every knock adds an arrow, from what you heard to what you tapped.",
+    detail: "Each answer whose taps all line up with the knocks adds an arrow, from what you heard to what you tapped.",
   }
 
   headline = match chart.leaders().map(favorite => favorite.family.title) {
