@@ -185,6 +185,13 @@ test "a late tap doesn't skip the review, but the space bar goes on after a mome
   expect tab.is_visible("Listen…")
 }
 
+test "drumming on past twenty taps doesn't skip the review" {
+  tab = open_page()
+  _ = listen(tab, "Start listening")
+  answer_with(tab, List.filled(31, 300))
+  expect tab.texts(css(".verdict h2")) == ["16 extra taps"]
+}
+
 test "a late press on the screen doesn't skip the review, even where its button has appeared" {
   tab = open_page()
   tap_gaps(tab, listen(tab, "Start listening"))
