@@ -192,6 +192,17 @@ test "drumming on past twenty taps doesn't skip the review" {
   expect tab.texts(css(".verdict h2")) == ["16 extra taps"]
 }
 
+test "only a silence ends an answer, whether or not its taps are kept" (gaps: [u8; 30]) {
+  tab = open_page()
+  tab.set_frame_rate(1)
+  _ = listen(tab, "Start listening")
+  tap_gaps(tab, gaps.map(gap => 5 * Int(gap)), key: "j")
+  wait(1280ms)
+  expect tab.is_visible("Your turn")
+  wait(9s)
+  expect tab.count(css(".score")) == 1
+}
+
 test "a late press on the screen doesn't skip the review, even where its button has appeared" {
   tab = open_page()
   tap_gaps(tab, listen(tab, "Start listening"))
