@@ -75,6 +75,9 @@ pub fn tap(time_stamp: F64) {
       var longer = copy so_far
       if longer.add((time_stamp - first_tap_at).round().to_int_clamped()) {
         accept(phrase, longer, first_tap_at)
+      } else {
+        // A tap that isn't kept still breaks the silence.
+        finish_after_silence(phrase, so_far)
       }
     }
     :listening(_, _) | :paused(_) | :review(_) => {}
