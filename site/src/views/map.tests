@@ -201,6 +201,14 @@ test "a pattern or any other spot can be heard" {
   }
 }
 
+test "pressing the end of a pattern's label plays that pattern" {
+  tab = open_map([])
+  tab.point_at(css(".triangle"), 361.0, 433.0)
+  tab.pointer_down()
+  tab.pointer_up()
+  expect read_back(tab, ".sample p") == ["The march, 1:1:1"]
+}
+
 test "the arrow keys walk over the map from its middle" {
   tab = open_map([])
   var visited = List<Text>()
