@@ -7,6 +7,7 @@ import ../rules/helpers { shares }
 import ../rules/model {
   Tenths, Wobble, is_plain_score, one_for_one, plain_fractions, times_of, wobbled,
 }
+import ../rules/patterns { patterns }
 import ../sound/speaker { Speaker }
 
 with test_tabs, Speaker = FakeSpeaker {}
@@ -207,6 +208,27 @@ test "pressing the end of a pattern's label plays that pattern" {
   tab.pointer_down()
   tab.pointer_up()
   expect read_back(tab, ".sample p") == ["The march, 1:1:1"]
+}
+
+test "both ends of every label play its pattern, even in the glow of another" {
+  set_time_limit(2m)
+  tab = open_map(List.filled(6, answers[3]))
+  (width, height) = each((1280, 800), (390, 800))
+  tab.resize(width, height)
+  for pattern in patterns {
+    label = css("[data-pattern='{pattern.label}'] text")
+    for across in [0.1, 0.9] {
+      (box, figure) = (tab.bounding_box(label), tab.bounding_box(css("figure")))
+      tab.point_at(
+        css("figure"),
+        box.x + across * box.width - figure.x,
+        box.y + 0.7 * box.height - figure.y,
+      )
+      tab.pointer_down()
+      tab.pointer_up()
+      expect read_back(tab, ".sample p") == ["The {pattern.family.title}, {pattern.label}"]
+    }
+  }
 }
 
 test "the arrow keys walk over the map from its middle" {
