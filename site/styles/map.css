@@ -24,6 +24,7 @@
 .landmark { fill: #a9b79f; }
 .landmark.pulling { fill: #ffd267; }
 .landmark .ring { fill: none; stroke: #ffd267; stroke-opacity: 0.6; }
+.landmark circle { pointer-events: none; }
 .landmark text { text-anchor: middle; paint-order: stroke; stroke: #17352f; stroke-width: 3; stroke-linejoin: round; }
 .landmark.pulling text { font-weight: 700; }
 

@@ -215,10 +215,10 @@ test "both ends of every label play its pattern, even in the glow of another" {
   tab = open_map(List.filled(6, answers[3]))
   (width, height) = each((1280, 800), (390, 800))
   tab.resize(width, height)
-  for pattern in patterns {
-    label = css("[data-pattern='{pattern.label}'] text")
+  (labels, figure) = (tab.bounding_boxes(css(".landmark text")), tab.bounding_box(css("figure")))
+  for i, pattern in patterns {
+    box = labels[i]
     for across in [0.1, 0.9] {
-      (box, figure) = (tab.bounding_box(label), tab.bounding_box(css("figure")))
       tab.point_at(
         css("figure"),
         box.x + across * box.width - figure.x,

@@ -66,7 +66,11 @@ pub view MapDrawing(arrows: List<Arrow>, latest: List<Arrow>, picked: Sample?, o
       <text class="corner" x={width - 14.0} y="634" text-anchor="end">"Long second gap"</text>
       <text class="corner" x={width / 2.0} y="18" text-anchor="middle">"Long third gap"</text>
       for pattern in patterns {
-        <Landmark pattern={pattern} pulls={@pulls.count(other => other == pattern)}/>
+        <Landmark
+          pattern={pattern}
+          pulls={@pulls.count(other => other == pattern)}
+          on.pick={on.pick(:pattern(pattern))}
+        />
       }
       for i, arrow in arrows key i {
         <ArrowMark
@@ -83,7 +87,7 @@ pub view MapDrawing(arrows: List<Arrow>, latest: List<Arrow>, picked: Sample?, o
   </div>
 }
 
-view Landmark(pattern: Pattern, pulls: Int) {
+view Landmark(pattern: Pattern, pulls: Int, on.pick) {
   live rings = min(pulls, max_rings)
 
   <g
@@ -97,7 +101,17 @@ view Landmark(pattern: Pattern, pulls: Int) {
     }
     for ring in 0..@rings { <circle class="ring" r={11 + 5 * ring}/> }
     <path d="M0 -6L6 0L0 6L-6 0Z"/>
-    <text y="21">{pattern.label}</text>
+    // The label reaches farther than a press would snap.
+    <text
+      role="presentation"
+      y="21"
+      on.click={
+        event.stop_propagation()
+        on.pick()
+      }
+    >
+      {pattern.label}
+    </text>
   </g>
 }
 
