@@ -243,6 +243,15 @@ test "the arrow keys walk over the map from its middle" {
     == ["This spot, 31:32:37", "The aksak, 2:2:3", "This spot, 27:27:47", "The gallop, 1:1:2"]
 }
 
+test "a shortcut with an arrow key is left to the browser, and doesn't walk over the map" {
+  tab = open_map([])
+  (held, key) = (each("alt", "ctrl", "meta"), each("up", "down", "left", "right"))
+  tab.press_in(css(".triangle"), "{held}+{key}")
+  expect tab.count(css(".cursor")) == 0
+  tab.press_in(css(".triangle"), key)
+  expect tab.count(css(".cursor")) == 1
+}
+
 test "the table lists the newest answer first, and plays the right one once it's sorted" {
   tab = open_map(answers)
   expect read_back(tab, "tbody tr")[..3] == [
