@@ -1,11 +1,12 @@
 // Which keys and presses are taps.
 import ./game
 
+pub fn is_shortcut(event: KeyEvent) -> Bool { event.ctrl or event.alt or event.meta }
+
 // Any key is a tap, apart from those that someone needs for getting around the browser.
 fn is_tap(event: KeyEvent) -> Bool {
   is_function_key = event.key.strip_prefix("F")?.to_int() is not none
-  is_shortcut = event.ctrl or event.alt or event.meta
-  not (is_function_key or is_shortcut or event.key is "Tab" | "Shift" | "Escape")
+  not (is_function_key or is_shortcut(event) or event.key is "Tab" | "Shift" | "Escape")
 }
 
 pub fn press_key(event: KeyEvent) {

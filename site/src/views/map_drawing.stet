@@ -1,4 +1,5 @@
 // Draws the triangle, with the familiar patterns and an arrow for each answer.
+import ../keys { is_shortcut }
 import ../rules/chart { Arrow }
 import ../rules/patterns { Family, Pattern, patterns }
 import ./sample { Sample }
@@ -41,6 +42,7 @@ pub view MapDrawing(arrows: List<Arrow>, latest: List<Arrow>, picked: Sample?, o
   }
 
   fn walk(event: KeyEvent) {
+    if is_shortcut(event) { return }
     (across, down) = step_for(event.key) else return
     event.prevent_default()
     from = @cursor else point_of(Family.march.usual().rhythm)
