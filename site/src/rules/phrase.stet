@@ -71,6 +71,11 @@ pub fn knock_times(rhythm: Rhythm, length: Length) -> List<Int> {
 pub fn Phrase.knocks(self) -> List<Int> {
   claim result.size == @knock_count() and is_performance(result)
 
+  // What's drummed is the rhythm that the answer's arrow will start from.
+  claim every i in 1..result.size {
+    result[i] - result[i - 1] == 2 * @rhythm.shares()[(i - 1) % 3]
+  }
+
   knock_times(@rhythm, @length)
 }
 
