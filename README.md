@@ -66,7 +66,8 @@ pausing silences a phrase. It needs Python 3.10. Nobody has listened to the soun
   the phrase's longest gap, or more for a slow player. Any phrase can be copied at from 40% to 500%
   of its speed. Below 50%, an answer with a slip may be judged before it's over.
 - **A pull** is an answer that ends near a pattern, having come at least a third of the way to it.
-  Unsteady tapping can do that by chance, so the map is a toy and not a measurement.
+  Unsteady tapping can do that by chance, most often for the staircase, so the map is a toy and not
+  a measurement.
 - **The triangle** leaves out rhythms with a gap under a tenth of the phrase. An arrow toward one is
   dashed, and stops at the edge.
 - **Leaving in the middle of a turn** pauses it, and throws the unfinished answer away. A reload

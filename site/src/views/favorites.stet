@@ -31,6 +31,6 @@ pub view Favorites(chart: Chart, on.pick: Pattern) {
     }
   </ol>
   <p class="hint">
-    "Each pattern counts its gaps in any order. A few pulls can be chance, so trust a favorite that lasts for several sessions."
+    "Each pattern counts its gaps in any order. Unsteady taps cause some pulls by chance, and the staircase gets the most of those, since it has six orders."
   </p>
 }
