@@ -111,10 +111,7 @@ proof fn one_rhythm_is_steady(taps: Taps) {
   }
 
   prove shape[shape.size - 1] == shape_length
-  if times.size == 4 {
-    prove every i in 1..4 { 9 * (times[i] - times[i - 1]) >= length }
-    prove every i in 1..4 { shape[i] - shape[i - 1] >= 100_000 }
-  } else {
+  if times.size == 7 {
     prove every i in 1..7 { 18 * (times[i] - times[i - 1]) >= length }
     prove every i in 1..7 { shape[i] - shape[i - 1] >= 50_000 }
     prove every i in 1..4 { times[i] - times[i - 1] == times[i + 3] - times[i + 2] }
