@@ -10,14 +10,34 @@ and it has only been tried in Chromium.
     stet run --watch    # serves it at http://127.0.0.1:8080
     stet release        # writes the site to site/dist
 
+## Questions for the owner
+
+1. **Should a favorite have to beat chance?** The family with the most pulls is named, even with
+   one, and the staircase's six orders catch the most stray answers. Take a player with no favorite,
+   whose gaps are each up to 12% out. In a simulation, 44 of 100 were given one after a session, and
+   51 were given the staircase after ten. The alternative is to name only a lead that chance can't
+   explain, so that many first sessions would name nothing.
+2. **Should the right number of taps always be enough for the map?** An unsteady answer can still be
+   read as a drop and an extra tap, as when one of seven taps comes after a long hesitation. If the
+   count alone decided, answers that really had both slips would all add false arrows.
+3. **Should leaving keep an answer that already has enough taps?** Pausing, opening the map or
+   changing windows in the second or two before the review throws it away. It could be judged then,
+   but Escape would no longer cancel a bad answer.
+4. **Should the map outlast a crash?** A browser that's killed can lose its last minute of arrows.
+   Stet's `:unsent` storage wouldn't, but the maps that people have would need moving there.
+5. **Are 22 patterns enough?** An exact 1:1:4 or 1:3:3 is told that no pattern pulled it in, and no
+   phrase probes the triangle's corners, which lie beyond the patterns. Adding some would change
+   the phrases, and the favorites on saved maps.
+
 ## How to play
 
 1. Press **Start listening**. A phrase has three gaps, drummed once (4 knocks) or twice over (7).
 2. Tap it back on any key, or with a mouse or a finger, and then wait a moment. Escape pauses. Tab,
    Shift, the function keys and shortcuts are left to the browser.
 3. The two performances play from their trees, in turn and then together.
-4. On **Your map**, press an arrow, a pattern or any spot to hear it. The map is kept in your
-   browser, and grows from one session to the next until you erase it.
+4. On **Your map**, press an arrow, a pattern or any spot to hear it. The arrow keys walk over the
+   triangle, and the table plays each arrow. The map is kept in your browser, and grows from one
+   session to the next until you erase it.
 
 ## The rules that it keeps
 
@@ -28,7 +48,7 @@ and it has only been tried in Chromium.
 | Playing the whole phrase faster or slower doesn't change its score. | Two answers whose times are in exact proportion get the same matches, score and arrow. The silence that ends an answer is longer than any of the phrase's gaps at half speed, and than any two in a row while there are too few taps. | That a true copy scores 100, which is tried for every phrase, and that the page waits for that silence. |
 | The score is the one that's described below. | It is, to the nearest point, for the matches that were found, once the taps have been scaled to the woodpecker's speed and rounded to milliseconds. No answer with a slip scores 100. | That it agrees with a plain model on uneven answers, with and without slips, and that the page shows it. |
 | Only answers with the right number of taps enter the map. | Recording any other answer leaves the map as it was. One whose taps and knocks all match adds one arrow, and keeps the rest. They all match whenever the right number of taps play one rhythm, exactly alike in each round, with no gap under a ninth of it. | That they do for any pattern that's played unevenly, with each gap up to a fifth out. |
-| An arrow runs from what was heard to what was tapped. | It starts at the phrase's rhythm. At its end, each gap's share is within 1.01 parts in 840 of what was tapped. | Where it's drawn. |
+| An arrow runs from what was heard to what was tapped. | It starts at the phrase's rhythm, which is the one that its knocks are timed by. At its end, each gap's share is within 1.01 parts in 840 of what was tapped. | Where it's drawn. |
 | The saved map changes only by recording an answer, or by erasing. | Only `record` and `erase` in saved_map.stet write to storage. Each write follows an arrow being added or a yes in a dialog, and `erase` is called only after a yes. | That what's written is the map with that arrow, or the empty map, and that it's written at all. |
 | New phrases probe the map's emptiest regions. | Given a map, the woodpecker always finds a phrase of the chosen length. Of all the rhythms that it knows, it picks one that's farthest from the start of any arrow. So it repeats none until all are on the map. | That the page gives it the saved map, that distances are as they look on the triangle, and that those rhythms cover the space between the patterns. |
 | Phrases fall between familiar proportions. | None of the woodpecker's rhythms is close to any of the 22 patterns. | The list of patterns. |
