@@ -117,8 +117,21 @@ proof fn one_rhythm_is_steady(taps: Taps) {
     prove every i in 1..4 { times[i] - times[i - 1] == times[i + 3] - times[i + 2] }
     prove every i in 1..4 {
       ((shape[i] - shape[i - 1]) - (shape[i + 3] - shape[i + 2])).abs() <= 1
+    } by {
+      roundings_agree(
+        shape[i] - shape[i - 1],
+        shape[i + 3] - shape[i + 2],
+        (times[i] - times[i - 1]) * shape_length,
+        length,
+      )
     }
   }
+}
+
+// Two roundings of the same fraction differ by at most 1.
+proof fn roundings_agree(one: Int, other: Int, amount: Int, divisor: Int) {
+  require (one * divisor - amount).abs() < divisor and (other * divisor - amount).abs() < divisor
+  claim (one - other).abs() <= 1
 }
 
 // Playing the whole phrase faster or slower changes neither its score nor its place on the map.
