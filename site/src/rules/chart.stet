@@ -1,7 +1,7 @@
 // What's on the map: an arrow for each complete answer, and the favorites that they add up to.
 import json { Json }
 import ./answer { Answer, Score, is_rhythm_of }
-import ./patterns { Family, Pattern, is_right_credit, moved_toward }
+import ./patterns { Family, Pattern, is_pointing_at, is_right_credit, moved_toward }
 import ./phrase { Length, Phrase, repertoire, room_around }
 import ./rhythm { Rhythm }
 
@@ -71,6 +71,10 @@ spec fn Chart.pulls_by(self, family: Family) -> Int {
   @arrows.count(arrow => arrow.pull()?.family == family)
 }
 
+spec fn Chart.pointing_at(self, family: Family) -> Int {
+  @arrows.count(arrow => is_pointing_at(family, arrow.heard, arrow.tapped))
+}
+
 // Every family, with the strongest first.
 pub fn Chart.favorites(self) -> List<Favorite> {
   claim is_permutation(result.map(favorite => favorite.family), Family.all)
@@ -103,6 +107,16 @@ pub fn Chart.leaders(self) -> List<Favorite> {
     result.any(leader => leader.family == family)
       == (@pulls_by(family) > 0 and every other: Family { @pulls_by(other) <= @pulls_by(family) })
   }
+
+  // A family leads just when 3 plus three tenths of the arrows point at it, and none has more.
+  claim every family: Family {
+    result.any(leader => leader.family == family)
+      == (10 * @pointing_at(family) >= 30 + 3 * @arrows.size
+        and every other: Family { @pointing_at(other) <= @pointing_at(family) })
+  }
+
+  // Nobody is given a favorite on the strength of a few answers.
+  claim if @arrows.size < 5 { result.is_empty() }
 
   ranked = @favorites()
   prove every i in 0..ranked.size { ranked[i].pulls <= ranked[0].pulls }

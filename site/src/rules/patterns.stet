@@ -70,3 +70,30 @@ pub fn pull(heard: Rhythm, tapped: Rhythm) -> Pattern? {
   after = tapped.squared_distance(pattern.rhythm)
   if before > 0 and after <= square(reach) and 9 * after <= 4 * before { pattern } else { none }
 }
+
+// Whether an arrow heads within 30 degrees of an order that's the family's nearest to what was
+// heard, and ends closer to that order than it began.
+pub spec fn is_pointing_at(family: Family, heard: Rhythm, tapped: Rhythm) -> Bool {
+  any order in patterns {
+    order.family == family
+      and is_nearest_order(order, heard)
+      and is_within_30_degrees(heard, tapped, order.rhythm)
+      and moved_toward(order, heard, tapped)
+  }
+}
+
+spec fn is_nearest_order(order: Pattern, heard: Rhythm) -> Bool {
+  every other in patterns {
+    if other.family == order.family {
+      heard.squared_distance(order.rhythm) <= heard.squared_distance(other.rhythm)
+    }
+  }
+}
+
+// The square of the cosine of 30 degrees is three quarters.
+spec fn is_within_30_degrees(corner: Rhythm, one: Rhythm, other: Rhythm) -> Bool {
+  dot = (one.first - corner.first) * (other.first - corner.first)
+    + (one.second - corner.second) * (other.second - corner.second)
+    + (one.third - corner.third) * (other.third - corner.third)
+  dot > 0 and 4 * dot * dot >= 3 * corner.squared_distance(one) * corner.squared_distance(other)
+}
