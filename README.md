@@ -12,20 +12,15 @@ and it has only been tried in Chromium.
 
 ## Questions for the owner
 
-1. **Should a favorite have to beat chance?** The family with the most pulls is named, even with
-   one, and the staircase's six orders catch the most stray answers. Take a player with no favorite,
-   whose gaps are each up to 12% out. In a simulation, 44 of 100 were given one after a session, and
-   51 were given the staircase after ten. The alternative is to name only a lead that chance can't
-   explain, so that many first sessions would name nothing.
-2. **Should the right number of taps always be enough for the map?** An unsteady answer can still be
+1. **Should the right number of taps always be enough for the map?** An unsteady answer can still be
    read as a drop and an extra tap, as when one of seven taps comes after a long hesitation. If the
    count alone decided, answers that really had both slips would all add false arrows.
-3. **Should leaving keep an answer that already has enough taps?** Pausing, opening the map or
+2. **Should leaving keep an answer that already has enough taps?** Pausing, opening the map or
    changing windows in the second or two before the review throws it away. It could be judged then,
    but Escape would no longer cancel a bad answer.
-4. **Should the map outlast a crash?** A browser that's killed can lose its last minute of arrows.
+3. **Should the map outlast a crash?** A browser that's killed can lose its last minute of arrows.
    Stet's `:unsent` storage wouldn't, but the maps that people have would need moving there.
-5. **Are 22 patterns enough?** An exact 1:1:4 or 1:3:3 is told that no pattern pulled it in, and no
+4. **Are 22 patterns enough?** An exact 1:1:4 or 1:3:3 is told that no pattern pulled it in, and no
    phrase probes the triangle's corners, which lie beyond the patterns. Adding some would change
    the phrases, and the favorites on saved maps.
 
@@ -52,7 +47,9 @@ and it has only been tried in Chromium.
 | The saved map changes only by recording an answer, or by erasing. | Only `record` and `erase` in saved_map.stet write to storage. Each write follows an arrow being added or a yes in a dialog, and `erase` is called only after a yes. | That what's written is the map with that arrow, or the empty map, and that it's written at all. |
 | New phrases probe the map's emptiest regions. | Given a map, the woodpecker always finds a phrase of the chosen length. Of all the rhythms that it knows, it picks one that's farthest from the start of any arrow. So it repeats none until all are on the map. | That the page gives it the saved map, that distances are as they look on the triangle, and that those rhythms cover the space between the patterns. |
 | Phrases fall between familiar proportions. | None of the woodpecker's rhythms is close to any of the 22 patterns. | The list of patterns. |
-| A pattern gets credit only for answers that moved toward it. | That, and that the nearest pattern gets it whenever there's a pull, both for an answer under review and for an arrow. The favorites' counts, order and leaders are right, and so is the average score. | The formula for distance, and the words, rings and bars that show all this. |
+| A pattern gets credit only for answers that moved toward it. | That, and that the nearest pattern gets it whenever there's a pull, both for an answer under review and for an arrow. The count of answers that were tidied is right, and so is the average score. | The formula for distance, and the words and rings that show all this. |
+| An arrow never counts for a family unless it ends closer to one of its orders. | That, and that it counts just when it points at the family, as described below. | That the angles and distances are those on the triangle. |
+| A family is named as the favorite only if enough arrows point at it, and no family has more. | The counts, their order and the count that's needed are right. The leaders are just the families that have enough and the most, so a map with under five arrows has none. | That the headline names those leaders, and none if there are three or more, and that the list shows the counts. |
 
 **Where the proofs stop.** They're about the functions in site/src/rules and timeline.stet, apart from
 the claims on saving in app.stet, which cover every handler and task. Where the table doesn't rule
@@ -85,9 +82,18 @@ pausing silences a phrase. It needs Python 3.10. Nobody has listened to the soun
   an answer holds 20, and a silence ends it. Once there are enough taps, that's a little over twice
   the phrase's longest gap, or more for a slow player. Any phrase can be copied at from 40% to 500%
   of its speed. Below 50%, an answer with a slip may be judged before it's over.
-- **A pull** is an answer that ends near a pattern, having come at least a third of the way to it.
-  Unsteady tapping can do that by chance, most often for the staircase, so the map is a toy and not
-  a measurement.
+- **Where an answer landed.** A pattern has pulled an answer in if it ends near that pattern, having
+  come at least a third of the way. The review, the rings, the table and the sentence "You tidied…"
+  show that. Unsteady tapping can do it by chance, so it doesn't decide the favorite.
+- **Where an arrow points.** A family is a proportion with its gaps in any order. An arrow points at
+  it if it heads within 30 degrees of the order that's nearest to what was heard, and ends closer to
+  that order than it began. Exactly 30 counts, and so does any order that ties for nearest. It's
+  measured on the triangle, to what was really tapped, even beyond the edge. An arrow counts once
+  for each family that it points at, and an exact copy points at none.
+- **A favorite** has the highest count, which must be at least 3 plus three tenths of all the map's
+  arrows: 6 of 10, or 9 of 20. One or two favorites are named, and any other map with arrows has
+  "No clear favorite yet". Chance still names a favorite in a few sessions out of 100, and families
+  that lie in the same direction can be mixed up.
 - **The triangle** leaves out rhythms with a gap under a tenth of the phrase. An arrow toward one is
   dashed, and stops at the edge.
 - **Leaving in the middle of a turn** pauses it, and throws the unfinished answer away. A reload

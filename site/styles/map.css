@@ -63,6 +63,8 @@
 
 .summary p { margin-top: 0.5rem; font-size: 1rem; }
 
+.findings h3 { margin: 0 0 -0.75rem; font: 600 1.05rem var(--font-heading); }
+
 .favorites { margin: 0 -0.5rem; padding: 0; list-style: none; }
 .favorites li { margin: 0; }
 

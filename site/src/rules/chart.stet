@@ -1,7 +1,7 @@
 // What's on the map: an arrow for each complete answer, and the favorites that they add up to.
 import json { Json }
 import ./answer { Answer, Score, is_rhythm_of }
-import ./patterns { Family, Pattern, is_pointing_at, is_right_credit, moved_toward }
+import ./patterns { Family, Pattern, is_pointing_at, is_right_credit, moved_toward, points_at }
 import ./phrase { Length, Phrase, repertoire, room_around }
 import ./rhythm { Rhythm }
 
@@ -64,51 +64,37 @@ pub fn Chart.next_phrase(self, length: Length, luck: Size) -> Phrase {
   phrase.probe(@arrows.map(arrow => arrow.heard), length, luck)
 }
 
-// How many answers a family of patterns has pulled in.
-pub data Favorite { key family: Family, pulls: Int }
-
-spec fn Chart.pulls_by(self, family: Family) -> Int {
-  @arrows.count(arrow => arrow.pull()?.family == family)
-}
+// How many of the map's arrows point at a family of patterns.
+pub data Favorite { key family: Family, count: Int }
 
 spec fn Chart.pointing_at(self, family: Family) -> Int {
   @arrows.count(arrow => is_pointing_at(family, arrow.heard, arrow.tapped))
 }
 
-// Every family, with the strongest first.
+// Every family, with the highest count first.
 pub fn Chart.favorites(self) -> List<Favorite> {
   claim is_permutation(result.map(favorite => favorite.family), Family.all)
-  claim every favorite in result { favorite.pulls == @pulls_by(favorite.family) }
-  claim every i in 1..result.size { result[i - 1].pulls >= result[i].pulls }
-
-  pulled = @arrows.filter_map(arrow => arrow.pull())
-  prove every family: Family {
-    pulled.count(pattern => pattern.family == family) == @pulls_by(family)
-  } by {
-    pulls_are_counted(@arrows, family)
-  }
+  claim every favorite in result { favorite.count == @pointing_at(favorite.family) }
+  claim every i in 1..result.size { result[i - 1].count >= result[i].count }
 
   Family.all
-    .map(family => Favorite { family, pulls: pulled.count(pattern => pattern.family == family) })
-    .sorted_by(favorite => -favorite.pulls)
+    .map(family => Favorite {
+      family,
+      count: @arrows.count(arrow => points_at(family, arrow.heard, arrow.tapped)),
+    })
+    .sorted_by(favorite => -favorite.count)
 }
 
-proof fn pulls_are_counted(arrows: [Arrow], family: Family) {
-  claim arrows.filter_map(arrow => arrow.pull()).count(pattern => pattern.family == family)
-    == arrows.count(arrow => arrow.pull()?.family == family)
+// The least count that's 3 plus three tenths of the arrows, which chance seldom reaches.
+pub fn Chart.needed_count(self) -> Int {
+  claim 10 * (result - 1) < 30 + 3 * @arrows.size <= 10 * result
 
-  if arrows.size > 0 { pulls_are_counted(arrows[..arrows.size - 1], family) }
+  3 + (3 * @arrows.size).ceil_div(10)
 }
 
-// The families that tie for the most pulls. There are none until something has been pulled in.
+// The families that tie for the highest count. There are none if that count falls short.
 pub fn Chart.leaders(self) -> List<Favorite> {
   claim never panics
-  claim every family: Family {
-    result.any(leader => leader.family == family)
-      == (@pulls_by(family) > 0 and every other: Family { @pulls_by(other) <= @pulls_by(family) })
-  }
-
-  // A family leads just when 3 plus three tenths of the arrows point at it, and none has more.
   claim every family: Family {
     result.any(leader => leader.family == family)
       == (10 * @pointing_at(family) >= 30 + 3 * @arrows.size
@@ -118,10 +104,17 @@ pub fn Chart.leaders(self) -> List<Favorite> {
   // Nobody is given a favorite on the strength of a few answers.
   claim if @arrows.size < 5 { result.is_empty() }
 
-  ranked = @favorites()
-  prove every i in 0..ranked.size { ranked[i].pulls <= ranked[0].pulls }
-  prove every family: Family { ranked.has(Favorite { family, pulls: @pulls_by(family) }) }
-  ranked.filter(favorite => favorite.pulls > 0 and favorite.pulls == ranked[0].pulls)
+  (ranked, needed) = (@favorites(), @needed_count())
+  prove every i in 0..ranked.size { ranked[i].count <= ranked[0].count }
+  prove every family: Family { ranked.has(Favorite { family, count: @pointing_at(family) }) }
+  ranked.filter(favorite => favorite.count >= needed and favorite.count == ranked[0].count)
+}
+
+// How many answers were pulled in by a pattern, wherever their arrows point.
+pub fn Chart.tidied_count(self) -> Int {
+  claim result == @arrows.count(arrow => not is_right_credit(none, arrow.heard, arrow.tapped))
+
+  @arrows.count(arrow => arrow.pull() is not none)
 }
 
 pub fn average_score(arrows: [Arrow]) -> Int? {

@@ -5,7 +5,7 @@ fn answer(heard: Rhythm, times: [Int]) -> Answer {
 }
 
 fn ranking(favorites: [Favorite]) -> Text {
-  favorites.map(favorite => "{favorite.family.title} {favorite.pulls}").join(", ")
+  favorites.map(favorite => "{favorite.family.title} {favorite.count}").join(", ")
 }
 
 test "only an answer with four taps for four knocks enters the map" {
@@ -16,17 +16,17 @@ test "only an answer with four taps for four knocks enters the map" {
   expect chart.arrows == [Arrow { heard: shares(180, 240), tapped: shares(210, 210), score: 86 }]
 }
 
-test "favorites count a family's patterns together, and leave out a true copy" {
+test "favorites count a family's orders together, and leave out a true copy" {
   var chart = Chart()
   expect chart.leaders().is_empty()
-  _ = chart.record(answer(shares(250, 300), [0, 500, 1000, 1500]))
+  _ = chart.record(answer(shares(320, 260), [0, 500, 1000, 1500]))
   _ = chart.record(answer(shares(180, 240), [0, 400, 800, 1600]))
   _ = chart.record(answer(shares(180, 240), [0, 360, 840, 1680]))
-  expect ranking(chart.leaders()) == "march 1, gallop 1"
+  expect ranking(chart.favorites()[..3]) == "march 1, gallop 1, skip 0"
 
   _ = chart.record(answer(shares(420, 180), [0, 800, 1200, 1600]))
   expect ranking(chart.favorites()[..3]) == "gallop 2, march 1, skip 0"
-  expect ranking(chart.leaders()) == "gallop 2"
+  expect chart.leaders().is_empty() and chart.tidied_count() == 3
 }
 
 test "the next phrase keeps away from what was heard, and not from what was tapped" {

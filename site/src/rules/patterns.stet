@@ -1,4 +1,5 @@
-// The familiar musical proportions, and what it means for one of them to pull an answer in.
+// The familiar musical proportions. One of them pulls an answer in if that's where it lands, and an
+// arrow points at those that lie ahead of it, however far it gets.
 import ./rhythm { Rhythm, square }
 
 // A family is a proportion with its gaps in any order.
@@ -92,8 +93,42 @@ spec fn is_nearest_order(order: Pattern, heard: Rhythm) -> Bool {
 
 // The square of the cosine of 30 degrees is three quarters.
 spec fn is_within_30_degrees(corner: Rhythm, one: Rhythm, other: Rhythm) -> Bool {
-  dot = (one.first - corner.first) * (other.first - corner.first)
+  dot = dot_product(corner, one, other)
+  dot > 0 and 4 * dot * dot >= 3 * corner.squared_distance(one) * corner.squared_distance(other)
+}
+
+spec fn dot_product(corner: Rhythm, one: Rhythm, other: Rhythm) -> Int {
+  (one.first - corner.first) * (other.first - corner.first)
     + (one.second - corner.second) * (other.second - corner.second)
     + (one.third - corner.third) * (other.third - corner.third)
-  dot > 0 and 4 * dot * dot >= 3 * corner.squared_distance(one) * corner.squared_distance(other)
+}
+
+pub fn points_at(family: Family, heard: Rhythm, tapped: Rhythm) -> Bool {
+  claim result == is_pointing_at(family, heard, tapped)
+
+  // An arrow never counts for a family unless it ends closer to one of its orders.
+  claim if result {
+    any order in patterns {
+      order.family == family and moved_toward(order, heard, tapped)
+    }
+  }
+
+  patterns.any(order => {
+    if order.family != family or not heads_for(order, heard, tapped) { return false }
+    distance = heard.squared_distance(order.rhythm)
+    not patterns.any(
+      other => other.family == family and heard.squared_distance(other.rhythm) < distance
+    )
+  })
+}
+
+// The law of cosines gives the angle from the three distances, with no rounding.
+fn heads_for(order: Pattern, heard: Rhythm, tapped: Rhythm) -> Bool {
+  claim result
+    == (is_within_30_degrees(heard, tapped, order.rhythm) and moved_toward(order, heard, tapped))
+
+  length = heard.squared_distance(tapped)
+  (before, after) = (heard.squared_distance(order.rhythm), tapped.squared_distance(order.rhythm))
+  prove length + before - after == 2 * dot_product(heard, tapped, order.rhythm)
+  after < before and square(length + before - after) >= 3 * length * before
 }

@@ -7,30 +7,32 @@ import ./words
 pub view Favorites(chart: Chart, on.pick: Pattern) {
   live summary = words.summary(chart)
   live ranked = chart.favorites()
-  live most = max(@ranked[0].pulls, 1)
+  live most = max(@ranked[0].count, 1)
 
   <div class="summary">
     <h2>{@summary.headline}</h2>
+    if not chart.arrows.is_empty() { <p class="evidence">{words.evidence(chart)}</p> }
     <p>{@summary.detail}</p>
   </div>
-  <ol class="favorites" aria-label="Patterns, and the answers that each pulled in">
+  <h3 id="counts">"Arrows that point at each pattern"</h3>
+  <ol class="favorites" aria-labelledby="counts">
     for favorite in @ranked {
       pattern = favorite.family.usual()
-      <li class.unused={favorite.pulls == 0}>
+      <li class.unused={favorite.count == 0}>
         <button
           class="plain"
-          aria-label="Hear the {favorite.family.title}, with {favorite.pulls.with_noun("pull", "pulls")}"
+          aria-label="Hear the {favorite.family.title}, with {favorite.count.with_noun("arrow", "arrows")} pointing at it"
           on.click={on.pick(pattern)}
         >
           <span class="title">{favorite.family.title}" "<small>{pattern.label}</small></span>
           <Strip rhythm={pattern.rhythm}/>
-          <span class="bar"><span style.width="{100 * favorite.pulls / @most}%"></span></span>
-          <span class="number">{favorite.pulls}</span>
+          <span class="bar"><span style.width="{100 * favorite.count / @most}%"></span></span>
+          <span class="number">{favorite.count}</span>
         </button>
       </li>
     }
   </ol>
   <p class="hint">
-    "Each pattern counts its gaps in any order. Unsteady taps cause some pulls by chance, and the staircase gets the most of those, since it has six orders."
+    "An arrow points at a pattern if it heads that way and ends closer, wherever it lands. It can point at several, and a pattern’s gaps can be in any order."
   </p>
 }

@@ -1,24 +1,93 @@
-import test_tabs
-import ../player { FakeSpeaker, open_page, read_back }
+import test_tabs { BrowserTab, css }
+import ../player { FakeSpeaker, answer_with, listen, open_page, open_page_to_hear, read_back }
 import ../rules/chart { Arrow }
 import ../rules/helpers { shares }
 import ../sound/speaker { Speaker }
 
 with test_tabs, Speaker = FakeSpeaker {}
 
-fn headline(arrows: List<Arrow>) -> Text {
-  tab = open_page(arrows: arrows)
+// This points at the march.
+const even = Arrow { heard: shares(320, 260), tapped: shares(280, 280), score: 81 }
+
+// This points at the gallop and the flourish.
+const galloped = Arrow { heard: shares(390, 220), tapped: shares(420, 210), score: 86 }
+
+// This overshoots the gallop, and points at the flourish alone.
+const overshot = Arrow { heard: shares(390, 220), tapped: shares(470, 180), score: 62 }
+
+// This lands near the aksak, and points at it, the march and the tresillo.
+const halfway = Arrow { heard: shares(460, 190), tapped: shares(370, 235), score: 57 }
+
+const copied = Arrow { heard: shares(320, 260), tapped: shares(320, 260), score: 100 }
+
+fn open_map(groups: [(Size, Arrow)]) -> BrowserTab {
+  tab = open_page(arrows: groups.flat_map(((count, arrow)) => List.filled(count, arrow)))
   tab.click("Your map")
-  read_back(tab, ".summary h2").join("")
+  tab
 }
 
+fn headline(tab: BrowserTab) -> Text { read_back(tab, ".summary h2").join("") }
+fn evidence(tab: BrowserTab) -> Text { read_back(tab, ".evidence").join("") }
+
 test "one even answer doesn't make the march a favorite" {
-  even = Arrow { heard: shares(320, 260), tapped: shares(280, 280), score: 81 }
-  expect headline([even]) == "No clear favorite yet"
+  tab = open_map([(1, even)])
+  expect headline(tab) == "No clear favorite yet"
+  expect evidence(tab) == "A favorite needs 4 arrows pointing at it. The highest count is 1."
+  expect read_back(tab, ".favorites .number") == ["1", "0", "0", "0", "0", "0", "0"]
+  expect tab.is_visible("Hear the march, with 1 arrow pointing at it")
+}
+
+test "an even answer is still reviewed as tidied toward the march" {
+  tab = open_page_to_hear(even.heard)
+  expect listen(tab, "Start listening") == [640, 520, 520]
+  answer_with(tab, [560, 560, 560])
+  expect read_back(tab, ".verdict h2") == ["Tidied toward the march, 1:1:1"]
+}
+
+test "a favorite needs 3 plus three tenths of all the arrows" {
+  (evens, copies, needed, expected) = each<(Size, Size, Int, Text)>(
+    (0, 1, 4, "No clear favorite yet"),
+    (4, 0, 5, "No clear favorite yet"),
+    (5, 0, 5, "The march pulls you in"),
+    (5, 5, 6, "No clear favorite yet"),
+    (6, 4, 6, "The march pulls you in"),
+    (8, 12, 9, "No clear favorite yet"),
+    (9, 11, 9, "The march pulls you in"),
+  )
+  tab = open_map([(evens, even), (copies, copied)])
+  expect headline(tab) == expected
+  expect evidence(tab)
+    == "A favorite needs {needed} arrows pointing at it. The highest count is {evens}."
+}
+
+test "two families that tie are both named" {
+  tab = open_map([(6, galloped), (4, copied)])
+  expect headline(tab) == "The gallop and the flourish pull you in"
+}
+
+test "a family with enough arrows isn't named if another has more" {
+  tab = open_map([(6, galloped), (1, overshot), (3, copied)])
+  expect headline(tab) == "The flourish pulls you in"
+  expect read_back(tab, ".favorites li")[..3]
+    == ["flourish 1:1:3 7", "gallop 1:1:2 6", "march 1:1:1 0"]
+}
+
+test "three families that tie are no clear favorite" {
+  tab = open_map([(10, halfway)])
+  expect headline(tab) == "No clear favorite yet"
+  expect evidence(tab)
+    == "A favorite needs 6 arrows pointing at it. The highest count is 10, and 3 patterns share it."
 }
 
 test "someone who always goes halfway to the march isn't told of the aksak, where they land" {
-  from_flourish = Arrow { heard: shares(460, 190), tapped: shares(370, 235), score: 57 }
-  from_staircase = Arrow { heard: shares(380, 140), tapped: shares(330, 210), score: 67 }
-  expect headline(List.filled(9, from_flourish) + [from_staircase]) == "The march pulls you in"
+  half_even = Arrow { ..even, tapped: shares(300, 270), score: 90 }
+  tab = open_map([(9, halfway), (1, each(half_even, even))])
+  expect headline(tab) == "The march pulls you in"
+  expect read_back(tab, "tbody td").count(cell => cell == "The aksak, 3:2:2") == 9
+  expect tab.count(css(`[data-pattern="3:2:2"].pulling`)) == 1
+}
+
+test "an empty map has no counts to explain" {
+  tab = open_map([])
+  expect headline(tab) == "No arrows yet" and evidence(tab) == ""
 }

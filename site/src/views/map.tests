@@ -155,21 +155,10 @@ test "a saved map that can't be read is set aside, and play goes on" {
 test "the favorites are ranked, and add up" {
   tab = open_map(answers)
   expect read_back(tab, ".summary") == [
-    "The gallop pulls you in You tidied 4 of 5 answers toward a familiar pattern. Your average score is 75.",
+    "No clear favorite yet A favorite needs 5 arrows pointing at it. The highest count is 3. You tidied 4 of 5 answers toward a familiar pattern. Your average score is 75.",
   ]
   expect read_back(tab, ".favorites li")[..3] == ["gallop 1:1:2 3", "march 1:1:1 1", "skip 1:2:2 0"]
   expect tab.attribute(css(".favorites li:nth-child(2) .bar span"), "style") == "width: 33%;"
-}
-
-test "no favorite is named without a pull, and a tie is called a tie" {
-  skipped = Arrow { heard: shares(140, 370), tapped: shares(168, 336), score: 84 }
-  (arrows, headline) = each<(List<Arrow>, Text)>(
-    ([], "No arrows yet"),
-    ([answers[4]], "Nothing has pulled you in yet"),
-    ([answers[0], answers[3]], "The march and the gallop pull you in"),
-    ([answers[0], answers[3], skipped], "No clear favorite yet"),
-  )
-  expect read_back(open_map(arrows), ".summary h2") == [headline]
 }
 
 fn sounded() -> List<Int> {
@@ -189,7 +178,7 @@ test "an arrow plays what was heard, and then what was tapped" {
 
 test "a pattern or any other spot can be heard" {
   tab = open_map([])
-  tab.click("Hear the tresillo, with 0 pulls")
+  tab.click("Hear the tresillo, with 0 arrows pointing at it")
   expect sounded() == [0, 630, 1260, 1680, 2310, 2940, 3360]
 
   // The first press is near enough to 1:1:1. The second is near the top, on the line down the

@@ -55,18 +55,25 @@ pub fn summary(chart: Chart) -> Verdict {
   }
 
   headline = match chart.leaders().map(favorite => favorite.family.title) {
-    [] => "Nothing has pulled you in yet"
     [only] => "The {only} pulls you in"
     [one, other] => "The {one} and the {other} pull you in"
     else => "No clear favorite yet"
   }
 
-  pulled = chart.favorites().sum(favorite => favorite.pulls)
   answers = chart.arrows.size.with_noun("answer", "answers")
   Verdict {
     headline,
-    detail: "You tidied {pulled} of {answers} toward a familiar pattern. Your average score is {average}.",
+    detail: "You tidied {chart.tidied_count()} of {answers} toward a familiar pattern. Your average score is {average}.",
   }
+}
+
+// How the highest count compares with what a favorite needs.
+pub fn evidence(chart: Chart) -> Text {
+  ranked = chart.favorites()
+  (highest, needed) = (ranked[0].count, chart.needed_count())
+  tied = ranked.count(favorite => favorite.count == highest)
+  shared = if highest >= needed and tied > 1 { ", and {tied} patterns share it" } else { "" }
+  "A favorite needs {needed} arrows pointing at it. The highest count is {highest}{shared}."
 }
 
 pub fn speed(percent: Int) -> Text {
