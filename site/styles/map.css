@@ -96,6 +96,11 @@
 .logbook table { margin-bottom: 0.5rem; }
 .logbook td button { background: var(--well); }
 
+/* This keeps the button below the list in view on a short laptop screen. */
+@media (width > 66rem) and (max-height: 48rem) {
+  .favorites button { min-height: 2rem; }
+}
+
 @media (max-width: 66rem) {
   .atlas { grid-template-columns: minmax(0, 1fr); max-width: 48rem; }
 }

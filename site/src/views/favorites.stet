@@ -33,6 +33,6 @@ pub view Favorites(chart: Chart, on.pick: Pattern) {
     }
   </ol>
   <p class="hint">
-    "An arrow points at a pattern if it heads that way and ends closer, wherever it lands. It can point at several, and a pattern’s gaps can be in any order."
+    "An arrow points at a pattern, with its gaps in any order, if it heads that way and ends closer. It can point at several. The rings and the word “tidied” tell you where it landed, which may be elsewhere."
   </p>
 }

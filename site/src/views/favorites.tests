@@ -87,6 +87,12 @@ test "someone who always goes halfway to the march isn't told of the aksak, wher
   expect tab.count(css(`[data-pattern="3:2:2"].pulling`)) == 1
 }
 
+test "the page says which figures are about pointing, and which about landing" {
+  tab = open_map([(1, halfway)])
+  expect tab.name_of(css(".favorites")) == "Arrows that point at each pattern"
+  expect tab.is_visible("Answers landed here") and tab.has_text(css("thead"), "Tidied toward")
+}
+
 test "an empty map has no counts to explain" {
   tab = open_map([])
   expect headline(tab) == "No arrows yet" and evidence(tab) == ""

@@ -60,6 +60,6 @@ view Legend() {
     <li><span class="heard"></span>"What you heard"</li>
     <li><span class="tapped"></span>"What you tapped"</li>
     <li><span class="familiar"></span>"A familiar pattern"</li>
-    <li><span class="rings"></span>"It pulled you in"</li>
+    <li><span class="rings"></span>"Answers landed here"</li>
   </ul>
 }

@@ -25,7 +25,7 @@ pub fn verdict(answer: Answer) -> Verdict {
     } else {
       "You drifted your own way"
     },
-    detail: "You heard {in_percent(heard)} and tapped {in_percent(tapped)}. No pattern pulled you in.",
+    detail: "You heard {in_percent(heard)} and tapped {in_percent(tapped)}. You didn’t land on a familiar pattern.",
   }
 }
 

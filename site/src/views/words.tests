@@ -12,7 +12,7 @@ expect said([0, 400, 800, 1600])
   == "Tidied toward the gallop, 1:1:2. You heard 0.86:1.14:2.00 and tapped 1.00:1.00:2.00."
 
 expect said([0, 360, 840, 1680])
-  == "You kept it crooked. You heard 21:29:50 and tapped 21:29:50. No pattern pulled you in."
+  == "You kept it crooked. You heard 21:29:50 and tapped 21:29:50. You didn’t land on a familiar pattern."
 
 expect said([0, 100, 400, 1000])
   .starts_with("You drifted your own way. You heard 21:29:50 and tapped 10:30:60.")
