@@ -74,3 +74,53 @@ test "the saved map is a plain list of the complete answers since it was erased"
     expect stored_arrows(tab) == model and tab.count(css(".arrow")) == model.size
   }
 }
+
+// A map with one arrow, which can't be read unless the score is from 0 to 100.
+fn map_scoring(score: Int) -> Text {
+  json.fill(
+    `{"arrows":[{"heard":?,"tapped":?,"score":?}]}`,
+    shares(320, 260),
+    shares(280, 280),
+    score,
+  )
+}
+
+fn open_saved(text: Str) -> BrowserTab {
+  tab = open_page()
+  tab.store(:local, "woodpecker-map", text)
+  tab.reload()
+  tab
+}
+
+// Whether each screen says that the map can't be read. It ends on the map's screen.
+fn notices(tab: BrowserTab) -> List<Bool> {
+  var found = List<Bool>()
+  for screen in ["The woods", "Your map"] {
+    tab.click(screen)
+    found.push(
+      tab.screen()
+        .contains("Your saved map can’t be read. The next answer that’s mapped starts a new map")
+    )
+  }
+
+  found
+}
+
+test "both screens say that the map can't be read, until an answer starts a new one" {
+  tab = open_saved(map_scoring(180))
+  expect notices(tab) == [true, true]
+  tab.reload()
+  expect notices(tab) == [true, true]
+
+  gaps = listen(tab, "Answer the woodpecker")
+  answer_with(tab, gaps[..2])
+  expect notices(tab) == [true, true]
+  expect tab.stored_keys(:local) == ["woodpecker-map"]
+  expect tab.stored(:local, "woodpecker-map") == map_scoring(180)
+
+  answer_with(tab, listen(tab, "Answer the woodpecker"))
+  expect notices(tab) == [false, false] and tab.count(css(".arrow")) == 1
+  expect tab.stored(:local, "woodpecker-map.unread") == map_scoring(180)
+}
+
+test "a first visit has no notice" { expect notices(open_page()) == [false, false] }
