@@ -124,3 +124,40 @@ test "both screens say that the map can't be read, until an answer starts a new 
 }
 
 test "a first visit has no notice" { expect notices(open_page()) == [false, false] }
+
+type Damage = cut_short | lose_a_byte | gain_a_digit
+
+fn damaged(text: Str, damage: Damage, place: u8) -> Text {
+  at = Int(place) % text.size
+  text[..at] + match damage {
+    :cut_short => ""
+    :lose_a_byte => text[at + 1..]
+    :gain_a_digit => "1{text[at..]}"
+  }
+}
+
+test "a damaged map is either shown, or owned up to and left alone" (
+  damage: Damage,
+  place: u8,
+  is_reloaded: Bool,
+) {
+  text = damaged(map_scoring(80), damage, place)
+  tab = open_saved(map_scoring(80))
+  tab.store(:local, "woodpecker-map", text)
+  if is_reloaded { tab.reload() }
+  told = notices(tab)
+  is_missing = tab.count(css(".arrow")) == 0
+  expect told == [is_missing, is_missing] and tab.stored(:local, "woodpecker-map") == text
+}
+
+test "the notice stays for as long as the new map can't be saved" {
+  tab = open_saved(map_scoring(180))
+  tab.set_storage_full(true)
+  answer_with(tab, listen(tab, "Start listening"))
+  expect notices(tab) == [true, true] and tab.stored(:local, "woodpecker-map") == map_scoring(180)
+
+  tab.set_storage_full(false)
+  answer_with(tab, listen(tab, "Answer the woodpecker"))
+  expect notices(tab) == [false, false]
+  expect tab.stored(:local, "woodpecker-map.unread") == map_scoring(180)
+}
