@@ -57,14 +57,15 @@ out a panic, a proof is about the calls that return. They take Stet's own librar
 runtime on trust. No proof says that the page passes the rules the taps that the player made, or
 shows what the rules return.
 
-**Checked as it runs.** A saved map is set aside if a rhythm's shares don't add up, or a score is out
-of range. Nothing checks that its arrows came from real answers. Indexes and sums outside the proved
-functions are checked too, and panic if they fail.
+**Checked as it runs.** A saved map counts as unreadable if a rhythm's shares don't add up, or a score
+is out of range. Nothing checks that its arrows came from real answers. Indexes and sums outside the
+proved functions are checked too, and panic if they fail.
 
-**Only tested.** That's everything else: timing the taps, the turns, the sound, the drawings and the
-words. Most page tests use a fake speaker. site/test/speaker.py plays the built page's real one into
-a recording, in Chromium, and checks each knock's millisecond and side, the birds' pitches, and that
-pausing silences a phrase. It needs Python 3.10. Nobody has listened to the sound.
+**Only tested.** That's everything else: timing the taps, the turns, the sound, the drawings, the
+words and the notice of an unreadable map. Most page tests use a fake speaker. site/test/speaker.py
+plays the built page's real one into a recording, in Chromium, and checks each knock's millisecond
+and side, the birds' pitches, and that pausing silences a phrase. It needs Python 3.10. Nobody has
+listened to the sound.
 
 ## Choices that the brief left open
 
@@ -96,6 +97,10 @@ pausing silences a phrase. It needs Python 3.10. Nobody has listened to the soun
   that lie in the same direction can be mixed up.
 - **The triangle** leaves out rhythms with a gap under a tenth of the phrase. An arrow toward one is
   dashed, and stops at the edge.
+- **A saved map that can't be read** is left alone, and both screens say so. The next mapped answer
+  starts a new map, and the old one is set aside in the browser's storage. The notice goes once that
+  answer is saved. If the damage comes while the page is open, the new map keeps the arrows that the
+  tab still shows.
 - **Leaving in the middle of a turn** pauses it, and throws the unfinished answer away. A reload
   starts a new session, and keeps the map.
 

@@ -65,6 +65,9 @@
 
 main, [role="tabpanel"] { display: grid; grid-template-columns: minmax(0, 1fr); margin: 0; padding: 0; }
 
+main:has(> .unreadable) { grid-template-rows: auto 1fr; }
+.unreadable { z-index: 1; padding: 0.5rem 1.5rem; background: var(--gold); font-weight: 600; text-align: center; }
+
 .sheet {
   z-index: 1;
   padding: 1.5rem 1.75rem;

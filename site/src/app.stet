@@ -41,6 +41,14 @@ view Page() {
       </tabs.Tabs>
     </header>
     <main>
+      if saved_map.is_unreadable {
+        <p class="unreadable" role="status">
+          "Your saved map can’t be read. The next answer that’s mapped starts a new map, and the old one is set aside."
+          if not saved_map.chart.arrows.is_empty() {
+            " The new one keeps the arrows that this tab still shows."
+          }
+        </p>
+      }
       <tabs.Panel id="screens">
         match screens.screen {
           :woods => <Woods/>

@@ -145,9 +145,21 @@ test "a damaged map is either shown, or owned up to and left alone" (
   tab = open_saved(map_scoring(80))
   tab.store(:local, "woodpecker-map", text)
   if is_reloaded { tab.reload() }
-  told = notices(tab)
-  is_missing = tab.count(css(".arrow")) == 0
-  expect told == [is_missing, is_missing] and tab.stored(:local, "woodpecker-map") == text
+  is_broken = json.try_decode<Chart>(text) is none
+  expect notices(tab) == [is_broken, is_broken]
+  expect tab.count(css(".arrow")) == if is_broken and is_reloaded { 0 } else { 1 }
+  expect tab.stored(:local, "woodpecker-map") == text
+}
+
+test "if the map is damaged while it's open, the new one keeps the arrows that still show" {
+  is_reloaded = each(false, true)
+  tab = open_saved(map_scoring(80))
+  tab.store(:local, "woodpecker-map", map_scoring(180))
+  if is_reloaded { tab.reload() }
+  expect tab.has_text(css(".unreadable"), "The new one keeps the arrows") == not is_reloaded
+  answer_with(tab, listen(tab, "Start listening"))
+  expect stored_arrows(tab).size == if is_reloaded { 1 } else { 2 }
+  expect tab.stored(:local, "woodpecker-map.unread") == map_scoring(180)
 }
 
 test "the notice stays for as long as the new map can't be saved" {
