@@ -173,3 +173,23 @@ test "the notice stays for as long as the new map can't be saved" {
   expect notices(tab) == [false, false]
   expect tab.stored(:local, "woodpecker-map.unread") == map_scoring(180)
 }
+
+fn keys_with_arrows(tab: BrowserTab) -> List<Text> {
+  tab.stored_keys(:local).filter(key => tab.stored(:local, key)?.contains("heard") == true)
+}
+
+test "erasing removes the map that was set aside too, and Cancel leaves both" {
+  tab = open_saved(map_scoring(180))
+  answer_with(tab, listen(tab, "Start listening"))
+  tab.click("Your map")
+  tab.click("Erase the map")
+  tab.click("Cancel")
+  expect stored_arrows(tab).size == 1
+  expect tab.stored(:local, "woodpecker-map.unread") == map_scoring(180)
+
+  tab.click("Erase the map")
+  tab.click("Erase")
+  expect keys_with_arrows(tab) == []
+  tab.reload()
+  expect notices(tab) == [false, false] and tab.is_visible("No arrows yet")
+}
