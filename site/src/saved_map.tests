@@ -193,3 +193,35 @@ test "erasing removes the map that was set aside too, and Cancel leaves both" {
   tab.reload()
   expect notices(tab) == [false, false] and tab.is_visible("No arrows yet")
 }
+
+// What may have been saved before. A newer page's map has a field that this one doesn't know.
+type Past = readable | unreadable | newer
+
+fn Past.saved_text(self) -> Text {
+  match self {
+    :readable => map_scoring(80)
+    :unreadable => map_scoring(180)
+    :newer => map_scoring(80).replace(`"score"`, `"speed":90,"score"`)
+  }
+}
+
+test "erasing leaves no arrow under any key, whatever was saved, even if storage is full" {
+  (first, last) = (each(Past.all), each(Past.all))
+  tab = open_saved(first.saved_text())
+  tab.store(:local, "woodpecker-mapping", "another page’s")
+  answer_with(tab, listen(tab, "Start listening"))
+  other = open_page()
+  tab.store(:local, "woodpecker-map", last.saved_text())
+  tab.set_storage_full(each(false, true))
+  tab.click("Your map")
+  tab.click("Erase the map")
+  tab.click("Erase")
+  expect keys_with_arrows(tab) == []
+  expect notices(tab) == [false, false] and tab.is_visible("No arrows yet")
+  expect tab.stored(:local, "woodpecker-mapping") == "another page’s"
+
+  // Nor does a tab that had the old arrows bring them back.
+  tab.set_storage_full(false)
+  answer_with(other, listen(other, "Start listening"))
+  expect keys_with_arrows(tab) == ["woodpecker-map"] and stored_arrows(tab).size == 1
+}
