@@ -45,6 +45,7 @@ and it has only been tried in Chromium.
 | Only answers with the right number of taps enter the map. | Recording any other answer leaves the map as it was. One whose taps and knocks all match adds one arrow, and keeps the rest. They all match whenever the right number of taps play one rhythm, exactly alike in each round, with no gap under a ninth of it. | That they do for any pattern that's played unevenly, with each gap up to a fifth out. |
 | An arrow runs from what was heard to what was tapped. | It starts at the phrase's rhythm, which is the one that its knocks are timed by. At its end, each gap's share is within 1.01 parts in 840 of what was tapped. | Where it's drawn. |
 | The saved map changes only by recording an answer, or by erasing. | Only `record` and `erase` in saved_map.stet write to storage. Each write follows an arrow being added or a yes in a dialog, and `erase` is called only after a yes. | That what's written is the map with that arrow, or the empty map, and that it's written at all. |
+| Erasing leaves no arrow behind. | None of it. | That no key in the browser's storage has an arrow afterward, even if a map had been set aside or storage is full. |
 | New phrases probe the map's emptiest regions. | Given a map, the woodpecker always finds a phrase of the chosen length. Of all the rhythms that it knows, it picks one that's farthest from the start of any arrow. So it repeats none until all are on the map. | That the page gives it the saved map, that distances are as they look on the triangle, and that those rhythms cover the space between the patterns. |
 | Phrases fall between familiar proportions. | None of the woodpecker's rhythms is close to any of the 22 patterns. | The list of patterns. |
 | A pattern gets credit only for answers that moved toward it. | That, and that the nearest pattern gets it whenever there's a pull, both for an answer under review and for an arrow. The count of answers that were tidied is right, and so is the average score. | The formula for distance, and the words and rings that show all this. |
@@ -101,6 +102,7 @@ listened to the sound.
   starts a new map, and the old one is set aside in the browser's storage. The notice goes once that
   answer is saved. If the damage comes while the page is open, the new map keeps the arrows that the
   tab still shows.
+- **Erasing** also removes a map that was set aside. It's offered only while the map shows an arrow.
 - **Leaving in the middle of a turn** pauses it, and throws the unfinished answer away. A reload
   starts a new session, and keeps the map.
 

@@ -4,7 +4,9 @@ import storage
 import ./rules/answer { Answer }
 import ./rules/chart { Arrow, Chart }
 
-live saved = storage.slot("woodpecker-map", Chart())
+const map_key = "woodpecker-map"
+
+live saved = storage.slot(map_key, Chart())
 pub live chart = @saved.value
 
 // The slot leaves such a map alone until the next save, which sets it aside.
@@ -16,4 +18,12 @@ pub fn record(answer: Answer) -> Arrow? {
   @saved.change(it => it.record(answer))
 }
 
-pub fn erase() { @saved.set(Chart()) }
+// The slot keeps its copies under keys such as "woodpecker-map.unread". The map itself is removed
+// first too, since saving over it could make another copy, or fail for lack of room.
+pub fn erase() {
+  for key in Storage.keys(:local) {
+    if key == map_key or key.starts_with("{map_key}.") { _ = Storage.set(:local, key, none) }
+  }
+
+  @saved.set(Chart())
+}
