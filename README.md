@@ -10,20 +10,6 @@ and it has only been tried in Chromium.
     stet run --watch    # serves it at http://127.0.0.1:8080
     stet release        # writes the site to site/dist
 
-## Questions for the owner
-
-1. **Should the right number of taps always be enough for the map?** An unsteady answer can still be
-   read as a drop and an extra tap, as when one of seven taps comes after a long hesitation. If the
-   count alone decided, answers that really had both slips would all add false arrows.
-2. **Should leaving keep an answer that already has enough taps?** Pausing, opening the map or
-   changing windows in the second or two before the review throws it away. It could be judged then,
-   but Escape would no longer cancel a bad answer.
-3. **Should the map outlast a crash?** A browser that's killed can lose its last minute of arrows.
-   Stet's `:unsent` storage wouldn't, but the maps that people have would need moving there.
-4. **Are 22 patterns enough?** An exact 1:1:4 or 1:3:3 is told that no pattern pulled it in, and no
-   phrase probes the triangle's corners, which lie beyond the patterns. Adding some would change
-   the phrases, and the favorites on saved maps.
-
 ## How to play
 
 1. Press **Start listening**. A phrase has three gaps, drummed once (4 knocks) or twice over (7).
@@ -68,7 +54,7 @@ plays the built page's real one into a recording, in Chromium, and checks each k
 and side, the birds' pitches, and that pausing silences a phrase. It needs Python 3.10. Nobody has
 listened to the sound.
 
-## Choices that the brief left open
+## Choices and limits
 
 - **The score** starts at 100. The errors in the gaps are added up, and each hundredth of the phrase
   that they come to costs two points. A dropped or extra tap then costs its share of what's left.
@@ -79,6 +65,7 @@ listened to the sound.
   in the other round. Each of its taps matches its own knock.
 - **Otherwise two slips don't cancel out.** If an answer with the right count is better explained by
   a dropped knock and an extra tap, its gaps aren't the phrase's gaps, so it stays off the map too.
+  An unsteady answer may be read that way, as when one of seven taps follows a long hesitation.
 - **A phrase that misses the map is drummed again,** since its region is still the emptiest.
 - **Speed has practical limits.** Taps are timed to the millisecond, two within 50 ms count as one,
   an answer holds 20, and a silence ends it. Once there are enough taps, that's a little over twice
@@ -96,6 +83,8 @@ listened to the sound.
   arrows: 6 of 10, or 9 of 20. One or two favorites are named, and any other map with arrows has
   "No clear favorite yet". Chance still names a favorite in a few sessions out of 100, and families
   that lie in the same direction can be mixed up.
+- **There are 22 patterns.** 1:1:4 and 1:3:3 aren't among them, and no phrase probes the triangle's
+  corners, which lie beyond the patterns.
 - **The triangle** leaves out rhythms with a gap under a tenth of the phrase. An arrow toward one is
   dashed, and stops at the edge.
 - **A saved map that can't be read** is left alone, and both screens say so. The next mapped answer
@@ -103,8 +92,9 @@ listened to the sound.
   answer is saved. If the damage comes while the page is open, the new map keeps the arrows that the
   tab still shows.
 - **Erasing** also removes a map that was set aside. It's offered only while the map shows an arrow.
-- **Leaving in the middle of a turn** pauses it, and throws the unfinished answer away. A reload
-  starts a new session, and keeps the map.
+- **Leaving in the middle of a turn** pauses it, and throws the answer away, even if it has all its
+  taps and the review is a moment off. A reload starts a new session, and keeps the map.
+- **A browser that's killed** may lose its last minute of arrows.
 
 ## The code
 
