@@ -19,6 +19,29 @@ and it has only been tried in Chromium.
 4. On **Your map**, press an arrow, a pattern or any spot to hear it. The arrow keys walk over the
    triangle, and the table plays each arrow. The map is kept in your browser, and grows from one
    session to the next until you erase it.
+5. **Follow the echo**, from a mapped answer's review or an arrow that you've picked, and the
+   woodpecker drums your answers back to you, so that small pulls add up.
+
+## Echoes
+
+- **An echo begins** from an arrow whose tapped rhythm has no gap under a tenth. The woodpecker drums
+  that rhythm at its usual speed, with the chosen 4 or 7 knocks.
+- **A complete answer** is one that would have been mapped. Its rhythm is the next phrase, even if
+  that's a familiar pattern. After any other answer, the same phrase is drummed again.
+- **It ends** by the first of these that applies. It *flew off the map* if the answer has a gap under
+  a tenth. It *settled* on a pattern if its last two answers are both within 24 parts in 840 of it,
+  in the same order. It *didn't settle* if that was its sixth. The arrow isn't one of its answers.
+  Rhythms are rounded to whole parts first, as an arrow's end is, and exactly 24 counts.
+- **Its journey** is the arrow's two rhythms and then each complete answer, played once each.
+- **Then the session carries on where it was.** A phrase that was paused or missed is drummed again,
+  and a session that had its ten answers ends at the map.
+- **An unfinished echo** outlasts a pause or a look at the map. Starting another or reloading throws
+  it away. So does **Stop the echo**, which goes back to the card that the echo interrupted.
+- **Finished echoes** are saved with the map, which lists them, draws their trails and counts those
+  that settled on each family. They add no arrows, and change nothing that the arrows decide.
+- **Erasing** removes every echo, even one that's half played in another tab.
+- **Settling doesn't prove a pull.** For simulated players with no pull, one or two echoes in ten
+  still settle.
 
 ## The rules that it keeps
 
