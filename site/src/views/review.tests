@@ -33,7 +33,7 @@ test "a tidied answer is named, and drawn at the woodpecker's speed" {
   tab = known_turn()
   answer_with(tab, [300, 300, 600])
   expect read_back(tab, ".verdict") == [
-    "86 rhythm score Tidied toward the gallop, 1:1:2 You heard 0.86:1.14:2.00 and tapped 1.00:1.00:2.00.",
+    "86 rhythm score Tidied toward the gallop, 1:1:2 You heard 21:29:50 and tapped 25:25:50, in percent.",
   ]
   expect tab.has_text(css("figcaption"), "You played at 140% of its speed")
   expect read_back(tab, ".lane.woodpecker .length") == ["360 ms", "480 ms", "840 ms"]
@@ -42,6 +42,14 @@ test "a tidied answer is named, and drawn at the woodpecker's speed" {
   expect dots(tab, "you") == [20.0, 145.0, 270.0, 520.0]
   expect tab.count(css(`.match[x1="127.1"][x2="145"]`)) == 1 and tab.count(css(".match")) == 4
   expect tab.count(css(`.tidy[x1="145"]`)) == 1 and tab.count(css(".unmatched")) == 0
+}
+
+test "an even answer is reviewed in percent, like any other" {
+  tab = open_page_to_hear(shares(320, 260))
+  expect listen(tab, "Start listening") == [640, 520, 520]
+  answer_with(tab, [400, 400, 400])
+  expect read_back(tab, ".verdict h2 + p")
+    == ["You heard 38:31:31 and tapped 33:33:33, in percent."]
 }
 
 test "the two play in turn and then together, each from its own tree" {

@@ -1,7 +1,6 @@
 // The sentences that tell a player what happened to their answers.
 import ../rules/answer { Answer }
 import ../rules/chart { Chart, average_score }
-import ../rules/patterns { Pattern }
 import ../rules/rhythm { Rhythm, divide_rounded, whole }
 
 pub data Verdict { headline: Text, detail: Text }
@@ -12,10 +11,11 @@ const faithful_score = 90
 pub fn verdict(answer: Answer) -> Verdict {
   tapped = answer.tapped else return slip_verdict(answer)
   heard = answer.phrase.rhythm
+  both = "You heard {in_percent(heard)} and tapped {in_percent(tapped)}, in percent."
   if answer.pull() is some(pattern) {
     return Verdict {
       headline: "Tidied toward the {pattern.family.title}, {pattern.label}",
-      detail: "You heard {in_beats(heard, pattern)} and tapped {in_beats(tapped, pattern)}.",
+      detail: both,
     }
   }
 
@@ -25,7 +25,7 @@ pub fn verdict(answer: Answer) -> Verdict {
     } else {
       "You drifted your own way"
     },
-    detail: "You heard {in_percent(heard)} and tapped {in_percent(tapped)}. You didn’t land on a familiar pattern.",
+    detail: "{both} You didn’t land on a familiar pattern.",
   }
 }
 
@@ -81,15 +81,7 @@ pub fn speed(percent: Int) -> Text {
   "You played at {percent}% of its speed, which is evened out here and costs nothing."
 }
 
-// A rhythm in a pattern's own beats, so that the two are easy to compare.
-fn in_beats(rhythm: Rhythm, pattern: Pattern) -> Text {
-  beats = pattern.family.beats.sum()
-  unbroken(rhythm.shares().map(share => (F64(share * beats) / F64(whole)).to_fixed(2)))
-}
-
 // Each gap is rounded by itself, so that equal gaps look equal even if the three then add up to 99.
 pub fn in_percent(rhythm: Rhythm) -> Text {
-  unbroken(rhythm.shares().map(share => "{divide_rounded(100 * share, whole)}"))
+  rhythm.shares().map(share => "{divide_rounded(100 * share, whole)}").join("\u{a0}:\u{a0}")
 }
-
-fn unbroken(gaps: [Text]) -> Text { gaps.join("\u{a0}:\u{a0}") }

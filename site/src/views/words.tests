@@ -9,13 +9,13 @@ fn said(times: [Int]) -> Text {
 }
 
 expect said([0, 400, 800, 1600])
-  == "Tidied toward the gallop, 1:1:2. You heard 0.86:1.14:2.00 and tapped 1.00:1.00:2.00."
+  == "Tidied toward the gallop, 1:1:2. You heard 21:29:50 and tapped 25:25:50, in percent."
 
 expect said([0, 360, 840, 1680])
-  == "You kept it crooked. You heard 21:29:50 and tapped 21:29:50. You didn’t land on a familiar pattern."
+  == "You kept it crooked. You heard 21:29:50 and tapped 21:29:50, in percent. You didn’t land on a familiar pattern."
 
 expect said([0, 100, 400, 1000])
-  .starts_with("You drifted your own way. You heard 21:29:50 and tapped 10:30:60.")
+  .starts_with("You drifted your own way. You heard 21:29:50 and tapped 10:30:60, in percent.")
 
 // These score 90 and 89.
 expect said([0, 360, 882, 1680]).starts_with("You kept it crooked.")
