@@ -12,7 +12,8 @@ and it has only been tried in Chromium.
 
 ## How to play
 
-1. Press **Start listening**. A phrase has three gaps, drummed once (4 knocks) or twice over (7).
+1. Try a tap on the space bar, and then press Enter or **Start listening**. A phrase has three gaps,
+   drummed once (4 knocks) or twice over (7).
 2. Tap it back on any key, or with a mouse or a finger, and then wait a moment. Escape pauses. Tab,
    Shift, the function keys and shortcuts are left to the browser.
 3. The two performances play from their trees, in turn and then together.

@@ -18,6 +18,20 @@ test "a true copy scores 100 at double, equal or half speed, and a new phrase fo
   expect listen(tab, "Next phrase") != gaps
 }
 
+test "on the welcome the space bar is a tap and Enter starts, whatever was pressed before" {
+  tab = open_page()
+  for target in each<List<Text>>([], ["7 knocks"], [css(".steps")], ["Your map", "The woods"]) {
+    tab.click(target)
+  }
+
+  wait(1s)
+  expect tab.has_text(css(".hint"), "try a tap now with the space bar")
+  tab.press("space")
+  expect tab.count(css(".you .impact")) == 1 and tab.has_text(css(".hint"), "Enter starts the game")
+  tab.press("enter")
+  expect tab.is_visible("Listen…")
+}
+
 test "a dropped or an extra tap isn't mapped, and the same phrase comes again" {
   tab = open_page()
   gaps = listen(tab, "Start listening")

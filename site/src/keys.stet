@@ -1,5 +1,6 @@
 // Which keys and presses are taps.
 import ./game
+import ./screens
 
 pub fn is_shortcut(event: KeyEvent) -> Bool { event.ctrl or event.alt or event.meta }
 
@@ -12,6 +13,7 @@ fn is_tap(event: KeyEvent) -> Bool {
 pub fn press_key(event: KeyEvent) {
   if event.key == "Escape" { game.pause() }
   if not is_tap(event) { return }
+  if game.phase is :welcome and event.key == "Enter" { return screens.start_turn() }
 
   // Outside a turn, the arrows and their like go on scrolling the page.
   if game.phrase_in_play is not none or event.key == " " { event.prevent_default() }

@@ -42,12 +42,15 @@ view Welcome() {
     <li><strong>"Tap them back"</strong>" on any key, or on the screen."</li>
     <li><strong>"See a map"</strong>" of the rhythms that pull you in."</li>
   </ol>
+  // This doesn't take the focus, or a trial tap on the space bar would press it.
   <Controls class="actions">
-    <button class="primary" autofocus on.click={start_turn()}>
+    <button class="primary" on.click={start_turn()}>
       <Icon name={icons.volume_2}/>"Start listening"
     </button>
   </Controls>
-  <p class="hint">"Turn your sound on, and try a tap now. The blue bird is you."</p>
+  <p class="hint">
+    "Turn your sound on, and try a tap now with the space bar. The blue bird is you. Enter starts the game."
+  </p>
 }
 
 view Playing() {
@@ -107,9 +110,15 @@ view Progress() {
 }
 
 view LengthChoice() {
+  // On the welcome, the keys go back to doing what its hint says.
+  fn choose(length: Length) {
+    game.set_length(length)
+    if game.phase is :welcome { Window.focus("turn") }
+  }
+
   <Controls class="segmented" role="group" aria-label="Length of the next phrase">
     for length in Length.all {
-      <button class="small" aria-pressed={game.length == length} on.click={game.set_length(length)}>
+      <button class="small" aria-pressed={game.length == length} on.click={choose(length)}>
         {length.label}
       </button>
     }
