@@ -22,11 +22,16 @@
 .triangle .corner { fill: var(--faint); font: italic 1.25em var(--font-heading); }
 
 .landmark { fill: #a9b79f; }
-.landmark.pulling { fill: #ffd267; }
+.label { fill: #d5dfcb; }
+.landmark.pulling, .label.pulling { fill: #ffd267; }
 .landmark .ring { fill: none; stroke: #ffd267; stroke-opacity: 0.6; }
 .landmark circle { pointer-events: none; }
-.landmark text { text-anchor: middle; paint-order: stroke; stroke: #17352f; stroke-width: 3; stroke-linejoin: round; }
-.landmark.pulling text { font-weight: 700; }
+
+.label > * { translate: 0 calc(9px + 0.5em); }
+.label.above > * { translate: 0 calc(-9px - 0.5em); }
+.label rect { fill: #17352f; opacity: 0.85; }
+.label text { text-anchor: middle; paint-order: stroke; stroke: #17352f; stroke-width: 3; stroke-linejoin: round; }
+.label.pulling text { font-weight: 700; }
 
 .arrow .shaft { stroke: var(--tapped); stroke-width: 2.5; }
 .arrow .head { fill: var(--tapped); stroke: #17352f; stroke-width: 2; paint-order: stroke; }
@@ -36,7 +41,7 @@
 .arrow.cut-short .shaft { stroke-dasharray: 5 4; }
 .arrow:hover, .arrow.picked { --tapped: white; opacity: 1; }
 .arrow.picked .target { stroke: #ffffff30; }
-.triangle .ground, .landmark, .arrow { cursor: pointer; }
+.triangle .ground, .landmark, .label, .arrow { cursor: pointer; }
 .triangle .cursor { fill: none; stroke: white; stroke-width: 2.5; pointer-events: none; }
 
 .strip { display: block; width: 100%; fill: currentColor; }
@@ -109,4 +114,11 @@
   .triangle { font-size: 17px; }
   .sample { position: static; grid-auto-flow: column; grid-auto-columns: 1fr; align-items: center; width: auto; min-height: 4rem; margin-top: 0.5rem; font-size: 0.85rem; }
   .legend { position: static; grid-template-columns: 1fr 1fr; margin-top: 0.75rem; }
+}
+
+/* On a phone the triangle takes the sheet's whole width, and its labels are as big as will fit. */
+@media (max-width: 36rem) {
+  .drawing { margin-inline: -0.9rem; }
+  .triangle { font-size: 23px; }
+  .triangle .corner { font-size: 1em; }
 }

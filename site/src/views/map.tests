@@ -8,6 +8,7 @@ import ../rules/model {
   Tenths, Wobble, is_plain_score, one_for_one, plain_fractions, times_of, wobbled,
 }
 import ../rules/patterns { patterns }
+import ../rules/phrase { repertoire }
 import ../sound/speaker { Speaker }
 
 with test_tabs, Speaker = FakeSpeaker {}
@@ -204,7 +205,7 @@ test "both ends of every label play its pattern, even in the glow of another" {
   tab = open_map(List.filled(6, answers[3]))
   (width, height) = each((1280, 800), (390, 800))
   tab.resize(width, height)
-  (labels, figure) = (tab.bounding_boxes(css(".landmark text")), tab.bounding_box(css("figure")))
+  (labels, figure) = (tab.bounding_boxes(css(".label text")), tab.bounding_box(css("figure")))
   for i, pattern in patterns {
     box = labels[i]
     for across in [0.1, 0.9] {
@@ -218,6 +219,36 @@ test "both ends of every label play its pattern, even in the glow of another" {
       expect read_back(tab, ".sample p") == ["The {pattern.family.title}, {pattern.label}"]
     }
   }
+}
+
+// Sixty arrows, from all over the map, that end on the march and the gallop.
+pub fn crowd() -> List<Arrow> {
+  ends = [shares(280, 280), shares(210, 210), shares(420, 210), shares(210, 420)]
+  List.filled_by(60, i => Arrow {
+    heard: repertoire[i * repertoire.size / 60],
+    tapped: ends[i % 4],
+    score: 50,
+  })
+}
+
+// Each label is big enough, is clear of the others, and is on top of whatever else is drawn there.
+pub fn expect_readable_labels(tab: BrowserTab) {
+  expect tab.texts(css(".label text")) == patterns.map(pattern => pattern.label)
+  expect tab.count(css(".label ~ :not(.label)")) == 0 and tab.count(css(".label rect")) == 22
+  boxes = tab.bounding_boxes(css(".label rect"))
+  marks = tab.bounding_boxes(css(".landmark path"))
+  for i, box in boxes {
+    // A label's backing is as tall as its font's size.
+    expect box.height >= 12.0
+    expect not (boxes[..i] + marks).any(other => other.overlaps(box))
+  }
+}
+
+test "every label can be read among sixty arrows, on a laptop and on a phone" {
+  tab = open_map(crowd())
+  tab.resize(each(1280, 390), 800)
+  expect tab.texts(css(".pulling text")) == ["1:1:1", "1:1:2", "1:2:1", "2:1:1"]
+  expect_readable_labels(tab)
 }
 
 test "the arrow keys walk over the map from its middle" {

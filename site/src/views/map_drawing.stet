@@ -49,7 +49,7 @@ pub view MapDrawing(arrows: List<Arrow>, latest: List<Arrow>, picked: Sample?, o
     pick_at(Point { x: from.x + across, y: from.y + down })
   }
 
-  <div role="presentation" on.click={press(event)}>
+  <div class="drawing" role="presentation" on.click={press(event)}>
     <svg
       class="triangle"
       viewBox="0 0 {width} {height}"
@@ -68,11 +68,7 @@ pub view MapDrawing(arrows: List<Arrow>, latest: List<Arrow>, picked: Sample?, o
       <text class="corner" x={width - 14.0} y="634" text-anchor="end">"Long second gap"</text>
       <text class="corner" x={width / 2.0} y="18" text-anchor="middle">"Long third gap"</text>
       for pattern in patterns {
-        <Landmark
-          pattern={pattern}
-          pulls={@pulls.count(other => other == pattern)}
-          on.pick={on.pick(:pattern(pattern))}
-        />
+        <Landmark pattern={pattern} pulls={@pulls.count(other => other == pattern)}/>
       }
       for i, arrow in arrows key i {
         <ArrowMark
@@ -85,11 +81,19 @@ pub view MapDrawing(arrows: List<Arrow>, latest: List<Arrow>, picked: Sample?, o
       if @cursor is some(point) {
         <circle class="cursor" r="9" transform="translate({point.text()})"/>
       }
+      // The labels come last, so that nothing is drawn over them.
+      for pattern in patterns {
+        <Label
+          pattern={pattern}
+          is_pulling={@pulls.has(pattern)}
+          on.pick={on.pick(:pattern(pattern))}
+        />
+      }
     </svg>
   </div>
 }
 
-view Landmark(pattern: Pattern, pulls: Int, on.pick) {
+view Landmark(pattern: Pattern, pulls: Int) {
   live rings = min(pulls, max_rings)
 
   <g
@@ -103,17 +107,27 @@ view Landmark(pattern: Pattern, pulls: Int, on.pick) {
     }
     for ring in 0..@rings { <circle class="ring" r={11 + 5 * ring}/> }
     <path d="M0 -6L6 0L0 6L-6 0Z"/>
-    // The label reaches farther than a press would snap.
-    <text
-      role="presentation"
-      y="21"
-      on.click={
-        event.stop_propagation()
-        on.pick()
-      }
-    >
-      {pattern.label}
-    </text>
+  </g>
+}
+
+// A label reaches farther than a press would snap, so it takes its own presses.
+view Label(pattern: Pattern, is_pulling: Bool, on.pick) {
+  // Below their marks, these two would run into the tresillo's labels on a phone.
+  live is_above = pattern.label is "1:2:2" | "2:1:2"
+
+  <g
+    role="presentation"
+    class="label"
+    class.pulling={is_pulling}
+    class.above={@is_above}
+    transform="translate({point_of(pattern.rhythm).text()})"
+    on.click={
+      event.stop_propagation()
+      on.pick()
+    }
+  >
+    <rect x="-1.25em" y="-0.5em" width="2.5em" height="1em" rx="0.3em"/>
+    <text y="0.35em">{pattern.label}</text>
   </g>
 }
 
