@@ -121,4 +121,12 @@
   .drawing { margin-inline: -0.9rem; }
   .triangle { font-size: 23px; }
   .triangle .corner { font-size: 1em; }
+
+  /* A table keeps to one row for each entry, since ten cards would fill two screens. */
+  .logbook table { font-size: 0.78rem; }
+  .logbook :is(th, td) { padding: 0.2rem 0.35rem; }
+  .logbook th, .logbook th button { white-space: normal; font-size: inherit; text-align: start; }
+  .logbook td:not(.wrap) { word-spacing: -0.2em; }
+  .logbook td.wrap { min-width: 0; line-height: 1.2; }
+  .logbook td button { gap: 0.15rem; padding-inline: 0.35rem; }
 }

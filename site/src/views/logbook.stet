@@ -24,7 +24,7 @@ pub view Logbook(arrows: List<Arrow>, on.pick: Arrow) {
     data_table.column("number", "Answer"),
     data_table.column("heard", "Heard (%)", sortable: false),
     data_table.column("tapped", "Tapped (%)", sortable: false),
-    data_table.column("pattern", "Tidied toward"),
+    data_table.column("pattern", "Tidied toward", cell_class: "wrap"),
     data_table.column("score", "Score", numeric: true),
   ]
   live entries = List.filled_by(arrows.size, i => entry_for(i, arrows[i]))
@@ -37,7 +37,7 @@ pub view Logbook(arrows: List<Arrow>, on.pick: Arrow) {
     on.query: @query = value,
   )
 
-  <data_table.Table table={@table} label="Your answers">
+  <data_table.Table table={@table} label="Your answers" cards={false}>
     view cell(entry, field) {
       if field == "number" {
         <button

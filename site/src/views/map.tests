@@ -285,6 +285,15 @@ test "the table lists the newest answer first, and plays the right one once it's
   expect sounded() == [0, 840, 1200, 1680] and tab.count(css(".arrow.picked")) == 1
 }
 
+test "ten answers fit on one screen of a phone, with every column in view" {
+  tab = open_map(answers + answers)
+  tab.resize(390, 700)
+  (logbook, table) = (tab.bounding_box(css(".logbook")), tab.bounding_box(css("table")))
+  expect tab.count(css("tbody tr")) == 10 and logbook.height <= 700.0
+  expect table.x + table.width <= logbook.x + logbook.width
+  expect read_back(tab, "tbody tr")[1] == "9 30:36:35 33:33:33 The march, 1:1:1 85"
+}
+
 test "erasing asks first, and then starts everything over" {
   tab = open_page(arrows: answers)
   answer_with(tab, listen(tab, "Start listening"))
