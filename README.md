@@ -93,8 +93,9 @@ listened to the sound.
 - **A phrase that misses the map is drummed again,** since its region is still the emptiest.
 - **Speed has practical limits.** Taps are timed to the millisecond, two within 50 ms count as one,
   an answer holds 20, and a silence ends it. Once there are enough taps, that's a little over twice
-  the phrase's longest gap, or more for a slow player. Any phrase can be copied at from 40% to 500%
-  of its speed. Below 50%, an answer with a slip may be judged before it's over.
+  the phrase's longest gap, or more for a slow player. Any new phrase can be copied at from 40% to
+  500% of its speed, and any phrase of an echo at from 40% to 336%, since its gaps may be as short as
+  168 ms. Below 50%, an answer with a slip may be judged before it's over.
 - **Where an answer landed.** A pattern has pulled an answer in if it ends near that pattern, having
   come at least a third of the way. The review, the rings, the table and the sentence "You tidied…"
   show that. Unsteady tapping can do it by chance, so it doesn't decide the favorite.

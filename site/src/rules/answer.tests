@@ -1,5 +1,5 @@
 import ./alignment { Pair }
-import ./helpers { shares, taps_at }
+import ./helpers { Spare, on_map, shares, taps_at }
 import ./model {
   Tenths, Wobble, could_be_meant, gaps_of, is_plain_score, one_for_one, plain_cost, plain_fractions,
   times_of, wobbled,
@@ -65,6 +65,17 @@ test "a true copy of every phrase scores 100, and its arrow goes nowhere" {
     phrase = Phrase { rhythm: heard, length }
     copied = Answer(phrase, taps_at(phrase.knocks()))
     expect copied.score == 100 and copied.tapped == heard
+  }
+}
+
+test "a true copy of every rhythm that an echo may reach scores 100, and keeps that rhythm" {
+  length = each(Length.all)
+  for early in 0..=588 {
+    for late in early..=588 {
+      phrase = Phrase { rhythm: on_map([early, late]), length }
+      copied = Answer(phrase, taps_at(phrase.knocks()))
+      expect copied.score == 100 and copied.tapped == phrase.rhythm
+    }
   }
 }
 

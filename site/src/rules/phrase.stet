@@ -10,12 +10,14 @@ pub table Length | rounds: Int | label: Str {
 }
 
 pub type Crooked = Rhythm where is_between(it)
-pub data Phrase { rhythm: Crooked, length: Length }
+
+// A new phrase is crooked, but an echo's may be anywhere on the map.
+pub data Phrase { rhythm: Rhythm, length: Length } where rhythm.is_on_map()
 
 // One round of three gaps lasts 1.68 seconds.
 const ms_per_part = 2
 
-// A phrase keeps at least this far from every familiar pattern.
+// A new phrase keeps at least this far from every familiar pattern.
 const clearance = 36
 
 // The woodpecker's rhythms lie on a grid, this many parts apart.
@@ -30,10 +32,10 @@ pub fn is_between(rhythm: Rhythm) -> Bool {
     and patterns.all(pattern => rhythm.squared_distance(pattern.rhythm) >= square(clearance))
 }
 
-// Every rhythm that the woodpecker may drum.
+// Every rhythm that the woodpecker may drum as a new phrase.
 pub const repertoire: List<Crooked> = grid().filter_map(rhythm => Crooked.of(rhythm))
 
-// The woodpecker never drums anything that's already close to a familiar pattern.
+// No new phrase is already close to a familiar pattern.
 pub proof fn repertoire_is_uneven() {
   claim every rhythm in repertoire {
     every pattern in patterns { rhythm.squared_distance(pattern.rhythm) >= 36 * 36 }
@@ -114,7 +116,7 @@ pub fn probe(heard: [Rhythm], length: Length, luck: Size) -> Phrase {
     every other in repertoire { heard.has(other) }
   }
 
-  // `emptiest` returns a plain Rhythm, and a Phrase needs a crooked one.
+  // `emptiest` returns a plain Rhythm, and a Phrase needs one that's on the map, as a crooked one is.
   prove every i in 0..repertoire.size { is_between(repertoire[i]) }
   Phrase { rhythm: emptiest(repertoire, heard, luck), length }
 }

@@ -28,6 +28,15 @@ pub fn Rhythm.of_gaps(first: Int, second: Int, third: Int) -> Rhythm {
 
 pub fn Rhythm.shares(self) -> [Int; 3] { [@first, @second, @third] }
 
+// The map leaves out rhythms with a gap under a tenth, which gives the others much more room.
+pub const least_share = whole / 10
+
+pub fn Rhythm.is_on_map(self) -> Bool {
+  claim result == every share in @shares() { 10 * share >= whole }
+
+  @first >= least_share and @second >= least_share and @third >= least_share
+}
+
 // The square of the distance between two rhythms on the map. It's left squared so that it's exact.
 pub fn Rhythm.squared_distance(self, other: Rhythm) -> Int {
   claim result >= 0

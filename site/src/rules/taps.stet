@@ -60,16 +60,37 @@ pub fn Taps.patience(self, phrase: Phrase) -> Duration {
     every i in 2..knocks.size { result.ms() > 2 * (knocks[i] - knocks[i - 2]) }
   }
 
-  longest_tapped = longest_gap(@times)
-  wait_ms = if @count() < phrase.knock_count() {
-    // A phrase's longest gap is under four times its shortest.
-    max(3000, longest_tapped * 4)
+  // A true copy isn't cut off at two fifths of the speed.
+  claim if @count() < knocks.size {
+    every i in 1..knocks.size { 2 * result.ms() > 5 * (knocks[i] - knocks[i - 1]) }
+  }
+
+  heard = phrase.knocks()
+  (longest_heard, longest_tapped) = (longest_gap(heard), longest_gap(@times))
+  wait_ms = if @count() < heard.size {
+    max(least_wait_ms(phrase), longest_tapped * stretch_to_come(heard, @count()))
   } else {
     // There are enough taps, but if some were extra, the longest gap may be still to come.
-    max(2 * longest_gap(phrase.knocks()) + 100, longest_tapped * 5 / 4)
+    max(2 * longest_heard + 100, longest_tapped * 5 / 4)
   }
 
   Duration.from_ms(min(wait_ms, 10_000))
+}
+
+// The wait while taps are missing. Only an echo is lopsided enough to need over three seconds, for
+// its longest gap at two fifths of the speed, or for its longest two at half speed.
+fn least_wait_ms(phrase: Phrase) -> Int {
+  [_, first, second, round, ..] = phrase.knocks() else panic("a phrase has four knocks")
+  (a, b, c) = (first, second - first, round - second)
+  (shortest, longest) = (min(a, min(b, c)), max(a, max(b, c)))
+  max(3000, max(longest * 5 / 2, 2 * (round - shortest)) + 100)
+}
+
+// How many times longer than the gaps among the first `count` knocks a later one may be, with a
+// tenth to spare. That's 4 for any new phrase, and up to 9 for an echo.
+fn stretch_to_come(knocks: [Int], count: Size) -> Int {
+  if count == 1 { return 4 }
+  max(4, (11 * longest_gap(knocks)).ceil_div(10 * longest_gap(knocks[..count])))
 }
 
 fn longest_gap(times: [Int]) -> Int {

@@ -1,4 +1,4 @@
-import ./helpers { shares, taps_at }
+import ./helpers { Spare, on_map, shares, taps_at }
 import ./phrase { Length, knock_times, repertoire }
 
 expect taps_at([0, 200, 500, 1000]).shape() == [0, 200_000, 500_000, 1_000_000]
@@ -36,5 +36,49 @@ test "no phrase is cut off or loses a tap, from two fifths of its speed to five 
       expect Duration.from_ms(time - taps.length_ms()) < taps.patience(Phrase { rhythm, length })
       expect taps.add(time)
     }
+  }
+}
+
+// Whether every tap of a true copy is waited for and kept, at this percentage of the speed.
+fn is_heard_out(phrase: Phrase, percent: Int) -> Bool {
+  var taps = Taps()
+  for knock in phrase.knocks()[1..] {
+    time = knock * 100 / percent
+    if Duration.from_ms(time - taps.length_ms()) >= taps.patience(phrase) { return false }
+    if not taps.add(time) { return false }
+  }
+
+  true
+}
+
+test "no echo is cut off or loses a tap, from two fifths of its speed to 336%" (
+  cuts: [Spare; 2],
+  length: Length,
+) {
+  for percent in [40, 50, 100, 336] {
+    expect is_heard_out(Phrase { rhythm: on_map(cuts), length }, percent)
+  }
+}
+
+test "those limits hold in each corner of the map, and are close" {
+  (rhythm, length) = (each(shares(84, 84), shares(84, 672), shares(672, 84)), each(Length.all))
+  phrase = Phrase { rhythm, length }
+  expect is_heard_out(phrase, 40) and is_heard_out(phrase, 336) and not is_heard_out(phrase, 345)
+}
+
+test "a slower player is waited for too, once their first gap has shown their speed" (
+  cuts: [Spare; 2],
+  length: Length,
+) {
+  phrase = Phrase { rhythm: on_map(cuts), length }
+  if phrase.knocks()[1] * 5 < 3000 { expect is_heard_out(phrase, 20) }
+}
+
+test "allowing for echoes doesn't lengthen the wait on a new phrase" {
+  for rhythm in repertoire {
+    phrase = Phrase { rhythm, length: :once }
+    expect taps_at([0]).patience(phrase) == 3s
+    expect taps_at([0, 1000]).patience(phrase) == 4s
+    expect taps_at([0, 1000, 1500]).patience(phrase) == 4s
   }
 }

@@ -141,7 +141,7 @@ view ArrowMark(arrow: Arrow, is_old: Bool, is_picked: Bool, on.pick) {
     class="arrow"
     class.old={is_old}
     class.picked={is_picked}
-    class.cut-short={not triangle.is_on_map(arrow.tapped)}
+    class.cut-short={not arrow.tapped.is_on_map()}
     on.click={
       event.stop_propagation()
       on.pick()

@@ -1,7 +1,7 @@
 // Where each rhythm lies on the triangular map. The longer a gap is, the nearer the rhythm is to
 // that gap's corner: the first is at the bottom left, the second at the bottom right, and the third
 // on top.
-import ../rules/rhythm { Rhythm, whole }
+import ../rules/rhythm { Rhythm, least_share, whole }
 
 pub const width = 700.0
 pub const height = 640.0
@@ -11,8 +11,6 @@ const rise = side * 3.0.sqrt() / 2.0
 const left = 20.0
 const base = 606.0
 
-// The map leaves out rhythms with a gap under a tenth, which gives the others much more room.
-pub const least_share = whole / 10
 const range = F64(whole - 3 * least_share)
 
 pub data Point { x: F64, y: F64 }
@@ -45,8 +43,6 @@ pub fn arrow_tip(heard: Rhythm, tapped: Rhythm) -> Point {
   (start, end) = (point_of(heard), point_of(tapped))
   Point { x: start.x + (end.x - start.x) * reach, y: start.y + (end.y - start.y) * reach }
 }
-
-pub fn is_on_map(rhythm: Rhythm) -> Bool { rhythm.shares().all(share => share >= least_share) }
 
 pub const outline: Text = "M{left} {base}h{side}l{-side / 2.0} {-rise}z"
 
