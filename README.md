@@ -42,7 +42,7 @@ and it has only been tried in Chromium.
   that settled on each family. They add no arrows, and change nothing that the arrows decide.
 - **Erasing** removes every echo, even one that's half played in another tab.
 - **Settling doesn't prove a pull.** For simulated players with no pull, one or two echoes in ten
-  still settle.
+  still settle. It depends on how steady they are, and reaches a quarter if their gaps vary by 8%.
 
 ## The rules that it keeps
 

@@ -1,3 +1,7 @@
+import ./answer { Answer }
+import ./chart { Arrow }
+import ./echo { Echo }
+import ./model { times_of }
 import ./rhythm { Rhythm }
 import ./taps { Taps }
 
@@ -18,4 +22,14 @@ pub type Spare = Int where 0 <= it <= 588
 pub fn on_map(cuts: [Spare; 2]) -> Rhythm {
   (early, late) = (min(cuts[0], cuts[1]), max(cuts[0], cuts[1]))
   shares(84 + early, 84 + late - early)
+}
+
+// It was heard as 780, 440, 460 and tapped as 720, 480, 480, which is exactly the aksak.
+pub const arrow_s = Arrow { heard: shares(390, 220), tapped: shares(360, 240), score: 86 }
+
+// The echo of an arrow, after some answers whose gaps are in milliseconds.
+pub fn echo_of(arrow: Arrow, answers: [[Int; 3]]) -> Echo {
+  var echo = Echo.begin(arrow) else panic("the arrow has no echo")
+  for gaps in answers { echo.hear(Answer(echo.phrase(:once), taps_at(times_of(gaps)))) }
+  echo
 }
