@@ -1,6 +1,8 @@
-// What's on the map: an arrow for each complete answer, and the favorites that they add up to.
+// What's on the map: an arrow for each complete answer, the favorites that they add up to, and the
+// echoes that have been followed from them.
 import json { Json }
 import ./answer { Answer, Score, is_rhythm_of }
+import ./echo { Finished }
 import ./patterns { Family, Pattern, is_pointing_at, is_right_credit, moved_toward, points_at }
 import ./phrase { Length, Phrase, repertoire, room_around }
 import ./rhythm { Rhythm }
@@ -15,11 +17,15 @@ pub fn Arrow.pull(self) -> Pattern? {
   patterns.pull(@heard, @tapped)
 }
 
-// The oldest arrow is first. Other files can't write `arrows`, so `record` is the only way in.
-pub type Chart { pub readonly arrows: List<Arrow> }
-  // No method changes an arrow or takes one away, including any that's added later.
+// The oldest of each is first. Other files can't write these, so `record` and `keep` are the only
+// ways in.
+pub type Chart { pub readonly arrows: List<Arrow>, pub readonly echoes: List<Finished> = [] }
+  // No method changes an arrow or an echo, or takes one away, including any that's added later.
   claim every method {
     @arrows.size >= old @arrows.size and @arrows[..old @arrows.size] == old @arrows
+  }
+  claim every method {
+    @echoes.size >= old @echoes.size and @echoes[..old @echoes.size] == old @echoes
   }
 
 pub Chart is Json
@@ -30,6 +36,7 @@ pub fn Chart.new() -> Chart { Chart { arrows: [] } }
 pub fn Chart.record(edit self, answer: Answer) -> Arrow? {
   spec knock_count = answer.phrase.knock_count()
   claim never panics
+  claim @echoes == old @echoes
   claim if answer.taps.count() != knock_count { identical(self, old self) }
   claim (result is not none) == (answer.taps.count() == knock_count == answer.alignment.pairs.size)
   claim if result is some(arrow) {
@@ -45,6 +52,28 @@ pub fn Chart.record(edit self, answer: Answer) -> Arrow? {
   added = Arrow { heard: answer.phrase.rhythm, tapped: try answer.tapped, score: answer.score }
   @arrows.push(added)
   added
+}
+
+pub data ArrowErased {}
+
+// Another tab may have erased the map while the echo was played. The echo has a copy of its arrow,
+// so keeping it would bring that back.
+pub fn Chart.keep(edit self, finished: Finished) {
+  claim never panics
+  claim @arrows == old @arrows
+  claim succeeds == @arrows.has(finished.arrow)
+  claim @echoes == if succeeds { old @echoes + [finished] } else { old @echoes }
+
+  if not @arrows.has(finished.arrow) { fail ArrowErased {} }
+  @echoes.push(finished)
+}
+
+// Echoes change nothing that the arrows decide.
+pub proof fn echoes_are_ignored(one: Chart, other: Chart, length: Length, luck: Size) {
+  require one.arrows == other.arrows
+  claim one.next_phrase(length, luck) == other.next_phrase(length, luck)
+  claim one.favorites() == other.favorites() and one.leaders() == other.leaders()
+  claim one.tidied_count() == other.tidied_count()
 }
 
 pub fn Chart.next_phrase(self, length: Length, luck: Size) -> Phrase {
@@ -64,7 +93,7 @@ pub fn Chart.next_phrase(self, length: Length, luck: Size) -> Phrase {
   phrase.probe(@arrows.map(arrow => arrow.heard), length, luck)
 }
 
-// How many of the map's arrows point at a family of patterns.
+// How many of the map's arrows point at a family of patterns, or how many echoes settled on it.
 pub data Favorite { key family: Family, count: Int }
 
 spec fn Chart.pointing_at(self, family: Family) -> Int {
@@ -108,6 +137,27 @@ pub fn Chart.leaders(self) -> List<Favorite> {
   prove every i in 0..ranked.size { ranked[i].count <= ranked[0].count }
   prove every family: Family { ranked.has(Favorite { family, count: @pointing_at(family) }) }
   ranked.filter(favorite => favorite.count >= needed and favorite.count == ranked[0].count)
+}
+
+// How many echoes settled on each family, in any of its orders, with the highest count first.
+pub fn Chart.settlings(self) -> List<Favorite> {
+  claim is_permutation(result.map(favorite => favorite.family), Family.all)
+  claim every favorite in result {
+    favorite.count == @echoes.count(finished => {
+      finished.ending() is some(:settled(pattern)) and pattern.family == favorite.family
+    })
+  }
+
+  claim every i in 1..result.size { result[i - 1].count >= result[i].count }
+
+  Family.all
+    .map(family => Favorite {
+      family,
+      count: @echoes.count(finished => {
+        finished.ending() is some(:settled(pattern)) and pattern.family == family
+      }),
+    })
+    .sorted_by(favorite => -favorite.count)
 }
 
 // How many answers were pulled in by a pattern, wherever their arrows point.

@@ -1,4 +1,4 @@
-import ./helpers { shares, taps_at }
+import ./helpers { arrow_s, echo_of, shares, taps_at }
 
 fn answer(heard: Rhythm, times: [Int]) -> Answer {
   Answer(Phrase { rhythm: heard, length: :once }, taps_at(times))
@@ -44,4 +44,38 @@ test "the average score is rounded" {
   arrow = Arrow { heard: shares(180, 240), tapped: shares(210, 210), score: 86 }
   expect average_score([arrow, arrow, Arrow { ..arrow, score: 70 }]) == 81
   expect average_score([]) is none
+}
+
+test "echoes are counted by the family that they settled on, whatever its order" {
+  var chart = Chart { arrows: [arrow_s] }
+  for gaps in [[560, 560, 560], [840, 420, 420], [420, 420, 840]] {
+    chart.keep(echo_of(arrow_s, [gaps, gaps]))
+  }
+
+  chart.keep(echo_of(arrow_s, [[560, 560, 560], [160, 760, 760]]))
+  chart.keep(echo_of(arrow_s, List.filled(6, [640, 520, 520])))
+  expect ranking(chart.settlings()[..3]) == "gallop 2, march 1, skip 0"
+  expect chart.arrows == [arrow_s] and json.decode<Chart>(json.encode(chart)) == chart
+}
+
+test "an echo isn't kept once its arrow has been erased" {
+  var chart = Chart()
+  expect chart.keep(echo_of(arrow_s, [[160, 760, 760]])) fails ArrowErased {}
+  expect chart == Chart()
+}
+
+test "a map from before there were echoes opens with none" {
+  chart = json.decode<Chart>(json.fill(`{"arrows":[?]}`, arrow_s))
+  expect chart.arrows == [arrow_s] and chart.echoes.is_empty()
+}
+
+test "a saved echo can be read only if it stops just where the rules end it" {
+  count = each(0..8)
+  text = json.fill(
+    `{"arrows":[?],"echoes":[{"arrow":?,"answers":?}]}`,
+    arrow_s,
+    arrow_s,
+    List.filled(count, shares(280, 280)),
+  )
+  expect (json.try_decode<Chart>(text) is not none) == (count == 2)
 }

@@ -22,6 +22,8 @@ pub type Echo { pub readonly arrow: Arrow, pub readonly answers: List<Rhythm> }
 
 pub Echo is Json
 
+pub type Finished = Echo where it.ending() is not none
+
 // An arrow that ends off the map has no echo.
 pub fn Echo.begin(arrow: Arrow) -> Echo? {
   claim (result is none) == any share in arrow.tapped.shares() { 10 * share < 840 }

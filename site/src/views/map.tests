@@ -308,5 +308,5 @@ test "erasing asks first, and then starts everything over" {
   expect arrow_count(tab) == 0 and tab.count(css(".sample .strip")) == 0
   tab.click("The woods")
   expect tab.is_visible("Start listening") and progress(tab) == "0 of 10 mapped"
-  expect tab.stored(:local, "woodpecker-map") == `{"arrows":[]}`
+  expect tab.stored(:local, "woodpecker-map") == `{"arrows":[],"echoes":[]}`
 }
