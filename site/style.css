@@ -3,6 +3,7 @@
 @import "./styles/turn.css";
 @import "./styles/review.css";
 @import "./styles/map.css";
+@import "./styles/echo.css";
 
 @palette { color: #1f5c4d }
 
@@ -17,6 +18,7 @@
   --woodpecker: #c93a2e;
   --you: #16708a;
   --pattern: #96630a;
+  --echo: #7a3fa8;
   --gold: #f2b63c;
 }
 

@@ -11,15 +11,15 @@ import ./views/woods { Woods }
 
 with Speaker = WebSpeaker {}
 
-// Nothing writes to the browser's storage, except to record an answer or to erase the map.
-claim never uses Storage.set except [saved_map.record, saved_map.erase]
+// Nothing writes to the browser's storage, except to record an answer, keep an echo or erase the map.
+claim never uses Storage.set except [saved_map.record, saved_map.keep, saved_map.erase]
 
-// Each write follows an arrow that `Chart.record` has just added, or the player's yes.
+// Each write follows an arrow or a finished echo that has just been added, or the player's yes.
 claim before Storage.set(_, _, _) { has_reason_to_save() }
 claim before Storage.set_if_unchanged(_, _, _, _) { has_reason_to_save() }
 
 spec fn has_reason_to_save() -> Bool {
-  Chart.record returned some(_) or dialog.confirm returned true
+  Chart.record returned some(_) or Chart.keep returned _ or dialog.confirm returned true
 }
 
 // The map is erased only once the player has agreed.

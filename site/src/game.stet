@@ -1,6 +1,7 @@
 // The turns of a session: the woodpecker drums, the player answers, and the answer is judged.
 import ./rules/answer { Answer }
 import ./rules/chart { Arrow }
+import ./rules/echo { Echo, Finished }
 import ./rules/phrase { Length, Phrase }
 import ./rules/taps { Taps }
 import ./saved_map
@@ -26,11 +27,25 @@ pub type Phase =
   | paused(Phrase)
   | review(Answer)
 
+// An echo borrows the turns, and then the session goes back to the phase that it interrupted.
+data Detour { echo: Echo, interrupted: Phase }
+
 pub var phase = Phase.welcome
 pub var length = Length.once
 pub var session = List<Arrow>()
+var detour: Detour? = none
 
 pub live is_session_over = @session.size >= session_size
+
+// The echo that's being followed. A finished one stays until its last review has been left.
+pub live current_echo: Echo? = @detour?.echo
+pub live has_unfinished_echo = @current_echo is some(echo) and echo.ending() is none
+
+// The arrow that the answer under review added to the map, if it added one.
+pub live reviewed_arrow: Arrow? = match @phase {
+  :review(answer) if answer.tapped is not none and @detour is none => @session.last()
+  else => none
+}
 
 // The phrase that's being drummed or answered, if one is.
 pub live phrase_in_play: Phrase? = match @phase {
@@ -38,11 +53,18 @@ pub live phrase_in_play: Phrase? = match @phase {
   :welcome | :paused(_) | :review(_) => none
 }
 
+// In an echo, the phrase is the last complete answer, or at first the arrow's end.
+tested claim if @current_echo is some(echo) and @phrase_in_play is some(phrase) {
+  phrase.rhythm == (echo.answers.last() else echo.arrow.tapped) and echo.ending() is none
+}
+
 pub fn set_length(choice: Length) { @length = choice }
 
 // Starts the next turn. A phrase that hasn't reached the map yet is drummed again, since its region
 // is still the emptiest.
 pub fn carry_on() {
+  if @current_echo is some(echo) and echo.ending() is none { return drum(echo.phrase(@length)) }
+  leave_echo()
   if @is_session_over { @session = [] }
   drum(match @phase {
     :listening(phrase, _)
@@ -52,6 +74,25 @@ pub fn carry_on() {
     :review(answer) if answer.tapped is none => Phrase { ..answer.phrase, length: @length }
     :welcome | :review(_) => saved_map.chart.next_phrase(@length, Random.below(1_000_000))
   })
+}
+
+// Another tab may have erased an arrow that this one still has under review, or picked.
+pub fn can_follow(arrow: Arrow) -> Bool {
+  Echo.begin(arrow) is not none and saved_map.chart.arrows.has(arrow)
+}
+
+pub fn follow_echo(arrow: Arrow) {
+  echo = Echo.begin(arrow) else return
+  leave_echo()
+  @detour = Detour { echo, interrupted: @phase }
+  carry_on()
+}
+
+// Throws away an echo that's unfinished. One that has finished is already saved.
+pub fn leave_echo() {
+  Detour { interrupted, .. } = @detour.take() else return
+  pause()
+  @phase = interrupted
 }
 
 action drum(phrase: Phrase) {
@@ -95,7 +136,12 @@ action finish_after_silence(phrase: Phrase, so_far: Taps) {
 
   await sleep(so_far.patience(phrase))
   judged = Answer(phrase, so_far)
-  if saved_map.record(judged) is some(arrow) { @session.push(arrow) }
+  if edit @detour is some(under_way) {
+    under_way.echo.hear(judged)
+    if Finished.of(under_way.echo) is some(finished) { saved_map.keep(finished) }
+  } else if saved_map.record(judged) is some(arrow) {
+    @session.push(arrow)
+  }
 
   @phase = :review(judged)
   both = Timeline(judged)
@@ -111,6 +157,7 @@ pub fn pause() {
 }
 
 pub fn erase() {
+  leave_echo()
   pause()
   saved_map.erase()
   @session = []

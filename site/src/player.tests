@@ -75,3 +75,18 @@ pub fn read_back(tab: BrowserTab, selector: Str) -> List<Text> {
 pub fn number(tab: BrowserTab, selector: Str, attribute: Str) -> F64 {
   tab.attribute(css(selector), attribute)?.to_float() else panic("{selector} has no {attribute}")
 }
+
+// Picks an arrow from the map's table, follows its echo, and returns the gaps that are drummed.
+pub fn follow(tab: BrowserTab, answer: Int = 1) -> List<Int> {
+  tab.click("Your map")
+  tab.click("Hear answer {answer}")
+  listen(tab, "Follow the echo")
+}
+
+// Gives these answers to the echo that's waiting for one, and stops at the last review.
+pub fn answer_each(tab: BrowserTab, answers: [[Int; 3]]) {
+  for i, gaps in answers {
+    if i > 0 { _ = listen(tab, "Next phrase") }
+    answer_with(tab, gaps)
+  }
+}

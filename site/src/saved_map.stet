@@ -1,8 +1,9 @@
-// The map that's kept in the browser. The claims in app.stet make these two functions the only ways
+// The map that's kept in the browser. The claims in app.stet make these three functions the only ways
 // to change it.
 import storage
 import ./rules/answer { Answer }
-import ./rules/chart { Arrow, Chart }
+import ./rules/chart { Arrow, ArrowErased, Chart }
+import ./rules/echo { Finished }
 
 const map_key = "woodpecker-map"
 
@@ -16,6 +17,10 @@ pub live is_unreadable = @saved.is_unreadable
 pub fn record(answer: Answer) -> Arrow? {
   if answer.tapped is none { return none }
   @saved.change(it => it.record(answer))
+}
+
+pub fn keep(finished: Finished) {
+  @saved.change(it => it.keep(finished)) catch ArrowErased(_) { return }
 }
 
 // The slot keeps its copies under keys such as "woodpecker-map.unread". The map itself is removed

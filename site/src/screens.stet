@@ -1,5 +1,6 @@
 // Which of the two screens is showing.
 import ./game
+import ./rules/chart { Arrow }
 
 pub table Screen | label: Str {
   woods          | "The woods"
@@ -20,8 +21,14 @@ pub fn start_turn() {
   Window.focus("turn")
 }
 
+pub fn start_echo(arrow: Arrow) {
+  @screen = :woods
+  game.follow_echo(arrow)
+  Window.focus("turn")
+}
+
 pub fn leave_review() {
-  if not game.is_session_over { return start_turn() }
+  if game.has_unfinished_echo or not game.is_session_over { return start_turn() }
   show(:map)
   Window.focus("atlas")
 }

@@ -113,6 +113,8 @@
 @media (max-width: 44rem) {
   .triangle { font-size: 17px; }
   .sample { position: static; grid-auto-flow: column; grid-auto-columns: 1fr; align-items: center; width: auto; min-height: 4rem; margin-top: 0.5rem; font-size: 0.85rem; }
+  .sample:has(> button) { grid-auto-flow: row; grid-template-columns: 1fr 1fr; }
+  .sample > button { grid-column: 1 / -1; }
   .legend { position: static; grid-template-columns: 1fr 1fr; margin-top: 0.75rem; }
 }
 

@@ -39,7 +39,13 @@ pub view MapScreen() {
     <div class="findings">
       <Favorites chart={saved_map.chart} on.pick={pick(:pattern(value))}/>
       <button class="primary" on.click={screens.start_turn()}>
-        if game.is_session_over { "Play another session" } else { "Answer the woodpecker" }
+        if game.has_unfinished_echo {
+          "Carry on with the echo"
+        } else if game.is_session_over {
+          "Play another session"
+        } else {
+          "Answer the woodpecker"
+        }
       </button>
     </div>
     if not @arrows.is_empty() {

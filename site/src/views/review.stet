@@ -7,6 +7,7 @@ import ../screens
 import ../sound/playback { Part }
 import ../timeline { Timeline }
 import ./comparison { Comparison }
+import ./echo_card { EchoEnding, FollowButton }
 import ./words
 
 pub view Review(answer: Answer) {
@@ -22,11 +23,14 @@ pub view Review(answer: Answer) {
     @is_settled = true
   }
 
-  <div class="verdict" id="verdict">
-    <p class="score"><strong>{answer.score}</strong>" rhythm score"</p>
-    <div>
-      <h2>{@verdict.headline}</h2>
-      <p>{@verdict.detail}</p>
+  <div class="verdicts" id="verdict">
+    if game.current_echo?.ending() is some(ending) { <EchoEnding ending={ending}/> }
+    <div class="verdict">
+      <p class="score"><strong>{answer.score}</strong>" rhythm score"</p>
+      <div>
+        <h2>{@verdict.headline}</h2>
+        <p>{@verdict.detail}</p>
+      </div>
     </div>
   </div>
   <figure>
@@ -58,13 +62,16 @@ pub view Review(answer: Answer) {
       autofocus={@is_settled}
       on.click={screens.leave_review()}
     >
-      if game.is_session_over {
-        "See your map"
-      } else if answer.tapped is none {
+      if answer.tapped is none {
         "Try it again"
+      } else if game.is_session_over and not game.has_unfinished_echo {
+        "See your map"
+      } else if game.current_echo?.ending() is not none {
+        "Back to the session"
       } else {
         "Next phrase"
       }
     </button>
+    if game.reviewed_arrow is some(arrow) { <FollowButton arrow={arrow}/> }
   </Controls>
 }

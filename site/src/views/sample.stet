@@ -5,6 +5,7 @@ import ../rules/phrase { knock_times }
 import ../rules/rhythm { Rhythm, whole }
 import ../sound/playback { Part, Pass }
 import ../sound/strokes { Voice, strokes_of }
+import ./echo_card { FollowButton }
 import ./words { in_percent }
 
 pub type Sample = pattern(Pattern) | arrow(Arrow) | spot(Rhythm)
@@ -49,6 +50,7 @@ pub view SampleCard(sample: Sample?) {
           <Strip rhythm={row.rhythm}/>
         </div>
       }
+      if picked is :arrow(arrow) { <FollowButton arrow={arrow}/> }
     } else {
       <p class="hint">
         "Every point in the triangle is a rhythm. Press an arrow, a pattern or any spot to hear it."

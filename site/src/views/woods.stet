@@ -5,6 +5,7 @@ import ../keys { Controls }
 import ../rules/phrase { Length }
 import ../screens { start_turn }
 import ../sound/drumming
+import ./echo_card { EchoHeader }
 import ./review { Review }
 import ./tree { Tree }
 
@@ -17,11 +18,13 @@ pub view Woods() {
     <Tree voice={:woodpecker} label="The woodpecker, on the left tree"/>
     <Tree voice={:you} label="Your bird, on the right tree"/>
     <section class="sheet turn" id="turn" tabindex="-1" aria-label="This turn">
+      if game.current_echo is some(echo) { <EchoHeader echo={echo}/> }
       match game.phase {
         :welcome => <Welcome/>
         :listening(_, _) | :waiting(_) | :answering(_, _, _) => <Playing/>
         :paused(_) => <Paused/>
-        :review(answer) => <Review answer={answer}/>
+        // Stopping an echo may go straight from one review to another.
+        :review(answer) => <Review key={game.current_echo is none} answer={answer}/>
       }
       <footer>
         <Progress/>

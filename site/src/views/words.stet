@@ -1,6 +1,7 @@
 // The sentences that tell a player what happened to their answers.
 import ../rules/answer { Answer }
 import ../rules/chart { Chart, average_score }
+import ../rules/echo { Ending }
 import ../rules/rhythm { Rhythm, divide_rounded, whole }
 
 pub data Verdict { headline: Text, detail: Text }
@@ -45,6 +46,15 @@ fn slip_verdict(answer: Answer) -> Verdict {
     } else {
       "This one stays off the map, which needs one tap for each of the {count} knocks."
     },
+  }
+}
+
+// This follows "The echo".
+pub fn outcome(ending: Ending) -> Text {
+  match ending {
+    :flew_off => "flew off the map"
+    :settled(pattern) => "settled on the {pattern.family.title}, {pattern.label}"
+    :unsettled => "didn’t settle"
   }
 }
 

@@ -1,0 +1,141 @@
+import test_tabs { BrowserTab, css, wait }
+import ../player {
+  FakeSpeaker, answer_each, answer_with, await_review, follow, listen, open_page, progress,
+  read_back, score, tap_gaps,
+}
+import ../rules/helpers { arrow_s, shares }
+import ../sound/speaker { Speaker }
+
+with test_tabs, Speaker = FakeSpeaker {}
+
+const even = [560, 560, 560]
+const crooked = [640, 520, 520]
+
+fn done(tab: BrowserTab) -> Text { read_back(tab, ".echo-header p").join("") }
+fn ending(tab: BrowserTab) -> Text { read_back(tab, ".ending h2").join("") }
+
+fn follow_s() -> BrowserTab {
+  tab = open_page(arrows: [arrow_s])
+  expect follow(tab) == [720, 480, 480] and done(tab) == "Echo: 0 of 6 answers done"
+  tab
+}
+
+test "each answer is drummed back at the woodpecker's speed, until two settle on the march" {
+  tab = follow_s()
+  answer_with(tab, [330, 255, 255])
+  expect score(tab) == "86" and not tab.is_visible("Follow the echo")
+  expect listen(tab, "Next phrase") == [660, 510, 510]
+  answer_with(tab, [596, 542, 542])
+  expect listen(tab, "Next phrase") == [596, 542, 542]
+  answer_with(tab, even)
+  expect ending(tab) == "The echo settled on the march, 1:1:1"
+  expect done(tab) == "Echo: 3 of 6 answers done" and not tab.is_visible("Stop the echo")
+  _ = listen(tab, "Back to the session")
+  expect done(tab) == "" and progress(tab) == "0 of 10 mapped"
+}
+
+test "seven knocks echo the average of two rounds, and another echo starts afresh" {
+  tab = open_page(arrows: [arrow_s])
+  tab.click("7 knocks")
+  expect follow(tab) == [720, 480, 480, 720, 480, 480]
+  answer_with(tab, [680, 500, 500, 640, 520, 520])
+  expect listen(tab, "Next phrase") == [660, 510, 510, 660, 510, 510]
+  tab.click("Pause")
+  tab.click("4 knocks")
+  expect follow(tab) == [720, 480, 480] and done(tab) == "Echo: 0 of 6 answers done"
+  answer_with(tab, [720, 480, 480])
+  expect ending(tab) == "" and listen(tab, "Next phrase") == [720, 480, 480]
+  answer_with(tab, [720, 480, 480])
+  expect ending(tab) == "The echo settled on the aksak, 3:2:2"
+}
+
+test "an echo that wanders ends only at its sixth answer" {
+  tab = follow_s()
+  answer_each(tab, [[600, 540, 540], even, [840, 420, 420], [420, 840, 420], crooked, even])
+  expect ending(tab) == "The echo didn’t settle" and done(tab) == "Echo: 6 of 6 answers done"
+}
+
+test "a dropped knock doesn't count, and the sixth answer can still settle" {
+  tab = follow_s()
+  answer_each(tab, [crooked, crooked, crooked, crooked, even])
+  _ = listen(tab, "Next phrase")
+  answer_with(tab, [560, 1120])
+  expect done(tab) == "Echo: 5 of 6 answers done" and listen(tab, "Try it again") == even
+  answer_with(tab, even)
+  expect ending(tab) == "The echo settled on the march, 1:1:1"
+}
+
+test "an echo in the map's corner waits for a slow player, and can fly off" {
+  corner = Arrow { heard: shares(140, 200), tapped: shares(84, 84), score: 18 }
+  tab = open_page(arrows: [corner, Arrow { ..corner, tapped: shares(80, 84) }])
+  expect follow(tab) == [168, 168, 1344]
+  answer_with(tab, [336, 336, 2688])
+  expect score(tab) == "100" and listen(tab, "Next phrase") == [168, 168, 1344]
+  answer_with(tab, [160, 168, 1352])
+  expect ending(tab) == "The echo flew off the map"
+  tab.click("Your map")
+  tab.click("Hear answer 2")
+  expect not tab.is_visible("Follow the echo")
+}
+
+test "a review offers the echo only for an answer that's mapped, and inside the triangle" {
+  (gaps, is_offered) =
+    each<(List<Int>, Bool)>(([400, 400, 400], true), ([400, 800], false), ([160, 400, 1120], false))
+  tab = player.open_page_to_hear(shares(140, 200))
+  _ = listen(tab, "Start listening")
+  answer_with(tab, gaps)
+  expect progress(tab) == "{gaps.size - 2} of 10 mapped"
+  expect tab.is_visible("Follow the echo") == is_offered
+}
+
+test "a phrase that was paused or missed is drummed again after an echo, or after two" {
+  tab = open_page(arrows: [arrow_s])
+  tab.click("7 knocks")
+  gaps = listen(tab, "Start listening")
+  if each(false, true) { answer_with(tab, gaps[..2]) } else { tab.click("Pause") }
+  tab.click("4 knocks")
+  for _ in 0..each(1, 2) {
+    _ = follow(tab)
+    answer_each(tab, [even, even])
+  }
+
+  expect listen(tab, "Back to the session") == gaps[..3]
+}
+
+test "an echo of the tenth answer leaves the session whole, and then leads to the map" {
+  tab = open_page()
+  tab.set_frame_rate(1)
+  for turn in 0..10 {
+    _ = listen(tab, if turn == 0 { "Start listening" } else { "Next phrase" })
+    answer_with(tab, [600, 300, 300])
+  }
+
+  expect listen(tab, "Follow the echo") == [840, 420, 420]
+  answer_each(tab, [even, even])
+  expect progress(tab) == "10 of 10 mapped"
+  tab.click("See your map")
+  _ = listen(tab, "Play another session")
+  expect progress(tab) == "0 of 10 mapped" and done(tab) == ""
+}
+
+test "stopping an echo in the middle of an answer silences it, and judges nothing" {
+  tab = follow_s()
+  tap_gaps(tab, even)
+  tab.click("Stop the echo")
+  wait(10s)
+  expect tab.is_visible("Start listening") and done(tab) == "" and progress(tab) == "0 of 10 mapped"
+}
+
+test "a late press doesn't stop the echo" {
+  tab = follow_s()
+  tap_gaps(tab, even)
+  await_review(tab)
+  (button, sheet) = (tab.bounding_box("Stop the echo"), tab.bounding_box(css(".turn")))
+  for is_late_tap in [true, false] {
+    tab.point_at(css(".turn"), button.x - sheet.x + 10.0, button.y - sheet.y + 10.0)
+    tab.pointer_down()
+    tab.pointer_up()
+    expect tab.is_visible("Stop the echo") == is_late_tap
+    wait(700ms)
+  }
+}
