@@ -33,6 +33,8 @@ and it has only been tried in Chromium.
   a tenth. It *settled* on a pattern if its last two answers are both within 24 parts in 840 of it,
   in the same order. It *didn't settle* if that was its sixth. The arrow isn't one of its answers.
   Rhythms are rounded to whole parts first, as an arrow's end is, and exactly 24 counts.
+- **Its reviews** are the usual ones. But an answer that began by a pattern and is still within 24
+  parts of it has "stayed by" it, unless it came a third of the way closer.
 - **Its journey** is the arrow's two rhythms and then each complete answer, played once each.
 - **Then the session carries on where it was.** A phrase that was paused or missed is drummed again,
   and a session that had its ten answers ends at the map.

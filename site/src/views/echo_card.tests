@@ -60,6 +60,7 @@ test "a dropped knock doesn't count, and the sixth answer can still settle" {
   answer_each(tab, [crooked, crooked, crooked, crooked, even])
   _ = listen(tab, "Next phrase")
   answer_with(tab, [560, 1120])
+  expect tab.has_text(css(".verdict"), "This one doesn’t count for the echo")
   expect done(tab) == "Echo: 5 of 6 answers done" and listen(tab, "Try it again") == even
   answer_with(tab, even)
   expect ending(tab) == "The echo settled on the march, 1:1:1"

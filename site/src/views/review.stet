@@ -12,7 +12,7 @@ import ./words
 
 pub view Review(answer: Answer) {
   live timeline = Timeline(answer)
-  live verdict = words.verdict(answer)
+  live verdict = words.verdict(answer, is_echo: game.current_echo is not none)
   live parts = Part.all.filter(part => part != :pattern or answer.pull() is not none)
 
   // A tap that comes too late mustn't press a button that has just appeared.

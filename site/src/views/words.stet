@@ -1,7 +1,8 @@
 // The sentences that tell a player what happened to their answers.
 import ../rules/answer { Answer }
 import ../rules/chart { Chart, average_score }
-import ../rules/echo { Ending }
+import ../rules/echo { Ending, rests_on }
+import ../rules/patterns { patterns }
 import ../rules/rhythm { Rhythm, divide_rounded, whole }
 
 pub data Verdict { headline: Text, detail: Text }
@@ -9,8 +10,8 @@ pub data Verdict { headline: Text, detail: Text }
 // An answer that no pattern pulled in is praised if it scores this much.
 const faithful_score = 90
 
-pub fn verdict(answer: Answer) -> Verdict {
-  tapped = answer.tapped else return slip_verdict(answer)
+pub fn verdict(answer: Answer, is_echo: Bool = false) -> Verdict {
+  tapped = answer.tapped else return slip_verdict(answer, is_echo)
   heard = answer.phrase.rhythm
   both = "You heard {in_percent(heard)} and tapped {in_percent(tapped)}, in percent."
   if answer.pull() is some(pattern) {
@@ -20,8 +21,17 @@ pub fn verdict(answer: Answer) -> Verdict {
     }
   }
 
+  // An echo's phrase may be on a pattern already, and then there's nothing to tidy or keep crooked.
+  if patterns.first_where(pattern => rests_on(pattern, tapped)) is some(pattern) {
+    return Verdict {
+      headline: "You stayed by the {pattern.family.title}, {pattern.label}",
+      detail: both,
+    }
+  }
+
+  was_crooked = not patterns.any(pattern => rests_on(pattern, heard))
   Verdict {
-    headline: if answer.score >= faithful_score {
+    headline: if was_crooked and answer.score >= faithful_score {
       "You kept it crooked"
     } else {
       "You drifted your own way"
@@ -30,7 +40,7 @@ pub fn verdict(answer: Answer) -> Verdict {
   }
 }
 
-fn slip_verdict(answer: Answer) -> Verdict {
+fn slip_verdict(answer: Answer, is_echo: Bool) -> Verdict {
   (dropped, extra) = (answer.dropped_count(), answer.extra_count())
   var slips = List<Text>()
   if dropped > 0 {
@@ -39,12 +49,13 @@ fn slip_verdict(answer: Answer) -> Verdict {
 
   if extra > 0 { slips.push(extra.with_noun("extra tap", "extra taps")) }
   count = answer.phrase.knock_count()
+  fate = if is_echo { "doesn’t count for the echo" } else { "stays off the map" }
   Verdict {
     headline: slips.join(" and "),
     detail: if answer.taps.count() == count {
-      "That’s {count} taps, but they don’t all line up with the knocks, so this one stays off the map."
+      "That’s {count} taps, but they don’t all line up with the knocks, so this one {fate}."
     } else {
-      "This one stays off the map, which needs one tap for each of the {count} knocks."
+      "This one {fate}, which needs one tap for each of the {count} knocks."
     },
   }
 }

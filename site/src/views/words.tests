@@ -27,6 +27,22 @@ expect said([0, 360, 840, 1300, 1680]).starts_with("1 extra tap.")
 expect said([0, 360, 840, 900])
   == "1 knock dropped and 1 extra tap. That’s 4 taps, but they don’t all line up with the knocks, so this one stays off the map."
 
+fn said_in_echo(heard: Rhythm, gaps: [Int]) -> Text {
+  answer = Answer(Phrase { rhythm: heard, length: :once }, taps_at(times_of(gaps)))
+  told = verdict(answer, is_echo: true)
+  "{told.headline}. {told.detail}".replace("\u{a0}", "")
+}
+
+expect said_in_echo(shares(280, 280), [560, 560, 560])
+  == "You stayed by the march, 1:1:1. You heard 33:33:33 and tapped 33:33:33, in percent."
+
+// The first is 22 parts from the march. The second is 24.5, though it scores 90.
+expect said_in_echo(shares(280, 280), [596, 542, 542]).starts_with("You stayed by the march")
+expect said_in_echo(shares(280, 280), [600, 540, 540]).starts_with("You drifted your own way.")
+
+expect said_in_echo(shares(280, 280), [560, 1120])
+  == "1 knock dropped. This one doesn’t count for the echo, which needs one tap for each of the 4 knocks."
+
 type Gaps = List<u8> where 2 <= it.size <= 4
 
 test "the review asks for one tap for each knock just when the count is wrong" (gaps: Gaps) {
