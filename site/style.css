@@ -19,6 +19,7 @@
   --you: #16708a;
   --pattern: #96630a;
   --echo: #7a3fa8;
+  --echo-well: #efe4f7;
   --gold: #f2b63c;
 }
 

@@ -26,7 +26,7 @@ pub fn Timeline.new(answer: Answer) -> Timeline {
 pub fn Timeline.pass(self, part: Part) -> Pass {
   (heard, tapped) = (strokes_of(:woodpecker, @knocks), strokes_of(:you, @taps))
   Pass {
-    part,
+    cue: :part(part),
     strokes: match part {
       :woodpecker => heard
       :you => tapped

@@ -72,6 +72,15 @@ pub fn Echo.hear(edit self, answer: Answer) {
   @answers.push(answer.tapped else return)
 }
 
+pub fn Echo.journey(self) -> List<Rhythm> {
+  claim result.size == @answers.size + 2
+  claim result[0] == @arrow.heard and result[1] == @arrow.tapped and result[2..] == @answers
+
+  var rhythms: List<Rhythm> = [@arrow.heard, @arrow.tapped]
+  rhythms.extend(@answers)
+  rhythms
+}
+
 // The three rules of README.md, of which the first that applies ends an echo.
 spec fn is_right_ending(ending: Ending?, answers: [Rhythm]) -> Bool {
   last = answers.last() else return ending is none

@@ -9,16 +9,20 @@ pub table Part | label: Str {
   pattern      | "Pattern"
 }
 
+// What a pass is, for the view that follows it. An echo's journey numbers its rhythms from 0.
+pub type Cue = part(Part) | step(Int)
+
 // The strokes' times are counted from the start of the pass.
-pub data Pass { part: Part, strokes: List<Stroke> }
+pub data Pass { cue: Cue, strokes: List<Stroke> }
 
 const lead_in_ms = 300
 const tail_ms = 600
 
-// The part that's sounding, and the moment when its pass began.
-var current: (Part, Int)? = none
+// What's sounding, and the moment when its pass began.
+var current: (Cue, Int)? = none
 
-pub live part: Part? = @current.map(((sounding, _)) => sounding)
+pub live part: Part? = if @current is some((:part(sounding), _)) { sounding } else { none }
+pub live step: Int? = if @current is some((:step(sounding), _)) { sounding } else { none }
 pub live elapsed_ms: Int? = @current.map(((_, start)) => drumming.now - start)
 
 pub action play(passes: List<Pass>) {
@@ -27,7 +31,7 @@ pub action play(passes: List<Pass>) {
   drumming.hush()
   for pass in passes {
     start = drumming.play(pass.strokes, delay_ms: lead_in_ms)
-    @current = (pass.part, start)
+    @current = (pass.cue, start)
     await drumming.wait_until(
       start + (pass.strokes.map(stroke => stroke.at).max() else 0) + tail_ms
     )

@@ -1,9 +1,10 @@
 import test_tabs { BrowserTab, css, wait }
 import ../player {
-  FakeSpeaker, answer_each, answer_with, await_review, follow, listen, open_page, progress,
-  read_back, score, tap_gaps,
+  FakeSpeaker, answer_each, answer_with, await_review, follow, last_played, listen, open_page,
+  progress, read_back, score, tap_gaps,
 }
 import ../rules/helpers { arrow_s, shares }
+import ../rules/model { gaps_of }
 import ../sound/speaker { Speaker }
 
 with test_tabs, Speaker = FakeSpeaker {}
@@ -32,6 +33,30 @@ test "each answer is drummed back at the woodpecker's speed, until two settle on
   expect done(tab) == "Echo: 3 of 6 answers done" and not tab.is_visible("Stop the echo")
   _ = listen(tab, "Back to the session")
   expect done(tab) == "" and progress(tab) == "0 of 10 mapped"
+}
+
+test "the journey plays the arrow and then each complete answer, and shows which is sounding" {
+  tab = follow_s()
+  answer_with(tab, [330, 510])
+  expect not tab.is_visible("Hear the journey")
+  _ = listen(tab, "Try it again")
+  answer_each(tab, [[330, 255, 255], [596, 542, 542], even])
+  expect tab.count(css(".playhead")) == 1 and tab.count(css(".journey .sounding")) == 0
+  tab.click("Hear the journey")
+  wait(500ms)
+  for (label, gaps) in [
+    ("Heard 46:26:27", [780, 440, 460]),
+    ("Tapped 43:29:29", [720, 480, 480]),
+    ("Answer 1 39:30:30", [660, 510, 510]),
+    ("Answer 2 35:32:32", [596, 542, 542]),
+    ("Answer 3 33:33:33", even),
+  ] {
+    expect gaps_of(last_played().map(stroke => stroke.at)) == gaps
+    expect read_back(tab, ".sounding") == [label] and tab.count(css(".playhead")) == 0
+    wait(2580ms)
+  }
+
+  expect tab.count(css(".journey li")) == 5 and tab.count(css(".sounding")) == 0
 }
 
 test "seven knocks echo the average of two rounds, and another echo starts afresh" {
@@ -138,5 +163,19 @@ test "a late press doesn't stop the echo" {
     tab.pointer_up()
     expect tab.is_visible("Stop the echo") == is_late_tap
     wait(700ms)
+  }
+}
+
+test "someone can tap just where they pressed to start each turn of an echo, and to leave it" {
+  set_time_limit(2m)
+  tab = open_page()
+  tab.resize(each(1280, 390), 800)
+  _ = listen(tab, "Start listening")
+  for label in ["Follow the echo", "Next phrase", "Back to the session"] {
+    answer_with(tab, even)
+    expect not tab.overflows_horizontally(css(".sheet"))
+    button = tab.bounding_box(label)
+    _ = listen(tab, label)
+    expect not tab.bounding_boxes(css(".turn button")).any(other => other.overlaps(button))
   }
 }

@@ -8,6 +8,7 @@ import ../sound/playback { Part }
 import ../timeline { Timeline }
 import ./comparison { Comparison }
 import ./echo_card { EchoEnding, FollowButton }
+import ./journey { Journey }
 import ./words
 
 pub view Review(answer: Answer) {
@@ -55,6 +56,14 @@ pub view Review(answer: Answer) {
       </button>
     }
   </Controls>
+  if game.current_echo is some(echo) and echo.ending() is not none {
+    <Controls class="journey-player" class.unsettled={not @is_settled}>
+      <button class="small follow" on.click={journey.play(echo)}>
+        <Icon name={icons.play}/>"Hear the journey"
+      </button>
+      <Journey echo={echo}/>
+    </Controls>
+  }
   <Controls class="actions" class.unsettled={not @is_settled}>
     <button
       class="primary"

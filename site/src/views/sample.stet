@@ -36,7 +36,7 @@ pub fn Sample.play(self) {
   // A rhythm by itself comes round twice, which makes its beat easier to feel.
   length: phrase.Length = if self is :arrow(_) { :once } else { :twice }
   playback.play(@rows().map(row => Pass {
-    part: row.part,
+    cue: :part(row.part),
     strokes: strokes_of(row.voice, knock_times(row.rhythm, length)),
   }))
 }
