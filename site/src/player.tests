@@ -2,6 +2,7 @@
 import json
 import test_tabs { BrowserTab, becomes_true, css, open_blank_tab, wait }
 import ./rules/chart { Arrow }
+import ./rules/echo { Echo }
 import ./rules/phrase { repertoire }
 import ./rules/rhythm { Rhythm }
 import ./sound/speaker { Speaker }
@@ -14,10 +15,13 @@ pub FakeSpeaker is Speaker {
   fn hush(self) {}
 }
 
-// Opens the page with these arrows already on its map.
-pub fn open_page(arrows: List<Arrow> = []) -> BrowserTab {
+// Opens the page with these already on its map. One with no echoes is saved as it was before there
+// were any.
+pub fn open_page(arrows: List<Arrow> = [], echoes: List<Echo> = []) -> BrowserTab {
   tab = open_blank_tab()
-  if not arrows.is_empty() {
+  if not echoes.is_empty() {
+    tab.store(:local, "woodpecker-map", json.fill(`{"arrows": ?, "echoes": ?}`, arrows, echoes))
+  } else if not arrows.is_empty() {
     tab.store(:local, "woodpecker-map", json.fill(`{"arrows": ?}`, arrows))
   }
 

@@ -1,8 +1,10 @@
 // The screen that shows what the answers add up to.
 import widgets/dialog
 import ../game
+import ../rules/echo { Echo }
 import ../saved_map
 import ../screens
+import ./echo_log { EchoLog }
 import ./favorites { Favorites }
 import ./logbook { Logbook }
 import ./map_drawing { MapDrawing }
@@ -10,11 +12,18 @@ import ./sample { Sample, SampleCard }
 
 pub view MapScreen() {
   live arrows = saved_map.chart.arrows
+  live echoes = saved_map.chart.echoes
   var picked: Sample? = none
 
   fn pick(choice: Sample) {
     @picked = choice
     choice.play()
+  }
+
+  // The list of echoes is below the triangle, where their trails would be drawn unseen.
+  fn pick_echo(echo: Echo) {
+    pick(:echo(echo))
+    Window.scroll_into_view("figure")
   }
 
   fn ask_to_erase() {
@@ -31,10 +40,10 @@ pub view MapScreen() {
   }
 
   <div class="sheet atlas" id="atlas" tabindex="-1">
-    <figure>
+    <figure id="figure">
       <MapDrawing arrows={@arrows} latest={game.session} picked={@picked} on.pick={pick(value)}/>
       <SampleCard sample={@picked}/>
-      <Legend/>
+      <Legend has_trail={@picked is some(:echo(_))}/>
     </figure>
     <div class="findings">
       <Favorites chart={saved_map.chart} on.pick={pick(:pattern(value))}/>
@@ -48,6 +57,12 @@ pub view MapScreen() {
         }
       </button>
     </div>
+    if not @echoes.is_empty() {
+      <section class="logbook echoes">
+        <header><h3>"Your echoes"</h3></header>
+        <EchoLog chart={saved_map.chart} on.pick={pick_echo(value)}/>
+      </section>
+    }
     if not @arrows.is_empty() {
       <section class="logbook">
         <header>
@@ -61,11 +76,12 @@ pub view MapScreen() {
   </div>
 }
 
-view Legend() {
+view Legend(has_trail: Bool) {
   <ul class="legend">
     <li><span class="heard"></span>"What you heard"</li>
     <li><span class="tapped"></span>"What you tapped"</li>
     <li><span class="familiar"></span>"A familiar pattern"</li>
     <li><span class="rings"></span>"Answers landed here"</li>
+    if has_trail { <li><span class="beaded"></span>"The echo’s trail"</li> }
   </ul>
 }

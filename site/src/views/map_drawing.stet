@@ -2,6 +2,8 @@
 import ../keys { is_shortcut }
 import ../rules/chart { Arrow }
 import ../rules/patterns { Family, Pattern, patterns }
+import ../rules/rhythm { Rhythm }
+import ../sound/playback
 import ./sample { Sample }
 import ./triangle { Point, arrow_tip, height, point_of, width }
 
@@ -52,6 +54,7 @@ pub view MapDrawing(arrows: List<Arrow>, latest: List<Arrow>, picked: Sample?, o
   <div class="drawing" role="presentation" on.click={press(event)}>
     <svg
       class="triangle"
+      class.has-trail={picked is some(:echo(_))}
       viewBox="0 0 {width} {height}"
       role="application"
       tabindex="0"
@@ -78,6 +81,7 @@ pub view MapDrawing(arrows: List<Arrow>, latest: List<Arrow>, picked: Sample?, o
           on.pick={on.pick(:arrow(arrow))}
         />
       }
+      if picked is some(:echo(echo)) { <Trail journey={echo.journey()}/> }
       if @cursor is some(point) {
         <circle class="cursor" r="9" transform="translate({point.text()})"/>
       }
@@ -155,5 +159,22 @@ view ArrowMark(arrow: Arrow, is_old: Bool, is_picked: Bool, on.pick) {
       d="M1 0L-11 -6L-8 0L-11 6Z"
       transform="translate({@tip.text()}) rotate({@degrees.to_fixed(0)})"
     />
+  </g>
+}
+
+// An echo's rhythms, as beads on a string. One that flew off is drawn where it crossed the edge.
+view Trail(journey: List<Rhythm>) {
+  live stops = List.filled_by(journey.size, i => arrow_tip(journey[max(i - 1, 0)], journey[i]))
+  live path = "M{@stops.map(stop => stop.text()).join("L")}"
+
+  <g class="trail">
+    <path class="edge" d={@path}/>
+    <path class="string" d={@path}/>
+    for step, stop in @stops key step {
+      <circle class="bead" class.last={step == @stops.size - 1} r="6" transform="translate({stop.text()})"/>
+    }
+    if playback.step is some(step) and @stops.get(step) is some(stop) {
+      <circle class="sounding" r="12" transform="translate({stop.text()})"/>
+    }
   </g>
 }

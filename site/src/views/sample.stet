@@ -1,14 +1,16 @@
 // A rhythm that's been picked on the map, to hear and to see laid out.
 import ../rules/chart { Arrow }
+import ../rules/echo { Echo }
 import ../rules/patterns { Pattern }
 import ../rules/phrase { knock_times }
 import ../rules/rhythm { Rhythm, whole }
 import ../sound/playback { Part, Pass }
 import ../sound/strokes { Voice, strokes_of }
 import ./echo_card { FollowButton }
+import ./journey { Journey }
 import ./words { in_percent }
 
-pub type Sample = pattern(Pattern) | arrow(Arrow) | spot(Rhythm)
+pub type Sample = pattern(Pattern) | arrow(Arrow) | spot(Rhythm) | echo(Echo)
 
 data Row { key part: Part, voice: Voice, label: Text, rhythm: Rhythm }
 
@@ -29,10 +31,14 @@ fn Sample.rows(self) -> List<Row> {
       },
       Row { part: :you, voice: :you, label: "Tapped {in_percent(tapped)}", rhythm: tapped },
     ]
+    // An echo has a journey instead.
+    :echo(_) => []
   }
 }
 
 pub fn Sample.play(self) {
+  if self is :echo(echo) { return journey.play(echo) }
+
   // A rhythm by itself comes round twice, which makes its beat easier to feel.
   length: phrase.Length = if self is :arrow(_) { :once } else { :twice }
   playback.play(@rows().map(row => Pass {
@@ -43,7 +49,10 @@ pub fn Sample.play(self) {
 
 pub view SampleCard(sample: Sample?) {
   <div class="sample" role="status">
-    if sample is some(picked) {
+    if sample is some(:echo(echo)) {
+      if echo.ending() is some(ending) { <p class="outcome">"This echo {words.outcome(ending)}"</p> }
+      <Journey echo={echo}/>
+    } else if sample is some(picked) {
       for row in picked.rows() {
         <div class={row.part.name} class.sounding={playback.part == row.part}>
           <p>{row.label}</p>

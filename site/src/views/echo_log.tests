@@ -1,0 +1,100 @@
+import test_tabs { BrowserTab, css, wait }
+import ../player { FakeSpeaker, answer_each, follow, last_played, open_page, progress, read_back }
+import ../rules/chart { Arrow }
+import ../rules/helpers { arrow_s, echo_of, shares }
+import ../rules/model { gaps_of }
+import ../sound/speaker { Speaker }
+import ./map { crowd, expect_readable_labels }
+
+with test_tabs, Speaker = FakeSpeaker {}
+
+const even = [560, 560, 560]
+
+test "echoes are listed and counted, outlast a reload, and leave the rest of the map as it was" {
+  marched = Arrow { heard: shares(320, 260), tapped: shares(280, 280), score: 81 }
+  tab = open_page(arrows: List.filled(5, marched))
+  tab.click("Your map")
+  the_rest = ".summary, .favorites li, .pulling text, .logbook:not(.echoes) tbody tr"
+  before = read_back(tab, the_rest)
+  expect not tab.is_visible("Your echoes")
+  for i, gaps in [[840, 420, 420], [420, 420, 840], even] {
+    _ = follow(tab, answer: i + 1)
+    answer_each(tab, [gaps, gaps])
+  }
+
+  for _ in 0..2 {
+    expect progress(tab) == "0 of 10 mapped"
+    tab.click("Your map")
+    expect tab.is_visible("Your echoes") and tab.has_text(css(".echoes"), "Of 3 finished echoes,")
+    expect read_back(tab, ".settlings li")[..3] == ["gallop: 2", "march: 1", "skip: 0"]
+    expect read_back(tab, ".echoes tbody tr") == [
+      "3 33:33:33 It settled on the march, 1:1:1 2",
+      "2 33:33:33 It settled on the gallop, 1:1:2 2",
+      "1 33:33:33 It settled on the gallop, 2:1:1 2",
+    ]
+    expect tab.count(css(".arrow")) == 5 and tab.count(css(".ring")) == 5
+    expect tab.is_visible("The march pulls you in") and read_back(tab, the_rest) == before
+    tab.reload()
+  }
+}
+
+// The first settles, the second flies off, and the third doesn't settle.
+fn open_echoes(arrows: List<Arrow>) -> BrowserTab {
+  tab = open_page(arrows: arrows + [arrow_s], echoes: [
+    echo_of(arrow_s, [[660, 510, 510], [596, 542, 542], even]),
+    echo_of(arrow_s, [[368, 480, 832], [68, 600, 1012]]),
+    echo_of(arrow_s, [
+      [600, 540, 540],
+      even,
+      [840, 420, 420],
+      [420, 840, 420],
+      [640, 520, 520],
+      even,
+    ]),
+  ])
+  tab.click("Your map")
+  tab
+}
+
+test "echoes that didn't settle are listed too, and are among those that the counts are out of" {
+  tab = open_echoes([])
+  expect read_back(tab, ".echoes td.wrap")
+    == ["It didn’t settle", "It flew off the map", "It settled on the march, 1:1:1"]
+  expect tab.has_text(css(".echoes"), "Of 3 finished echoes,")
+  expect read_back(tab, ".settlings li:not(.unused)") == ["march: 1"]
+}
+
+test "picking an echo draws its trail and plays its journey, until something else is picked" {
+  tab = open_echoes([])
+  expect tab.count(css(".trail")) == 0
+  tab.click("Hear echo 2")
+  expect read_back(tab, ".sample .outcome") == ["This echo flew off the map"]
+
+  // The last stop is on the right edge, where the first gap has a tenth.
+  stops = ["254.6 464.1", "282.7 454.4", "381.4 283.3", "460.0 224.9"]
+  expect tab.attribute(css(".trail .string"), "d") == "M{stops.join("L")}"
+  expect tab.count(css(".trail .bead")) == 4 and tab.count(css(".arrow")) == 1
+  wait(500ms)
+  for step, gaps in [[780, 440, 460], [720, 480, 480], [368, 480, 832], [68, 600, 1012]] {
+    expect gaps_of(last_played().map(stroke => stroke.at)) == gaps
+    expect tab.attribute(css(".trail .sounding"), "transform") == "translate({stops[step]})"
+    expect tab.count(css(".journey li:nth-child({step + 1}).sounding")) == 1
+    wait(2580ms)
+  }
+
+  tab.click("Hear answer 1")
+  expect tab.count(css(".trail, .journey")) == 0
+}
+
+test "a trail comes into view, and leaves every label readable, on a laptop and on a phone" {
+  tab = open_echoes(crowd())
+  tab.resize(each(1280, 390), 800)
+  tab.click("Hear echo 3")
+  wait(1s)
+  trail = tab.bounding_box(css(".trail"))
+  expect trail.y >= 0.0 and trail.y + trail.height <= 800.0
+  expect_readable_labels(tab)
+  card = tab.bounding_box(css(".sample"))
+  expect not tab.bounding_boxes(css(".label")).any(label => label.overlaps(card))
+  expect not tab.overflows_horizontally(css(".sheet"))
+}
