@@ -171,3 +171,10 @@ task pause_when_away {
   await Window.wait_for(["blur", "visibilitychange"])
   pause()
 }
+
+// Erasing the map in another tab removes this one's echo too.
+task drop_erased_echo {
+  run while @current_echo is some(echo) and not saved_map.chart.arrows.has(echo.arrow)
+
+  leave_echo()
+}

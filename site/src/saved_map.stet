@@ -1,5 +1,5 @@
-// The map that's kept in the browser. The claims in app.stet make these three functions the only ways
-// to change it.
+// The map that's kept in the browser. The claims in app.stet make these three functions the only
+// ways to change it.
 import storage
 import ./rules/answer { Answer }
 import ./rules/chart { Arrow, ArrowErased, Chart }

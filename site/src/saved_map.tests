@@ -1,7 +1,10 @@
 import json
 import test_tabs { BrowserTab, css, wait }
-import ./player { FakeSpeaker, answer_with, listen, open_page, tap_gaps }
-import ./rules/helpers { shares }
+import ./player {
+  FakeSpeaker, answer_each, answer_with, follow, listen, open_page, progress, read_back, tap_gaps,
+}
+import ./rules/helpers { arrow_s, echo_of, shares }
+import ./rules/phrase { repertoire, room_around }
 import ./sound/speaker { Speaker }
 
 with test_tabs, Speaker = FakeSpeaker {}
@@ -224,4 +227,128 @@ test "erasing leaves no arrow under any key, whatever was saved, even if storage
   tab.set_storage_full(false)
   answer_with(other, listen(other, "Start listening"))
   expect keys_with_arrows(tab) == ["woodpecker-map"] and stored_arrows(tab).size == 1
+}
+
+const even = [560, 560, 560]
+
+test "an echo outlasts a pause and a look at the map, and leaves no trace once it's stopped" {
+  tab = open_page()
+  for turn in 0..3 {
+    _ = listen(tab, if turn == 0 { "Start listening" } else { "Next phrase" })
+    answer_with(tab, [360, 240, 240])
+  }
+
+  before = tab.stored(:local, "woodpecker-map")
+  expect listen(tab, "Follow the echo") == [720, 480, 480]
+  answer_with(tab, [330, 255, 255])
+  _ = listen(tab, "Next phrase")
+  tab.click("Pause")
+  tab.click("Your map")
+  expect listen(tab, "Carry on with the echo") == [660, 510, 510]
+  tab.click("Stop the echo")
+  tab.click("Your map")
+  expect tab.count(css(".arrow")) == 3 and not tab.is_visible("Your echoes")
+  expect tab.stored(:local, "woodpecker-map") == before
+  expect tab.stored_keys(:local) == ["woodpecker-map"]
+
+  tab.click("The woods")
+  wait(700ms)
+  expect progress(tab) == "3 of 10 mapped"
+  gaps = listen(tab, "Next phrase")
+  starts = stored_arrows(tab).map(arrow => arrow.heard)
+  most = repertoire.map(rhythm => room_around(rhythm, starts)).max()
+  expect room_around(shares(gaps[0] / 2, gaps[1] / 2), starts) == most
+}
+
+test "erasing says how many echoes will go, and leaves none, finished or not" {
+  (finished, is_half_played, counted) = each<(Size, Bool, Text)>(
+    (0, false, "1 arrow"),
+    (2, false, "1 arrow and 2 echoes"),
+    (0, true, "1 arrow and 1 echo (0 finished and 1 unfinished)"),
+    (1, true, "1 arrow and 2 echoes (1 finished and 1 unfinished)"),
+  )
+  tab = open_page(arrows: [arrow_s])
+  for _ in 0..finished {
+    _ = follow(tab)
+    answer_each(tab, [even, even])
+  }
+
+  if is_half_played {
+    _ = follow(tab)
+    answer_with(tab, even)
+  }
+
+  tab.click("Your map")
+  if finished > 0 { tab.click("Hear echo 1") }
+  tab.click("Erase the map")
+  expect tab.is_visible("This removes {counted}, and can’t be undone.")
+  tab.click("Erase")
+  expect keys_with_arrows(tab) == [] and tab.count(css(".echoes, .trail, .journey")) == 0
+  tab.click("The woods")
+  expect tab.is_visible("Start listening") and tab.count(css(".echo-header")) == 0
+}
+
+test "erasing in one tab removes the echo that another is playing or showing" {
+  tab = open_page(arrows: [arrow_s], echoes: [echo_of(arrow_s, [even, even])])
+  _ = follow(tab)
+  answer_with(tab, even)
+  tab.click("Your map")
+  tab.click("Hear echo 1")
+
+  other = open_page()
+  other.click("Your map")
+  other.click("Erase the map")
+  other.click("Erase")
+  wait(100ms)
+  expect tab.count(css(".echoes, .trail, .journey")) == 0
+  _ = listen(tab, "Answer the woodpecker")
+  expect tab.count(css(".echo-header")) == 0 and keys_with_arrows(tab) == []
+}
+
+test "an echo that finishes before its tab has heard of an erasure isn't saved" {
+  tab = open_page(arrows: [arrow_s])
+  _ = follow(tab)
+  answer_with(tab, even)
+  _ = listen(tab, "Next phrase")
+  tab.store(:local, "woodpecker-map", none, is_heard: false)
+  tap_gaps(tab, even)
+  wait(3s)
+  expect tab.stored_keys(:local) == []
+}
+
+test "a review doesn't offer the echo of an arrow that another tab has erased" {
+  tab = open_page()
+  answer_with(tab, listen(tab, "Start listening"))
+  expect tab.is_visible("Follow the echo")
+  tab.store(:local, "woodpecker-map", `{"arrows":[]}`)
+  expect not tab.is_visible("Follow the echo")
+}
+
+test "two tabs that finish echoes at the same time both have them saved" {
+  (one, other) = (open_page(arrows: [arrow_s]), open_page())
+  for tab in [one, other] {
+    _ = follow(tab)
+    answer_with(tab, even)
+    _ = listen(tab, "Next phrase")
+  }
+
+  for _ in 0..4 {
+    one.press("j")
+    other.press("j")
+    wait(400ms)
+  }
+
+  wait(2s)
+  one.click("Your map")
+  expect one.count(css(".echoes tbody tr")) == 2
+}
+
+test "an echo can be followed and listed when the browser has no room to save" {
+  tab = open_page()
+  tab.set_storage_full(true)
+  answer_with(tab, listen(tab, "Start listening"))
+  _ = listen(tab, "Follow the echo")
+  answer_each(tab, [even, even])
+  tab.click("Your map")
+  expect read_back(tab, ".echoes td.wrap") == ["It settled on the march, 1:1:1"]
 }

@@ -4,11 +4,13 @@ import ../game
 import ../rules/echo { Echo }
 import ../saved_map
 import ../screens
+import ../sound/playback
 import ./echo_log { EchoLog }
 import ./favorites { Favorites }
 import ./logbook { Logbook }
 import ./map_drawing { MapDrawing }
 import ./sample { Sample, SampleCard }
+import ./words
 
 pub view MapScreen() {
   live arrows = saved_map.chart.arrows
@@ -26,8 +28,16 @@ pub view MapScreen() {
     Window.scroll_into_view("figure")
   }
 
+  // Another tab may erase the map while an echo's trail is showing.
+  task drop_erased_trail {
+    run while @picked is some(:echo(echo)) and not @echoes.any(kept => kept == echo)
+
+    playback.stop()
+    @picked = none
+  }
+
   fn ask_to_erase() {
-    detail = "This removes {@arrows.size.with_noun("arrow", "arrows")}, and can’t be undone."
+    detail = words.erasure(saved_map.chart, game.has_unfinished_echo)
     if await dialog.confirm(
       "Erase your map?",
       detail: detail,

@@ -97,6 +97,20 @@ pub fn evidence(chart: Chart) -> Text {
   "A favorite needs {needed} arrows pointing at it. The highest count is {highest}{shared}."
 }
 
+// What erasing the map would remove.
+pub fn erasure(chart: Chart, has_unfinished_echo: Bool) -> Text {
+  (arrows, finished) = (chart.arrows.size.with_noun("arrow", "arrows"), chart.echoes.size)
+  echoes = if has_unfinished_echo {
+    " and {(finished + 1).with_noun("echo", "echoes")} ({finished} finished and 1 unfinished)"
+  } else if finished > 0 {
+    " and {finished.with_noun("echo", "echoes")}"
+  } else {
+    ""
+  }
+
+  "This removes {arrows}{echoes}, and can’t be undone."
+}
+
 pub fn speed(percent: Int) -> Text {
   if (percent - 100).abs() < 3 { return "You kept the woodpecker’s speed." }
   "You played at {percent}% of its speed, which is evened out here and costs nothing."
