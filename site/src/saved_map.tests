@@ -4,6 +4,7 @@ import ./player {
   FakeSpeaker, answer_each, answer_with, follow, listen, open_page, progress, read_back, tap_gaps,
 }
 import ./rules/helpers { arrow_s, echo_of, shares }
+import ./rules/model { plain_ending }
 import ./rules/phrase { repertoire, room_around }
 import ./sound/speaker { Speaker }
 
@@ -351,4 +352,62 @@ test "an echo can be followed and listed when the browser has no room to save" {
   answer_each(tab, [even, even])
   tab.click("Your map")
   expect read_back(tab, ".echoes td.wrap") == ["It settled on the march, 1:1:1"]
+}
+
+// Each of these lines up with any of the others, so it's always a complete answer.
+table Reply | gaps: [Int; 3] {
+  march     | [560, 560, 560]
+  near_miss | [600, 540, 540]
+  gallop    | [840, 420, 420]
+  too_short | [760, 760, 160]
+}
+
+type Move = answer(Reply, is_slow: Bool) | slip | look_at_the_map | stop | start_over | reload
+
+type Moves = List<Move> where it.size <= 5
+
+fn stored_echoes(tab: BrowserTab) -> List<List<[Int; 3]>> {
+  json.decode<Chart>(tab.stored(:local, "woodpecker-map") else "").echoes.map(kept => {
+    kept.answers.map(rhythm => [2 * rhythm.first, 2 * rhythm.second, 2 * rhythm.third])
+  })
+}
+
+// Each move begins and ends with the woodpecker waiting for an answer in an echo of the one arrow.
+test "an echo drums the last complete answer, and is saved just when it finishes" (moves: Moves) {
+  tab = open_page(arrows: [arrow_s])
+  tab.set_frame_rate(1)
+  var answers = List<[Int; 3]>(), finished = List<List<[Int; 3]>>()
+  var drummed = follow(tab)
+  for move in moves {
+    var is_over = move is :stop | :start_over | :reload
+    match move {
+      :answer(reply, is_slow) => {
+        answer_with(tab, reply.gaps.map(gap => if is_slow { 2 * gap } else { gap / 2 }))
+        answers.push(reply.gaps)
+        is_over = plain_ending(answers) != ""
+        if is_over { finished.push(answers) } else { drummed = listen(tab, "Next phrase") }
+      }
+      :slip => {
+        answer_with(tab, drummed[..2])
+        drummed = listen(tab, "Try it again")
+      }
+      :look_at_the_map => {
+        tap_gaps(tab, even)
+        tab.click("Your map")
+        drummed = listen(tab, "Carry on with the echo")
+      }
+      :stop => tab.click("Stop the echo")
+      :start_over => {}
+      :reload => {
+        // A fake speaker can't be called while its tab unloads.
+        tab.click("Pause")
+        tab.reload()
+      }
+    }
+
+    if is_over { (answers, drummed) = ([], follow(tab)) }
+    expect drummed == (answers.last() else [720, 480, 480])
+    expect tab.has_text(css(".echo-header"), "{answers.size} of 6 answers done")
+    expect stored_echoes(tab) == finished and stored_arrows(tab) == [arrow_s]
+  }
 }

@@ -1,6 +1,6 @@
 import random
 import ./helpers { arrow_s, echo_of, shares, taps_at }
-import ./model { times_of }
+import ./model { plain_ending, times_of }
 import ./phrase { repertoire }
 
 // How the echo stands after each of these answers, whose gaps are in milliseconds.
@@ -42,6 +42,24 @@ test "an answer with a slip leaves the echo as it was" {
   gaps = each<List<Int>>([560, 1120], [560, 560, 280, 280], [1120, 560, 60])
   echo.hear(Answer(echo.phrase(:once), taps_at(times_of(gaps))))
   expect echo == echo_of(arrow_s, [even]) and echo.phrase(:twice).rhythm == shares(280, 280)
+}
+
+type Nudge = Int where -22 <= it <= 22
+
+// The answers keep near to two patterns, so that they often come close to settling.
+test "an echo ends when and how a plain model does" (
+  favorites: [u8; 2],
+  choices: [Bool; 6],
+  nudges: [[Nudge; 2]; 6],
+) {
+  var answers = List<[Int; 3]>()
+  while plain_ending(answers) == "" {
+    turn = answers.size
+    near = patterns[favorites[if choices[turn] { 0 } else { 1 }] % patterns.size].rhythm
+    nudged = shares(near.first + nudges[turn][0], near.second + nudges[turn][1])
+    answers.push([2 * nudged.first, 2 * nudged.second, 2 * nudged.third])
+    expect endings(answers).last() == plain_ending(answers)
+  }
 }
 
 // So there's never a choice of pattern to have settled on.

@@ -70,3 +70,34 @@ pub fn plain_cost(pairs: [Pair], knocks: [Int], taps: [Int]) -> F64 {
 
   total
 }
+
+// Every order of every family, as the beats in each gap.
+fn familiar_beats() -> List<List<Int>> {
+  families = [[1, 1, 1], [1, 1, 2], [1, 2, 2], [1, 1, 3], [1, 2, 3], [2, 2, 3], [2, 3, 3]]
+  List.filled_by(27, i => List.filled_by(3, gap => i / 3.pow(gap) % 3 + 1))
+    .filter(beats => families.any(family => beats.sorted() == family))
+}
+
+fn is_close(gaps: [Int], beats: [Int]) -> Bool {
+  var total = 0.0
+  for i, fraction in plain_fractions(gaps) {
+    apart = 840.0 * (fraction - plain_fractions(beats)[i])
+    total += apart * apart
+  }
+
+  total.sqrt() <= 24.000001
+}
+
+// How an echo stands after these complete answers: "flew off", the pattern that it settled on,
+// "unsettled", or "" if it goes on. Their gaps have to be whole parts of 840.
+pub fn plain_ending(answers: [[Int; 3]]) -> Text {
+  last = answers.last() else return ""
+  if last.any(gap => 10 * gap < last.sum()) { return "flew off" }
+  for beats in familiar_beats() {
+    if answers.size >= 2 and is_close(answers[answers.size - 2], beats) and is_close(last, beats) {
+      return "{beats[0]}:{beats[1]}:{beats[2]}"
+    }
+  }
+
+  if answers.size == 6 { "unsettled" } else { "" }
+}
