@@ -11,7 +11,8 @@ import ./views/woods { Woods }
 
 with Speaker = WebSpeaker {}
 
-// Nothing writes to the browser's storage, except to record an answer, keep an echo or erase the map.
+// Nothing writes to the browser's storage, except to record an answer, keep an echo or erase the
+// map.
 claim never uses Storage.set except [saved_map.record, saved_map.keep, saved_map.erase]
 
 // Each write follows an arrow or a finished echo that has just been added, or the player's yes.

@@ -30,6 +30,9 @@ pub const arrow_s = Arrow { heard: shares(390, 220), tapped: shares(360, 240), s
 // The echo of an arrow, after some answers whose gaps are in milliseconds.
 pub fn echo_of(arrow: Arrow, answers: [[Int; 3]]) -> Echo {
   var echo = Echo.begin(arrow) else panic("the arrow has no echo")
-  for gaps in answers { echo.hear(Answer(echo.phrase(:once), taps_at(times_of(gaps)))) }
+  for gaps in answers {
+    echo.hear(Answer(echo.phrase(:once), taps_at(times_of(gaps))))
+  }
+
   echo
 }

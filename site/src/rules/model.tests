@@ -74,7 +74,8 @@ pub fn plain_cost(pairs: [Pair], knocks: [Int], taps: [Int]) -> F64 {
 // Every order of every family, as the beats in each gap.
 fn familiar_beats() -> List<List<Int>> {
   families = [[1, 1, 1], [1, 1, 2], [1, 2, 2], [1, 1, 3], [1, 2, 3], [2, 2, 3], [2, 3, 3]]
-  List.filled_by(27, i => List.filled_by(3, gap => i / 3.pow(gap) % 3 + 1))
+  List
+    .filled_by(27, i => List.filled_by(3, gap => i / 3.pow(gap) % 3 + 1))
     .filter(beats => families.any(family => beats.sorted() == family))
 }
 

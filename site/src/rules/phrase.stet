@@ -9,8 +9,6 @@ pub table Length | rounds: Int | label: Str {
   twice          | 2           | "7 knocks"
 }
 
-pub type Crooked = Rhythm where is_between(it)
-
 // A new phrase is crooked, but an echo's may be anywhere on the map.
 pub data Phrase { rhythm: Rhythm, length: Length } where rhythm.is_on_map()
 
@@ -33,10 +31,11 @@ pub fn is_between(rhythm: Rhythm) -> Bool {
 }
 
 // Every rhythm that the woodpecker may drum as a new phrase.
-pub const repertoire: List<Crooked> = grid().filter_map(rhythm => Crooked.of(rhythm))
+pub const repertoire: List<Rhythm> = grid().filter(rhythm => is_between(rhythm))
 
 // No new phrase is already close to a familiar pattern.
 pub proof fn repertoire_is_uneven() {
+  claim every rhythm in repertoire { is_between(rhythm) }
   claim every rhythm in repertoire {
     every pattern in patterns { rhythm.squared_distance(pattern.rhythm) >= 36 * 36 }
   }
@@ -116,7 +115,7 @@ pub fn probe(heard: [Rhythm], length: Length, luck: Size) -> Phrase {
     every other in repertoire { heard.has(other) }
   }
 
-  // `emptiest` returns a plain Rhythm, and a Phrase needs one that's on the map, as a crooked one is.
-  prove every i in 0..repertoire.size { is_between(repertoire[i]) }
+  // A Phrase needs a rhythm that's on the map.
+  prove every rhythm in repertoire { rhythm.is_on_map() }
   Phrase { rhythm: emptiest(repertoire, heard, luck), length }
 }

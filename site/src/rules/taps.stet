@@ -89,11 +89,20 @@ fn least_wait_ms(phrase: Phrase) -> Int {
 // How many times longer than the gaps among the first `count` knocks a later one may be, with a
 // tenth to spare. That's 4 for any new phrase, and up to 9 for an echo.
 fn stretch_to_come(knocks: [Int], count: Size) -> Int {
+  proved require is_performance(knocks) and 1 <= count <= knocks.size
+  claim never panics
+  claim 4 <= result <= 2 * shape_length
+
   if count == 1 { return 4 }
   max(4, (11 * longest_gap(knocks)).ceil_div(10 * longest_gap(knocks[..count])))
 }
 
 fn longest_gap(times: [Int]) -> Int {
+  proved require is_performance(times)
+  claim never panics
+  claim min(times.size - 1, 1) <= result <= shape_length
+  claim every i in 1..times.size { result >= times[i] - times[i - 1] }
+
   List.filled_by(times.size - 1, i => times[i + 1] - times[i]).max() else 0
 }
 

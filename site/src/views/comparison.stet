@@ -66,7 +66,9 @@ pub view Comparison(answer: Answer, timeline: Timeline) {
         "Hollow dots found no match"
       }
     </text>
-    if playback.part is not none and playback.elapsed_ms is some(time) and 0 <= time <= timeline.length_ms {
+    if playback.part is not none
+        and playback.elapsed_ms is some(time)
+        and 0 <= time <= timeline.length_ms {
       <line class="playhead" x1={x_of(timeline, time)} x2={x_of(timeline, time)} y1="30" y2="144"/>
     }
   </svg>

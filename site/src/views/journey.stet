@@ -11,7 +11,10 @@ pub fn play(echo: Echo) {
   rhythms = echo.journey()
   playback.play(List.filled_by(rhythms.size, step => Pass {
     cue: :step(step),
-    strokes: strokes_of(if step == 0 { :woodpecker } else { :you }, knock_times(rhythms[step], :once)),
+    strokes: strokes_of(
+      if step == 0 { :woodpecker } else { :you },
+      knock_times(rhythms[step], :once),
+    ),
   }))
 }
 

@@ -171,7 +171,12 @@ view Trail(journey: List<Rhythm>) {
     <path class="edge" d={@path}/>
     <path class="string" d={@path}/>
     for step, stop in @stops key step {
-      <circle class="bead" class.last={step == @stops.size - 1} r="6" transform="translate({stop.text()})"/>
+      <circle
+        class="bead"
+        class.last={step == @stops.size - 1}
+        r="6"
+        transform="translate({stop.text()})"
+      />
     }
     if playback.step is some(step) and @stops.get(step) is some(stop) {
       <circle class="sounding" r="12" transform="translate({stop.text()})"/>

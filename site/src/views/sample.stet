@@ -50,7 +50,9 @@ pub fn Sample.play(self) {
 pub view SampleCard(sample: Sample?) {
   <div class="sample" role="status">
     if sample is some(:echo(echo)) {
-      if echo.ending() is some(ending) { <p class="outcome">"This echo {words.outcome(ending)}"</p> }
+      if echo.ending() is some(ending) {
+        <p class="outcome">"This echo {words.outcome(ending)}"</p>
+      }
       <Journey echo={echo}/>
     } else if sample is some(picked) {
       for row in picked.rows() {

@@ -45,6 +45,7 @@ view Welcome() {
     <li><strong>"Tap them back"</strong>" on any key, or on the screen."</li>
     <li><strong>"See a map"</strong>" of the rhythms that pull you in."</li>
   </ol>
+
   // This doesn't take the focus, or a trial tap on the space bar would press it.
   <Controls class="actions">
     <button class="primary" on.click={start_turn()}>
