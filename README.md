@@ -28,7 +28,8 @@ and it has only been tried in Chromium.
 - **An echo begins** from an arrow whose tapped rhythm has no gap under a tenth. The woodpecker drums
   that rhythm at its usual speed, with the chosen 4 or 7 knocks.
 - **A complete answer** is one that would have been mapped. Its rhythm is the next phrase, even if
-  that's a familiar pattern. After any other answer, the same phrase is drummed again.
+  that's a familiar pattern. After any other answer, the same phrase is drummed again. So taps that
+  don't line up with the knocks never end an echo, even if one of their gaps is under a tenth.
 - **It ends** by the first of these that applies. It *flew off the map* if the answer has a gap under
   a tenth. It *settled* on a pattern if its last two answers are both within 24 parts in 840 of it,
   in the same order. It *didn't settle* if that was its sixth. The arrow isn't one of its answers.
@@ -52,14 +53,17 @@ and it has only been tried in Chromium.
 |-|-|-|
 | Each tap matches at most one knock, and matches keep their order. | All of it, for any taps. | That the search finds the best matching, against a list of them all, and that dropped and extra taps are found. |
 | Any taps can be judged. | Judging them always ends, and never panics. Nor does collecting them, or laying them out for the review. | Drawing the review. |
-| Playing the whole phrase faster or slower doesn't change its score. | Two answers whose times are in exact proportion get the same matches, score and arrow. The silence that ends an answer is longer than any of the phrase's gaps at half speed, and than any two in a row while there are too few taps. | That a true copy scores 100, which is tried for every phrase, and that the page waits for that silence. |
+| Playing the whole phrase faster or slower doesn't change its score. | Two answers whose times are in exact proportion get the same matches, score and arrow. The silence that ends an answer is longer than any of the phrase's gaps at half speed. While there are too few taps, it's longer than any two in a row at that speed, and any one at 40%. | That a true copy scores 100, which is tried for every phrase, an echo's too. That the page waits for that silence, and longer for a slower player. |
 | The score is the one that's described below. | It is, to the nearest point, for the matches that were found, once the taps have been scaled to the woodpecker's speed and rounded to milliseconds. No answer with a slip scores 100. | That it agrees with a plain model on uneven answers, with and without slips, and that the page shows it. |
 | Only answers with the right number of taps enter the map. | Recording any other answer leaves the map as it was. One whose taps and knocks all match adds one arrow, and keeps the rest. They all match whenever the right number of taps play one rhythm, exactly alike in each round, with no gap under a ninth of it. | That they do for any pattern that's played unevenly, with each gap up to a fifth out. |
 | An arrow runs from what was heard to what was tapped. | It starts at the phrase's rhythm, which is the one that its knocks are timed by. At its end, each gap's share is within 1.01 parts in 840 of what was tapped. | Where it's drawn. |
-| The saved map changes only by recording an answer, or by erasing. | Only `record` and `erase` in saved_map.stet write to storage. Each write follows an arrow being added or a yes in a dialog, and `erase` is called only after a yes. | That what's written is the map with that arrow, or the empty map, and that it's written at all. |
-| Erasing leaves no arrow behind. | None of it. | That no key in the browser's storage has an arrow afterward, even if a map had been set aside or storage is full. |
+| In an echo, the woodpecker drums only your last complete answer, or the arrow's end at first. | An echo's next phrase has that rhythm and the chosen length, and its knocks are at the usual speed. Just the complete answers are added to it, each with the rhythm that its arrow would have had. | That the page drums that phrase, which page tests check after every event, and gives the echo each answer. |
+| An echo ends exactly by its three rules. | Its ending, or its lack of one, is the one that those rules give for its answers. No echo has an answer after its end, or more than six. Its journey is the arrow's two rhythms and then its answers. | That the page ends it there, says how, and plays and draws that journey. |
+| Echoes leave the arrows as they were. | Keeping an echo adds it, if its arrow is still on the map, and changes no arrow. Maps with the same arrows have the same favorites, count of tidied answers and next phrase. The count of echoes that settled on each family is right, and so is their order. | That an echo's answers aren't mapped too, that the rings, table, average and session stay as they were, and the list of echoes. |
+| The saved map changes only when an answer is mapped, an echo finishes or you agree to erase it. | Only `record`, `keep` and `erase` in saved_map.stet write to storage. Each write follows an arrow or a finished echo being added, or a yes in a dialog, and `erase` is called only after a yes. | That what's written is the map with that arrow or echo, or the empty map, and that it's written at all. |
+| Erasing leaves no arrow or echo behind. | None of it. | That no key in the browser's storage has either afterward, even if a map had been set aside or storage is full, and that an unfinished echo goes too. |
 | New phrases probe the map's emptiest regions. | Given a map, the woodpecker always finds a phrase of the chosen length. Of all the rhythms that it knows, it picks one that's farthest from the start of any arrow. So it repeats none until all are on the map. | That the page gives it the saved map, that distances are as they look on the triangle, and that those rhythms cover the space between the patterns. |
-| Phrases fall between familiar proportions. | None of the woodpecker's rhythms is close to any of the 22 patterns. | The list of patterns. |
+| New phrases fall between familiar proportions. | None of the woodpecker's own rhythms is close to any of the 22 patterns. | The list of patterns. |
 | A pattern gets credit only for answers that moved toward it. | That, and that the nearest pattern gets it whenever there's a pull, both for an answer under review and for an arrow. The count of answers that were tidied is right, and so is the average score. | The formula for distance, and the words and rings that show all this. |
 | An arrow never counts for a family unless it ends closer to one of its orders. | That, and that it counts just when it points at the family, as described below. | That the angles and distances are those on the triangle. |
 | A family is named as the favorite only if enough arrows point at it, and no family has more. | The counts, their order and the count that's needed are right. The leaders are just the families that have enough and the most, so a map with under five arrows has none. | That the headline names those leaders, and none if there are three or more, and that the list shows the counts. |
@@ -70,9 +74,10 @@ out a panic, a proof is about the calls that return. They take Stet's own librar
 runtime on trust. No proof says that the page passes the rules the taps that the player made, or
 shows what the rules return.
 
-**Checked as it runs.** A saved map counts as unreadable if a rhythm's shares don't add up, or a score
-is out of range. Nothing checks that its arrows came from real answers. Indexes and sums outside the
-proved functions are checked too, and panic if they fail.
+**Checked as it runs.** A saved map counts as unreadable if a rhythm's shares don't add up, a score
+is out of range, or an echo doesn't stop just where its rules end it. Nothing checks that its arrows
+and echoes came from real answers. Indexes and sums outside the proved functions are checked too, and
+panic if they fail.
 
 **Only tested.** That's everything else: timing the taps, the turns, the sound, the drawings, the
 words and the notice of an unreadable map. Most page tests use a fake speaker. site/test/speaker.py
@@ -110,10 +115,11 @@ listened to the sound.
   arrows: 6 of 10, or 9 of 20. One or two favorites are named, and any other map with arrows has
   "No clear favorite yet". Chance still names a favorite in a few sessions out of 100, and families
   that lie in the same direction can be mixed up.
-- **There are 22 patterns.** 1:1:4 and 1:3:3 aren't among them, and no phrase probes the triangle's
+- **There are 22 patterns.** 1:1:4 and 1:3:3 aren't among them, and no new phrase probes the triangle's
   corners, which lie beyond the patterns.
 - **The triangle** leaves out rhythms with a gap under a tenth of the phrase. An arrow toward one is
-  dashed, and stops at the edge.
+  dashed, and stops at the edge, as does the trail of an echo that flew off. The labels are drawn
+  over everything else, so on a phone they can hide a short arrow, which the table still plays.
 - **A saved map that can't be read** is left alone, and both screens say so. The next mapped answer
   starts a new map, and the old one is set aside in the browser's storage. The notice goes once that
   answer is saved. If the damage comes while the page is open, the new map keeps the arrows that the
@@ -121,13 +127,14 @@ listened to the sound.
 - **Erasing** also removes a map that was set aside. It's offered only while the map shows an arrow.
 - **Leaving in the middle of a turn** pauses it, and throws the answer away, even if it has all its
   taps and the review is a moment off. A reload starts a new session, and keeps the map.
-- **A browser that's killed** may lose its last minute of arrows.
+- **A browser that's killed** may lose its last minute of arrows and echoes.
+- **A page from before there were echoes** can open today's map, but leaves them out when it saves.
 
 ## The code
 
 | In site/src | |
 |-|-|
-| rules/ | Rhythms, phrases, alignment, scores and the map's arrows, with no state or views |
+| rules/ | Rhythms, phrases, alignment, scores, echoes and the map's arrows, with no state or views |
 | sound/ | The synthesis, the speaker, and the clock that keeps the birds in step with it |
 | game.stet, keys.stet, screens.stet, timeline.stet | The turns, and what starts and stops them |
 | saved_map.stet | The map that's kept in the browser |
