@@ -35,7 +35,7 @@ pub const repertoire: List<Rhythm> = grid().filter(rhythm => is_between(rhythm))
 
 // No new phrase is already close to a familiar pattern.
 pub proof fn repertoire_is_uneven() {
-  claim every rhythm in repertoire { is_between(rhythm) }
+  claim every i in 0..repertoire.size { is_between(repertoire[i]) }
   claim every rhythm in repertoire {
     every pattern in patterns { rhythm.squared_distance(pattern.rhythm) >= 36 * 36 }
   }
