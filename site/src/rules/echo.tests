@@ -44,6 +44,10 @@ test "an answer with a slip leaves the echo as it was" {
   expect echo == echo_of(arrow_s, [even]) and echo.phrase(:twice).rhythm == shares(280, 280)
 }
 
+test "a gap under a tenth doesn't end it if the taps don't line up with the knocks" {
+  expect endings([[840, 420, 420], [160, 760, 760], [760, 760, 160]]) == ["", "", "flew off"]
+}
+
 type Nudge = Int where -22 <= it <= 22
 
 // The answers keep near to two patterns, so that they often come close to settling.
