@@ -53,7 +53,7 @@ view Welcome() {
     </button>
   </Controls>
   <p class="hint">
-    "Turn your sound on, and try a tap now with the space bar. The blue bird is you. Enter starts the game."
+    "Turn your sound on, and try a tap now with the space bar or on the screen. The blue bird is you. Enter starts the game."
   </p>
 }
 
