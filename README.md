@@ -13,20 +13,34 @@ and it has only been tried in Chromium.
 ## How to play
 
 1. Try a tap on the space bar, and then press Enter or **Start listening**. A phrase has three gaps,
-   drummed once (4 knocks) or twice over (7).
+   drummed once (4 knocks) or twice over (7). Choose **Slow** if it goes by too quickly.
 2. Tap it back on any key, or with a mouse or a finger, and then wait a moment. Escape pauses. Tab,
    Shift, the function keys and shortcuts are left to the browser.
 3. The two performances play from their trees, in turn and then together.
 4. On **Your map**, press an arrow, a pattern or any spot to hear it. The arrow keys walk over the
-   triangle, and the table plays each arrow. The map is kept in your browser, and grows from one
-   session to the next until you erase it.
+   triangle, and the table plays each arrow and brings it into view. The map is kept in your
+   browser, and grows from one session to the next until you erase it.
 5. **Follow the echo**, from a mapped answer's review or an arrow that you've picked, and the
    woodpecker drums your answers back to you, so that small pulls add up.
+
+## Usual and Slow
+
+- **On Slow,** the woodpecker drums the same rhythms with every gap twice as long. The pauses before
+  and after a phrase aren't gaps, and don't change. The page opens on Usual, also after a reload.
+- **The choice applies** from the next time that a phrase is drummed, whether it's new, paused,
+  missed or an echo's. Changing it never changes which rhythm comes next, a review or the saved map.
+- **A review belongs to its phrase as that was drummed.** That goes for its milliseconds, all that it
+  plays back and its sentence about your speed.
+- **Answers are judged alike.** The same taps get the same matches, score and arrow on either, and
+  count for sessions and echoes in the same way. The map doesn't record the choice.
+- **The silence that ends an answer** follows the phrase as it was drummed, so it's longer on Slow.
+  It's never over ten seconds on either.
+- **The map and Hear the journey** always play at the usual speed.
 
 ## Echoes
 
 - **An echo begins** from an arrow whose tapped rhythm has no gap under a tenth. The woodpecker drums
-  that rhythm at its usual speed, with the chosen 4 or 7 knocks.
+  that rhythm at the chosen speed, with the chosen 4 or 7 knocks.
 - **A complete answer** is one that would have been mapped. Its rhythm is the next phrase, even if
   that's a familiar pattern. After any other answer, the same phrase is drummed again. So taps that
   don't line up with the knocks never end an echo, even if one of their gaps is under a tenth.
@@ -44,8 +58,8 @@ and it has only been tried in Chromium.
 - **Finished echoes** are saved with the map, which lists them, draws their trails and counts those
   that settled on each family. They add no arrows, and change nothing that the arrows decide.
 - **Erasing** removes every echo, even one that's half played in another tab.
-- **Settling doesn't prove a pull.** For simulated players with no pull, one or two echoes in ten
-  still settle. It depends on how steady they are, and reaches a quarter if their gaps vary by 8%.
+- **Settling doesn't prove a pull.** For simulated players with no pull, up to a quarter of echoes
+  still settle. It's one or two in ten if their gaps vary by 4%, and reaches a quarter by 8%.
 
 ## The rules that it keeps
 
