@@ -47,7 +47,7 @@ pub view EchoLog(chart: Chart, on.pick: Finished) {
       </li>
     }
   </ol>
-  <p class="hint">"Even with no pull at all, one or two echoes in ten settle by chance."</p>
+  <p class="hint">"Even with no pull at all, up to a quarter of echoes settle by chance."</p>
   <data_table.Table table={@table} label="Your echoes" cards={false}>
     view cell(entry, field) {
       if field == "number" {

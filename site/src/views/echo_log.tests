@@ -62,6 +62,8 @@ test "echoes that didn't settle are listed too, and are among those that the cou
     == ["It didn’t settle", "It flew off the map", "It settled on the march, 1:1:1"]
   expect tab.has_text(css(".echoes"), "Of 3 finished echoes,")
   expect read_back(tab, ".settlings li:not(.unused)") == ["march: 1"]
+  expect read_back(tab, ".echoes .hint")
+    == ["Even with no pull at all, up to a quarter of echoes settle by chance."]
 }
 
 test "picking an echo draws its trail and plays its journey, until something else is picked" {
