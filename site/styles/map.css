@@ -101,6 +101,9 @@
 .logbook table { margin-bottom: 0.5rem; }
 .logbook td button { background: var(--well); }
 
+/* The data table carries this color a little past each end of the row. */
+.logbook tbody tr:hover { --row-background: #faf4e5; background: var(--row-background); }
+
 /* This keeps the button below the list in view on a short laptop screen. */
 @media (width > 66rem) and (max-height: 48rem) {
   .favorites button { min-height: 2rem; }
