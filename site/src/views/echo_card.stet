@@ -9,7 +9,7 @@ import ./words
 
 pub view FollowButton(arrow: Arrow) {
   if game.can_follow(arrow) {
-    <button class="follow" on.click={screens.start_echo(arrow)}>
+    <button class="follow" id="follow" on.click={screens.start_echo(arrow)}>
       <Icon name={icons.repeat}/>"Follow the echo"
     </button>
   }

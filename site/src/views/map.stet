@@ -1,7 +1,6 @@
 // The screen that shows what the answers add up to.
 import widgets/dialog
 import ../game
-import ../rules/echo { Echo }
 import ../saved_map
 import ../screens
 import ../sound/playback
@@ -22,10 +21,13 @@ pub view MapScreen() {
     choice.play()
   }
 
-  // The list of echoes is below the triangle, where their trails would be drawn unseen.
-  fn pick_echo(echo: Echo) {
-    pick(:echo(echo))
+  // The tables are below the triangle, where what they pick would be shown unseen.
+  fn pick_from_table(choice: Sample) {
+    pick(choice)
     Window.scroll_into_view("figure")
+
+    // A phone that's held sideways can't show the whole figure.
+    if choice is :arrow(arrow) and game.can_follow(arrow) { Window.scroll_into_view("follow") }
   }
 
   // Another tab may erase the map while an echo's trail is showing.
@@ -70,7 +72,7 @@ pub view MapScreen() {
     if not @echoes.is_empty() {
       <section class="logbook echoes">
         <header><h3>"Your echoes"</h3></header>
-        <EchoLog chart={saved_map.chart} on.pick={pick_echo(value)}/>
+        <EchoLog chart={saved_map.chart} on.pick={pick_from_table(:echo(value))}/>
       </section>
     }
     if not @arrows.is_empty() {
@@ -79,7 +81,7 @@ pub view MapScreen() {
           <h3>"Your answers"</h3>
           <button class="ghost small" on.click={await ask_to_erase()}>"Erase the map"</button>
         </header>
-        <Logbook arrows={@arrows} on.pick={pick(:arrow(value))}/>
+        <Logbook arrows={@arrows} on.pick={pick_from_table(:arrow(value))}/>
       </section>
     }
     <dialog.ConfirmDialog/>

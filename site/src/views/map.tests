@@ -3,7 +3,7 @@ import ../player {
   FakeSpeaker, answer_with, last_played, listen, open_page, progress, read_back, score, tap_gaps,
 }
 import ../rules/chart { Arrow }
-import ../rules/helpers { shares }
+import ../rules/helpers { arrow_s, shares }
 import ../rules/model {
   Tenths, Wobble, is_plain_score, one_for_one, plain_fractions, times_of, wobbled,
 }
@@ -283,6 +283,21 @@ test "the table lists the newest answer first, and plays the right one once it's
   expect read_back(tab, "tbody td:last-child") == ["28", "85", "86", "86", "88"]
   tab.click("Hear answer 3")
   expect sounded() == [0, 840, 1200, 1680] and tab.count(css(".arrow.picked")) == 1
+}
+
+test "an answer that's picked at the foot of the table comes into view, with its echo's button" {
+  set_time_limit(2m)
+  tab = open_map(List.filled(10, arrow_s))
+  (width, height) = each((1280, 800), (390, 800), (844, 390))
+  tab.resize(width, height)
+  tab.click("Hear answer 1")
+  wait(1s)
+  for box in tab.bounding_boxes(css(".arrow.picked, .follow")) {
+    // A page scrolls by whole pixels.
+    expect box.y.round() >= 0.0 and (box.y + box.height).round() <= F64(height)
+  }
+
+  expect tab.is_visible("Follow the echo") and tab.count(css(".arrow.picked")) == 10
 }
 
 test "ten answers fit on one screen of a phone, with every column in view" {
