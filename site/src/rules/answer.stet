@@ -1,12 +1,13 @@
 // Judges a finished answer: how it lines up, what it scores, and what rhythm it had.
 import ./alignment { Alignment, align, align_in_order, farthest }
 import ./patterns { Pattern, is_right_credit, moved_toward }
-import ./phrase { Phrase }
+import ./phrase { Pace, Phrase }
 import ./rhythm { Rhythm, divide_rounded, whole }
 import ./taps { Taps, is_performance, is_rescaled, shape_length, speed_keeps_shape }
 
 pub type Score = Int where 0 <= it <= 100
 
+// The taps are lined up and scored at the usual pace, whichever the phrase was drummed at.
 pub type Answer {
   pub readonly phrase: Phrase,
   pub readonly taps: Taps,
@@ -64,13 +65,13 @@ pub fn Answer.new(phrase: Phrase, taps: Taps) -> Answer {
   claim never panics
   claim terminates
   claim result.phrase == phrase and result.taps == taps
-  claim result.alignment.is_placing_of(phrase.knocks(), taps.shape())
-  claim is_right_score(result.score, result.alignment, phrase.knocks())
+  claim result.alignment.is_placing_of(phrase.at(:usual).knocks(), taps.shape())
+  claim is_right_score(result.score, result.alignment, phrase.at(:usual).knocks())
 
   // Nobody gets full marks for an answer with a slip in it.
   claim if result.score == 100 { result.tapped is not none }
 
-  (knocks, shape) = (phrase.knocks(), taps.shape())
+  (knocks, shape) = (phrase.at(:usual).knocks(), taps.shape())
   proof if plays_one_rhythm(taps.times) { one_rhythm_is_steady(taps) }
   lined_up = if shape.size == knocks.size and is_steady(shape) {
     align_in_order(knocks, shape)
@@ -143,6 +144,14 @@ pub proof fn speed_is_ignored(phrase: Phrase, taps: Taps, other: Taps, from: Int
   claim a.score == b.score and a.alignment == b.alignment and a.tapped == b.tapped
 
   speed_keeps_shape(taps, other, from, to)
+}
+
+// Nor does the pace that the woodpecker drummed it at.
+pub proof fn pace_is_ignored(phrase: Phrase, taps: Taps, pace: Pace) {
+  spec a = Answer(phrase, taps)
+  spec b = Answer(phrase.at(pace), taps)
+  claim a.score == b.score and a.alignment == b.alignment and a.tapped == b.tapped
+  claim a.pull() == b.pull()
 }
 
 // A shape is so finely cut that its rounding hardly moves a rhythm.

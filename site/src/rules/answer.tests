@@ -49,6 +49,20 @@ test "the speed is measured between the first and last matches" {
   expect answer([0]).speed_percent() is none
 }
 
+test "on Slow, the speed is measured against the phrase as it was drummed" {
+  slow = Phrase { rhythm: shares(180, 240), length: :once, pace: :slow }
+  expect Answer(slow, taps_at([0, 720, 1680, 3360])).speed_percent() == 100
+  expect Answer(slow, taps_at([0, 360, 840, 1680])).speed_percent() == 200
+}
+
+// On a slow phrase's own clock, two slips would cost less than the errors in these taps.
+test "on Slow, badly timed taps aren't taken for slips any sooner" {
+  usual = Phrase { rhythm: shares(180, 240), length: :once }
+  taps = taps_at([0, 300, 1560, 1680])
+  expect align(usual.at(:slow).knocks(), taps.shape()).pairs.size == 3
+  expect Answer(usual.at(each(Pace.all)), taps).tapped == shares(150, 630)
+}
+
 // Every knock is at a multiple of 20 ms, so a speed in twentieths needs no rounding.
 type Twentieths = Int where 5 <= it <= 80
 

@@ -9,11 +9,16 @@ pub table Length | rounds: Int | label: Str {
   twice          | 2           | "7 knocks"
 }
 
-// A new phrase is crooked, but an echo's may be anywhere on the map.
-pub data Phrase { rhythm: Rhythm, length: Length } where rhythm.is_on_map()
+// One round of three gaps usually lasts 1.68 seconds.
+pub table Pace | ms_per_part: Int | label: Str {
+  usual        | 2                | "Usual"
+  slow         | 4                | "Slow"
+}
 
-// One round of three gaps lasts 1.68 seconds.
-const ms_per_part = 2
+// A new phrase is crooked, but an echo's may be anywhere on the map.
+pub data Phrase { rhythm: Rhythm, length: Length, pace: Pace = :usual } where rhythm.is_on_map()
+
+pub fn Phrase.at(self, pace: Pace) -> Phrase { Phrase { ..self, pace } }
 
 // A new phrase keeps at least this far from every familiar pattern.
 const clearance = 36
@@ -53,16 +58,16 @@ fn grid() -> List<Rhythm> {
 }
 
 // When each knock falls, in milliseconds from the first.
-pub fn knock_times(rhythm: Rhythm, length: Length) -> List<Int> {
+pub fn knock_times(rhythm: Rhythm, length: Length, pace: Pace = :usual) -> List<Int> {
   claim result.size == 3 * length.rounds + 1 and result[0] == 0
   claim every i in 1..result.size {
-    result[i] - result[i - 1] == rhythm.shares()[(i - 1) % 3] * ms_per_part
+    result[i] - result[i - 1] == rhythm.shares()[(i - 1) % 3] * pace.ms_per_part
   }
 
   var times: List<Int> = [0]
   for round in 0..length.rounds {
     for part in [rhythm.first, rhythm.first + rhythm.second, whole] {
-      times.push((round * whole + part) * ms_per_part)
+      times.push((round * whole + part) * pace.ms_per_part)
     }
   }
 
@@ -74,10 +79,20 @@ pub fn Phrase.knocks(self) -> List<Int> {
 
   // What's drummed is the rhythm that the answer's arrow will start from.
   claim every i in 1..result.size {
-    result[i] - result[i - 1] == 2 * @rhythm.shares()[(i - 1) % 3]
+    result[i] - result[i - 1]
+      == (if @pace == :slow { 4 } else { 2 }) * @rhythm.shares()[(i - 1) % 3]
   }
 
-  knock_times(@rhythm, @length)
+  knock_times(@rhythm, @length, @pace)
+}
+
+// On Slow, the woodpecker drums the same rhythm with every gap exactly twice as long.
+pub proof fn slow_doubles_every_gap(phrase: Phrase) {
+  spec usual = phrase.at(:usual).knocks()
+  spec slow = phrase.at(:slow).knocks()
+  claim every pace: Pace { phrase.at(pace).rhythm == phrase.rhythm }
+  claim slow.size == usual.size == phrase.knock_count()
+  claim every i in 1..slow.size { slow[i] - slow[i - 1] == 2 * (usual[i] - usual[i - 1]) }
 }
 
 pub fn Phrase.knock_count(self) -> Int { 3 * @length.rounds + 1 }

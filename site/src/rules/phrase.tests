@@ -2,6 +2,7 @@ import ./helpers { shares }
 
 expect knock_times(shares(180, 240), :once) == [0, 360, 840, 1680]
 expect knock_times(shares(180, 240), :twice) == [0, 360, 840, 1680, 2040, 2520, 3360]
+expect knock_times(shares(180, 240), :twice, :slow) == [0, 720, 1680, 3360, 4080, 5040, 6720]
 
 expect is_between(shares(180, 240))
 expect not is_between(shares(200, 220))  // This is nearly the gallop.

@@ -77,8 +77,8 @@ pub fn Taps.patience(self, phrase: Phrase) -> Duration {
   Duration.from_ms(min(wait_ms, 10_000))
 }
 
-// The wait while taps are missing. Only an echo is lopsided enough to need over three seconds, for
-// its longest gap at two fifths of the speed, or for its longest two at half speed.
+// The wait while taps are missing. Only a slow phrase or a lopsided echo needs over three seconds,
+// for its longest gap at two fifths of the speed, or for its longest two at half speed.
 fn least_wait_ms(phrase: Phrase) -> Int {
   [_, first, second, round, ..] = phrase.knocks() else panic("a phrase has four knocks")
   (a, b, c) = (first, second - first, round - second)

@@ -1,5 +1,5 @@
 import ./helpers { Spare, on_map, shares, taps_at }
-import ./phrase { Length, knock_times, repertoire }
+import ./phrase { Length, Pace, repertoire }
 
 expect taps_at([0, 200, 500, 1000]).shape() == [0, 200_000, 500_000, 1_000_000]
 expect taps_at([0]).shape() == [0]
@@ -27,13 +27,14 @@ test "the wait is longer while taps are missing, and for a slow player" {
 }
 
 test "no phrase is cut off or loses a tap, from two fifths of its speed to five times" {
-  (stretch, length) = (each(2, 25), each(Length.all))
+  (stretch, length, pace) = (each(2, 25), each(Length.all), each(Pace.all))
   for rhythm in repertoire {
-    knocks = knock_times(rhythm, length)
+    phrase = Phrase { rhythm, length, pace }
+    knocks = phrase.knocks()
     var taps = Taps()
     for knock in knocks[1..] {
       time = knock * stretch / 10
-      expect Duration.from_ms(time - taps.length_ms()) < taps.patience(Phrase { rhythm, length })
+      expect Duration.from_ms(time - taps.length_ms()) < taps.patience(phrase)
       expect taps.add(time)
     }
   }
@@ -54,9 +55,10 @@ fn is_heard_out(phrase: Phrase, percent: Int) -> Bool {
 test "no echo is cut off or loses a tap, from two fifths of its speed to 336%" (
   cuts: [Spare; 2],
   length: Length,
+  pace: Pace,
 ) {
   for percent in [40, 50, 100, 336] {
-    expect is_heard_out(Phrase { rhythm: on_map(cuts), length }, percent)
+    expect is_heard_out(Phrase { rhythm: on_map(cuts), length, pace }, percent)
   }
 }
 
@@ -64,6 +66,23 @@ test "those limits hold in each corner of the map, and are close" {
   (rhythm, length) = (each(shares(84, 84), shares(84, 672), shares(672, 84)), each(Length.all))
   phrase = Phrase { rhythm, length }
   expect is_heard_out(phrase, 40) and is_heard_out(phrase, 336) and not is_heard_out(phrase, 345)
+}
+
+test "they hold there on Slow too, and so does twice the top speed" {
+  (rhythm, length) = (each(shares(84, 84), shares(84, 672), shares(672, 84)), each(Length.all))
+  phrase = Phrase { rhythm, length, pace: :slow }
+  expect is_heard_out(phrase, 40) and is_heard_out(phrase, 672)
+}
+
+test "Slow never waits less than Usual, or over ten seconds" (
+  cuts: [Spare; 2],
+  length: Length,
+  gaps: List<u8>,
+) {
+  var taps = Taps()
+  for gap in gaps { _ = taps.add(taps.length_ms() + 10 * Int(gap)) }
+  usual = Phrase { rhythm: on_map(cuts), length }
+  expect taps.patience(usual) <= taps.patience(usual.at(:slow)) <= 10s
 }
 
 test "a slower player is waited for too, once their first gap has shown their speed" (
