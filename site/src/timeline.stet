@@ -1,4 +1,4 @@
-// An answer laid out in time, for drawing it and for playing it back.
+// An answer laid out at the pace that its phrase was drummed, for drawing it and playing it back.
 import ./rules/answer { Answer }
 import ./rules/phrase { knock_times }
 import ./sound/playback { Part, Pass }
@@ -11,11 +11,12 @@ pub data Timeline { knocks: List<Int>, taps: List<Int>, tidy: List<Int>, length_
 pub fn Timeline.new(answer: Answer) -> Timeline {
   claim never panics
 
-  shift = max(-answer.alignment.placed[0], 0)
+  placed = answer.as_drummed().placed
+  shift = max(-placed[0], 0)
   knocks = answer.phrase.knocks().map(time => time + shift)
-  taps = answer.alignment.placed.map(time => time + shift)
+  taps = placed.map(time => time + shift)
   tidy = if answer.pull() is some(pattern) {
-    knock_times(pattern.rhythm, answer.phrase.length)
+    knock_times(pattern.rhythm, answer.phrase.length, answer.phrase.pace)
   } else {
     []
   }

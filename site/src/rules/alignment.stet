@@ -81,6 +81,19 @@ pub fn align_in_order(knocks: [Int], taps: [Int]) -> Alignment {
   Alignment { pairs, placed: place(knocks, taps, pairs[0], pairs[pairs.size - 1]) }
 }
 
+// The same matches, with the taps placed on the clock of these knocks.
+pub fn Alignment.placed_on(self, knocks: [Int], taps: [Int]) -> Alignment {
+  proved require is_performance(knocks) and is_performance(taps) and taps.size == @placed.size
+  proved require every pair in @pairs { pair.knock < knocks.size }
+  claim never panics
+  claim result.pairs == @pairs and result.is_placing_of(knocks, taps)
+
+  (first, last) = (@first(), @last())
+  placed =
+    if first == last { taps.map(_ => knocks[first.knock]) } else { place(knocks, taps, first, last) }
+  Alignment { pairs: @pairs, placed }
+}
+
 fn possible_ends(knock_count: Size, tap_count: Size) -> List<(Pair, Pair)> {
   proved require 1 <= knock_count <= max_taps and 1 <= tap_count <= max_taps
   claim never panics

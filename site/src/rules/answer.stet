@@ -15,6 +15,7 @@ pub type Answer {
   pub readonly score: Score,
   pub readonly tapped: Rhythm?,
 }
+  claim @alignment.placed.size == @taps.count()
   // Every match is between one of this phrase's knocks and one of these taps.
   claim every pair in @alignment.pairs {
     pair.knock < @phrase.knock_count() and pair.tap < @taps.count()
@@ -276,6 +277,14 @@ pub fn Answer.pull(self) -> Pattern? {
 
 pub fn Answer.dropped_count(self) -> Int { @phrase.knock_count() - @alignment.pairs.size }
 pub fn Answer.extra_count(self) -> Int { @taps.count() - @alignment.pairs.size }
+
+// The same matches, on the clock of the phrase as it was drummed.
+pub fn Answer.as_drummed(self) -> Alignment {
+  claim never panics
+  claim result.pairs == @alignment.pairs and result.is_placing_of(@phrase.knocks(), @taps.shape())
+
+  @alignment.placed_on(@phrase.knocks(), @taps.shape())
+}
 
 // The player's speed as a percentage of the woodpecker's. A lone tap has none.
 pub fn Answer.speed_percent(self) -> Int? {
