@@ -2,7 +2,7 @@
 import ./rules/answer { Answer }
 import ./rules/chart { Arrow }
 import ./rules/echo { Echo, Finished }
-import ./rules/phrase { Length, Phrase }
+import ./rules/phrase { Length, Pace, Phrase }
 import ./rules/taps { Taps }
 import ./saved_map
 import ./sound/drumming
@@ -32,6 +32,7 @@ data Detour { echo: Echo, interrupted: Phase }
 
 pub var phase = Phase.welcome
 pub var length = Length.once
+pub var pace = Pace.usual
 pub var session = List<Arrow>()
 var detour: Detour? = none
 
@@ -58,7 +59,11 @@ tested claim if @current_echo is some(echo) and @phrase_in_play is some(phrase) 
   phrase.rhythm == (echo.answers.last() else echo.arrow.tapped) and echo.ending() is none
 }
 
+// Every phrase is drummed at the chosen pace. The choice isn't offered during a turn.
+tested claim if @phrase_in_play is some(phrase) { phrase.pace == @pace }
+
 pub fn set_length(choice: Length) { @length = choice }
+pub fn set_pace(choice: Pace) { @pace = choice }
 
 // Starts the next turn. A phrase that hasn't reached the map yet is drummed again, since its region
 // is still the emptiest.
@@ -95,11 +100,13 @@ pub fn leave_echo() {
   @phase = interrupted
 }
 
-action drum(phrase: Phrase) {
+// The pace is applied only here, so it has no say in which rhythm comes next.
+action drum(next: Phrase) {
   restart if running
 
   finish_after_silence.stop()
   playback.stop()
+  phrase = next.at(@pace)
   knocks = phrase.knocks()
   start = drumming.play(strokes_of(:woodpecker, knocks), delay_ms: lead_in_ms)
   @phase = :listening(phrase, start)

@@ -46,7 +46,8 @@ pub fn listen(tab: BrowserTab, button: Str) -> List<Int> {
   tab.click(button)
   knocks = last_played()
   expect knocks.all(knock => knock.voice == :woodpecker)
-  expect becomes_true(6s, () => tab.is_visible("Your turn"))
+  ends_in = Duration.from_ms(knocks[knocks.size - 1].at)
+  expect becomes_true(ends_in + 1s, () => tab.is_visible("Your turn"))
   List.filled_by(knocks.size - 1, i => knocks[i + 1].at - knocks[i].at)
 }
 

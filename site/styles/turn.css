@@ -79,6 +79,7 @@
 .beads .done { background: var(--bead); }
 .beads .extra { --bead: #b3ab98; }
 
+.choices { display: flex; flex-wrap: wrap; gap: 0.5rem; }
 .turn .segmented { background: var(--well); }
 .turn .segmented button { padding-block: 0.25rem; }
 
@@ -90,6 +91,7 @@
 @media (max-width: 36rem) {
   .turn { gap: 0.8rem; }
   .turn > footer { column-gap: 0; }
+  .turn > footer:has(.choices), .choices { justify-content: center; column-gap: 0.5rem; }
   .turn > footer .actions { gap: 0; }
   .turn > footer .actions svg, .in-play .notches { display: none; }
   .steps { gap: 0.5rem; font-size: 0.85rem; }

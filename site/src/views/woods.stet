@@ -2,7 +2,7 @@
 import icons { Icon }
 import ../game { session_size }
 import ../keys { Controls }
-import ../rules/phrase { Length }
+import ../rules/phrase { Length, Pace }
 import ../screens { start_turn }
 import ../sound/drumming
 import ./echo_card { EchoHeader }
@@ -28,7 +28,7 @@ pub view Woods() {
       }
       <footer>
         <Progress/>
-        if game.phrase_in_play is none { <LengthChoice/> } else { <TurnControls/> }
+        if game.phrase_in_play is none { <Choices/> } else { <TurnControls/> }
       </footer>
     </section>
   </div>
@@ -113,18 +113,36 @@ view Progress() {
   </p>
 }
 
-view LengthChoice() {
+view Choices() {
   // On the welcome, the keys go back to doing what its hint says.
-  fn choose(length: Length) {
-    game.set_length(length)
+  fn return_focus() {
     if game.phase is :welcome { Window.focus("turn") }
   }
 
-  <Controls class="segmented" role="group" aria-label="Length of the next phrase">
-    for length in Length.all {
-      <button class="small" aria-pressed={game.length == length} on.click={choose(length)}>
-        {length.label}
-      </button>
-    }
-  </Controls>
+  fn choose_length(length: Length) {
+    game.set_length(length)
+    return_focus()
+  }
+
+  fn choose_pace(pace: Pace) {
+    game.set_pace(pace)
+    return_focus()
+  }
+
+  <div class="choices">
+    <Controls class="segmented" role="group" aria-label="Length of the next phrase">
+      for length in Length.all {
+        <button class="small" aria-pressed={game.length == length} on.click={choose_length(length)}>
+          {length.label}
+        </button>
+      }
+    </Controls>
+    <Controls class="segmented" role="group" aria-label="Speed of the next phrase">
+      for pace in Pace.all {
+        <button class="small" aria-pressed={game.pace == pace} on.click={choose_pace(pace)}>
+          {pace.label}
+        </button>
+      }
+    </Controls>
+  </div>
 }
