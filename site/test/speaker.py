@@ -34,6 +34,12 @@ def a_tap_sounds_at_once_on_the_right_and_a_phrase_keeps_its_gaps_on_the_left(ta
     expect_knocks(tab, left=[2800, 3160, 3640, 4480, 4840, 5320, 6160], right=[0])
 
 
+def a_slow_phrase_has_every_gap_twice_as_long(tab):
+    tab.click("Slow")
+    tab.click("Start listening")
+    expect_knocks(tab, left=[800, 1520, 2480, 4160], right=[])
+
+
 def pausing_silences_the_rest_of_a_phrase_but_not_the_next(tab):
     tab.click("Start listening")
     tab.run("recorder.playUntil(1400)")
@@ -80,6 +86,7 @@ with chromium.open_tab(os.environ["SITE"]) as tab:
     tab.before_each_page(f"localStorage.setItem('woodpecker-map', {json.dumps(MAP)})")
     for test in [
         a_tap_sounds_at_once_on_the_right_and_a_phrase_keeps_its_gaps_on_the_left,
+        a_slow_phrase_has_every_gap_twice_as_long,
         pausing_silences_the_rest_of_a_phrase_but_not_the_next,
         going_to_another_window_pauses_too,
         an_answer_is_timed_by_the_keyboard_and_played_beside_its_phrase,

@@ -1,10 +1,13 @@
+import json
 import test_tabs { BrowserTab, css, wait }
 import ../player {
   FakeSpeaker, answer_with, await_review, follow, last_played, listen, open_page, open_page_to_hear,
   progress, read_back, score, tap_gaps,
 }
+import ../rules/chart { Arrow, Chart }
 import ../rules/helpers { arrow_s, shares }
 import ../rules/model { gaps_of }
+import ../rules/phrase { Pace, repertoire, room_around }
 import ../sound/speaker { Speaker }
 
 with test_tabs, Speaker = FakeSpeaker {}
@@ -162,6 +165,47 @@ test "a slow phrase waits for a player at half of its speed" {
   tap_gaps(tab, [1120, 1600, 4000])
   await_review(tab)
   expect score(tab) == "100" and tab.has_text(css("figcaption"), "You played at 50% of its speed")
+}
+
+// How a turn ends. Each is followed by two choices, of which only the second should count.
+type Reply = pause | miss | repeat
+type Turns = List<(Reply, [Pace; 2])> where it.size <= 4
+
+test "whatever is chosen between turns, the same rhythms come and the same arrows are saved" (
+  turns: Turns,
+) {
+  set_time_limit(2m)
+  tab = open_page(arrows: [arrow_s])
+  tab.set_frame_rate(1)
+  var drummed = listen(tab, "Start listening")
+  var rhythm = shares(drummed[0] / 2, drummed[1] / 2), arrows: List<Arrow> = [arrow_s]
+  for (reply, paces) in turns {
+    match reply {
+      :pause => tab.click("Pause")
+      :miss => answer_with(tab, drummed[..2])
+      :repeat => {
+        answer_with(tab, drummed)
+        arrows.push(Arrow { heard: rhythm, tapped: rhythm, score: 100 })
+      }
+    }
+
+    (review, saved) = (tab.texts(css(".verdicts, figure")), tab.stored(:local, "woodpecker-map"))
+    for pace in paces { tab.click(pace.label) }
+    expect tab.texts(css(".verdicts, figure")) == review
+    expect tab.stored(:local, "woodpecker-map") == saved
+    expect json.decode<Chart>(saved else "").arrows == arrows
+
+    drummed = listen(tab, css("button.primary"))
+    ms_per_part = if paces[1] == :slow { 4 } else { 2 }
+    if reply == :repeat {
+      rhythm = shares(drummed[0] / ms_per_part, drummed[1] / ms_per_part)
+      starts = arrows.map(arrow => arrow.heard)
+      expect repertoire.map(other => room_around(other, starts)).max()
+        == room_around(rhythm, starts)
+    }
+
+    expect drummed == rhythm.shares().map(share => share * ms_per_part)
+  }
 }
 
 test "both choices fit on a phone's card, and choosing isn't a tap" {
