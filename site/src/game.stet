@@ -7,6 +7,7 @@ import ./rules/taps { Taps }
 import ./saved_map
 import ./sound/drumming
 import ./sound/playback
+import ./sound/speaker { Speaker }
 import ./sound/strokes { strokes_of }
 import ./timeline { Timeline }
 
@@ -63,7 +64,15 @@ tested claim if @current_echo is some(echo) and @phrase_in_play is some(phrase) 
 tested claim if @phrase_in_play is some(phrase) { phrase.pace == @pace }
 
 pub fn set_length(choice: Length) { @length = choice }
-pub fn set_pace(choice: Pace) { @pace = choice }
+
+pub fn set_pace(choice: Pace) {
+  // Choosing draws no new phrase, interrupts no playback and leaves the saved map alone.
+  claim never uses Random
+  claim never uses Speaker
+  claim never uses Storage
+
+  @pace = choice
+}
 
 // Starts the next turn. A phrase that hasn't reached the map yet is drummed again, since its region
 // is still the emptiest.

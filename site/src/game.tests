@@ -20,7 +20,13 @@ test "a true copy scores 100 at double, equal or half speed, and a new phrase fo
 
 test "on the welcome the space bar is a tap and Enter starts, whatever was pressed before" {
   tab = open_page()
-  for target in each<List<Text>>([], ["7 knocks"], ["Slow"], [css(".steps")], ["Your map", "The woods"]) {
+  for target in each<List<Text>>(
+    [],
+    ["7 knocks"],
+    ["Slow"],
+    [css(".steps")],
+    ["Your map", "The woods"],
+  ) {
     tab.click(target)
   }
 

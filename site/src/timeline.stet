@@ -11,6 +11,10 @@ pub data Timeline { knocks: List<Int>, taps: List<Int>, tidy: List<Int>, length_
 pub fn Timeline.new(answer: Answer) -> Timeline {
   claim never panics
 
+  // A review has the knocks that were drummed, and the taps on their clock.
+  claim result.knocks.map(time => time - result.knocks[0]) == answer.phrase.knocks()
+  claim result.taps.map(time => time - result.knocks[0]) == answer.as_drummed().placed
+
   placed = answer.as_drummed().placed
   shift = max(-placed[0], 0)
   knocks = answer.phrase.knocks().map(time => time + shift)

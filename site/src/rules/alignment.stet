@@ -89,8 +89,12 @@ pub fn Alignment.placed_on(self, knocks: [Int], taps: [Int]) -> Alignment {
   claim result.pairs == @pairs and result.is_placing_of(knocks, taps)
 
   (first, last) = (@first(), @last())
-  placed =
-    if first == last { taps.map(_ => knocks[first.knock]) } else { place(knocks, taps, first, last) }
+  placed = if first == last {
+    taps.map(_ => knocks[first.knock])
+  } else {
+    place(knocks, taps, first, last)
+  }
+
   Alignment { pairs: @pairs, placed }
 }
 
