@@ -68,10 +68,13 @@ and it has only been tried in Chromium.
 | Each tap matches at most one knock, and matches keep their order. | All of it, for any taps. | That the search finds the best matching, against a list of them all, and that dropped and extra taps are found. |
 | Any taps can be judged. | Judging them always ends, and never panics. Nor does collecting them, or laying them out for the review. | Drawing the review. |
 | Playing the whole phrase faster or slower doesn't change its score. | Two answers whose times are in exact proportion get the same matches, score and arrow. The silence that ends an answer is longer than any of the phrase's gaps at half speed. While there are too few taps, it's longer than any two in a row at that speed, and any one at 40%. | That a true copy scores 100, which is tried for every phrase, an echo's too. That the page waits for that silence, and longer for a slower player. |
-| The score is the one that's described below. | It is, to the nearest point, for the matches that were found, once the taps have been scaled to the woodpecker's speed and rounded to milliseconds. No answer with a slip scores 100. | That it agrees with a plain model on uneven answers, with and without slips, and that the page shows it. |
+| The score is the one that's described below. | It is, to the nearest point, for the matches that were found, once the taps have been scaled to the woodpecker's usual speed and rounded to milliseconds. No answer with a slip scores 100. | That it agrees with a plain model on uneven answers, with and without slips, and that the page shows it. |
 | Only answers with the right number of taps enter the map. | Recording any other answer leaves the map as it was. One whose taps and knocks all match adds one arrow, and keeps the rest. They all match whenever the right number of taps play one rhythm, exactly alike in each round, with no gap under a ninth of it. | That they do for any pattern that's played unevenly, with each gap up to a fifth out. |
 | An arrow runs from what was heard to what was tapped. | It starts at the phrase's rhythm, which is the one that its knocks are timed by. At its end, each gap's share is within 1.01 parts in 840 of what was tapped. | Where it's drawn. |
-| In an echo, the woodpecker drums only your last complete answer, or the arrow's end at first. | An echo's next phrase has that rhythm and the chosen length, and its knocks are at the usual speed. Just the complete answers are added to it, each with the rhythm that its arrow would have had. | That the page drums that phrase, which page tests check after every event, and gives the echo each answer. |
+| On Slow, every gap is exactly twice what it would be on Usual. | That, for the knocks of any phrase, and that its rhythm and number of knocks stay the same. | That each turn's phrase has the chosen speed, which page tests check after every event, and that the sound, the bird and the beads follow those knocks. |
+| Answers on Slow count as any others do. | The same taps get the same matches, score, arrow and pattern on either. The silence that ends an answer keeps the limits above, for the phrase as it was drummed. | That they reach the session, the map and an echo, and that the map and the journey play at the usual speed. |
+| Changing the choice never changes the next rhythm, the review or the saved map. | Setting it draws no random number, and touches neither the speaker nor storage. A review is laid out with its phrase's knocks as they were drummed, and the taps on their clock, to the nearest millisecond. | That the same rhythm comes next, and that the page's review reads and plays as before, with its pattern and its sentence about speed. |
+| In an echo, the woodpecker drums only your last complete answer, or the arrow's end at first. | An echo's next phrase has that rhythm and the chosen length. Just the complete answers are added to it, each with the rhythm that its arrow would have had. | That the page drums that phrase, which page tests check after every event, and gives the echo each answer. |
 | An echo ends exactly by its three rules. | Its ending, or its lack of one, is the one that those rules give for its answers. No echo has an answer after its end, or more than six. Its journey is the arrow's two rhythms and then its answers. | That the page ends it there, says how, and plays and draws that journey. |
 | Echoes leave the arrows as they were. | Keeping an echo adds it, if its arrow is still on the map, and changes no arrow. Maps with the same arrows have the same favorites, count of tidied answers and next phrase. The count of echoes that settled on each family is right, and so is their order. | That an echo's answers aren't mapped too, that the rings, table, average and session stay as they were, and the list of echoes. |
 | The saved map changes only when an answer is mapped, an echo finishes or you agree to erase it. | Only `record`, `keep` and `erase` in saved_map.stet write to storage. Each write follows an arrow or a finished echo being added, or a yes in a dialog, and `erase` is called only after a yes. | That what's written is the map with that arrow or echo, or the empty map, and that it's written at all. |
@@ -83,10 +86,10 @@ and it has only been tried in Chromium.
 | A family is named as the favorite only if enough arrows point at it, and no family has more. | The counts, their order and the count that's needed are right. The leaders are just the families that have enough and the most, so a map with under five arrows has none. | That the headline names those leaders, and none if there are three or more, and that the list shows the counts. |
 
 **Where the proofs stop.** They're about the functions in site/src/rules and timeline.stet, apart from
-the claims on saving in app.stet, which cover every handler and task. Where the table doesn't rule
-out a panic, a proof is about the calls that return. They take Stet's own libraries and its page
-runtime on trust. No proof says that the page passes the rules the taps that the player made, or
-shows what the rules return.
+those on `set_pace` in game.stet, and the claims on saving in app.stet, which cover every handler and
+task. Where the table doesn't rule out a panic, a proof is about the calls that return. They take
+Stet's own libraries and its page runtime on trust. No proof says that the page passes the rules the
+taps that the player made, or shows what the rules return.
 
 **Checked as it runs.** A saved map counts as unreadable if a rhythm's shares don't add up, a score
 is out of range, or an echo doesn't stop just where its rules end it. Nothing checks that its arrows
@@ -96,8 +99,8 @@ panic if they fail.
 **Only tested.** That's everything else: timing the taps, the turns, the sound, the drawings, the
 words and the notice of an unreadable map. Most page tests use a fake speaker. site/test/speaker.py
 plays the built page's real one into a recording, in Chromium, and checks each knock's millisecond
-and side, the birds' pitches, and that pausing silences a phrase. It needs Python 3.10. Nobody has
-listened to the sound.
+and side, the birds' pitches, and that pausing silences a phrase. site/test/rows.py looks at the
+colors of a table's row under the pointer. They need Python 3.10. Nobody has listened to the sound.
 
 ## Choices and limits
 
@@ -116,7 +119,8 @@ listened to the sound.
   an answer holds 20, and a silence ends it. Once there are enough taps, that's a little over twice
   the phrase's longest gap, or more for a slow player. Any new phrase can be copied at from 40% to
   500% of its speed, and any phrase of an echo at from 40% to 336%, since its gaps may be as short as
-  168 ms. Below 50%, an answer with a slip may be judged before it's over.
+  168 ms. Below 50%, an answer with a slip may be judged before it's over. On Slow, these are shares
+  of the slow speed, and the upper limits are twice as high.
 - **Where an answer landed.** A pattern has pulled an answer in if it ends near that pattern, having
   come at least a third of the way. The review, the rings, the table and the sentence "You tidied…"
   show that. Unsteady tapping can do it by chance, so it doesn't decide the favorite.
@@ -134,6 +138,8 @@ listened to the sound.
 - **The triangle** leaves out rhythms with a gap under a tenth of the phrase. An arrow toward one is
   dashed, and stops at the edge, as does the trail of an echo that flew off. The labels are drawn
   over everything else, so on a phone they can hide a short arrow, which the table still plays.
+- **Picking an answer in the table** scrolls to the triangle. If the window is too short for all of
+  it, as on a phone that's held sideways, **Follow the echo** is shown even if the arrow then isn't.
 - **A saved map that can't be read** is left alone, and both screens say so. The next mapped answer
   starts a new map, and the old one is set aside in the browser's storage. The notice goes once that
   answer is saved. If the damage comes while the page is open, the new map keeps the arrows that the
