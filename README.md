@@ -63,38 +63,50 @@ and it has only been tried in Chromium.
 
 ## The rules that it keeps
 
+A rhythm is measured in *parts*, and its three gaps add up to 840 of them. A *slip* is a dropped knock
+or an extra tap. A *pattern* is a familiar proportion, such as 1:2:1, and its *family* is those gaps in
+any order. "Choices and limits", below, has the score, and says when an arrow points at a family.
+
 | Rule | Proved | Only tested |
 |-|-|-|
-| Each tap matches at most one knock, and matches keep their order. | All of it, for any taps. | That the search finds the best matching, against a list of them all, and that dropped and extra taps are found. |
-| Any taps can be judged. | Judging them always ends, and never panics. Nor does collecting them, or laying them out for the review. | Drawing the review. |
-| Playing the whole phrase faster or slower doesn't change its score. | Two answers whose times are in exact proportion get the same matches, score and arrow. The silence that ends an answer is longer than any of the phrase's gaps at half speed. While there are too few taps, it's longer than any two in a row at that speed, and any one at 40%. | That a true copy scores 100, which is tried for every phrase, an echo's too. That the page waits for that silence, and longer for a slower player. |
-| The score is the one that's described below. | It is, to the nearest point, for the matches that were found, once the taps have been scaled to the woodpecker's usual speed and rounded to milliseconds. No answer with a slip scores 100. | That it agrees with a plain model on uneven answers, with and without slips, and that the page shows it. |
-| Only answers with the right number of taps enter the map. | Recording any other answer leaves the map as it was. One whose taps and knocks all match adds one arrow, and keeps the rest. They all match whenever the right number of taps play one rhythm, exactly alike in each round, with no gap under a ninth of it. | That they do for any pattern that's played unevenly, with each gap up to a fifth out. |
-| An arrow runs from what was heard to what was tapped. | It starts at the phrase's rhythm, which is the one that its knocks are timed by. At its end, each gap's share is within 1.01 parts in 840 of what was tapped. | Where it's drawn. |
-| On Slow, every gap is exactly twice what it would be on Usual. | That, for the knocks of any phrase, and that its rhythm and number of knocks stay the same. | That each turn's phrase has the chosen speed, which page tests check after every event, and that the sound, the bird and the beads follow those knocks. |
-| Answers on Slow count as any others do. | The same taps get the same matches, score, arrow and pattern on either. The silence that ends an answer keeps the limits above, for the phrase as it was drummed. | That they reach the session, the map and an echo, and that the map and the journey play at the usual speed. |
-| Changing the choice never changes the next rhythm, the review or the saved map. | Setting it draws no random number, and touches neither the speaker nor storage. A review is laid out with its phrase's knocks as they were drummed, and the taps on their clock, to the nearest millisecond. | That the same rhythm comes next, and that the page's review reads and plays as before, with its pattern and its sentence about speed. |
-| In an echo, the woodpecker drums only your last complete answer, or the arrow's end at first. | An echo's next phrase has that rhythm and the chosen length. Just the complete answers are added to it, each with the rhythm that its arrow would have had. | That the page drums that phrase, which page tests check after every event, and gives the echo each answer. |
-| An echo ends exactly by its three rules. | Its ending, or its lack of one, is the one that those rules give for its answers. No echo has an answer after its end, or more than six. Its journey is the arrow's two rhythms and then its answers. | That the page ends it there, says how, and plays and draws that journey. |
-| Echoes leave the arrows as they were. | Keeping an echo adds it, if its arrow is still on the map, and changes no arrow. Maps with the same arrows have the same favorites, count of tidied answers and next phrase. The count of echoes that settled on each family is right, and so is their order. | That an echo's answers aren't mapped too, that the rings, table, average and session stay as they were, and the list of echoes. |
-| The saved map changes only when an answer is mapped, an echo finishes or you agree to erase it. | Only `record`, `keep` and `erase` in saved_map.stet write to storage. Each write follows an arrow or a finished echo being added, or a yes in a dialog, and `erase` is called only after a yes. | That what's written is the map with that arrow or echo, or the empty map, and that it's written at all. |
-| Erasing leaves no arrow or echo behind. | None of it. | That no key in the browser's storage has either afterward, even if a map had been set aside or storage is full, and that an unfinished echo goes too. |
-| New phrases probe the map's emptiest regions. | Given a map, the woodpecker always finds a phrase of the chosen length. Of all the rhythms that it knows, it picks one that's farthest from the start of any arrow. So it repeats none until all are on the map. | That the page gives it the saved map, that distances are as they look on the triangle, and that those rhythms cover the space between the patterns. |
-| New phrases fall between familiar proportions. | None of the woodpecker's own rhythms is close to any of the 22 patterns. | The list of patterns. |
-| A pattern gets credit only for answers that moved toward it. | That, and that the nearest pattern gets it whenever there's a pull, both for an answer under review and for an arrow. The count of answers that were tidied is right, and so is the average score. | The formula for distance, and the words and rings that show all this. |
-| An arrow never counts for a family unless it ends closer to one of its orders. | That, and that it counts just when it points at the family, as described below. | That the angles and distances are those on the triangle. |
-| A family is named as the favorite only if enough arrows point at it, and no family has more. | The counts, their order and the count that's needed are right. The leaders are just the families that have enough and the most, so a map with under five arrows has none. | That the headline names those leaders, and none if there are three or more, and that the list shows the counts. |
+| Each tap matches at most one knock, and matches keep their order. | All of it, for any taps. | That the best matching is chosen, and that slips are found. |
+| Any taps can be judged. | Judging them always finishes, and never crashes. Collecting them and laying out their review never crash either. | Drawing the review. |
+| Playing the whole phrase faster or slower doesn't change its score. | Two answers whose times are in exact proportion get the same matches, score and arrow. | That a true copy scores 100, which is tried for every phrase, an echo's too. |
+| The woodpecker waits for a slower answer. | The silence that ends an answer is longer than any of the phrase's gaps at half speed. While there are too few taps, it also allows for a dropped knock at that speed, or for a true copy at 40%. This holds on Usual and on Slow. | That the page waits for that silence, and longer for a slower player. |
+| The score is the one that's described below. | It is, to the nearest point, for the matches that were found. The taps are first scaled to the usual speed, and rounded to milliseconds. No answer with a slip scores 100. | That it agrees with a separate, simpler calculation, with and without slips. |
+| Only answers with the right number of taps enter the map. | Any other answer leaves the map as it was. Only taps before the closing silence count, so below half speed a longer answer can be cut short and mapped. | Only the gaps that all the rules share, below. |
+| An answer whose taps and knocks all match enters the map. | It adds one arrow, and keeps the rest. Four taps always match four knocks if no gap is under a ninth of the three. For seven, that's proved only if both rounds are the same to the millisecond. | That uneven taps match too, for any pattern with each gap up to a fifth out. |
+| An arrow runs from what was heard to what was tapped. | It starts at the rhythm that the knocks are timed by. It ends at the one that was tapped, to within 1.01 parts in each gap. With seven taps, each gap is added to its repeat. | Where it's drawn. |
+| On Slow, every gap is exactly twice what it would be on Usual. | Any phrase that's set to Slow has its gaps doubled, and keeps its rhythm and number of knocks. | That each turn uses the chosen speed, and that the sound, the bird and the beads keep time. |
+| Answers on Slow count as any others do. | The same taps get the same matches, score, arrow and pattern on either. | That they reach the session, the map and an echo, and that the map and the journey play at the usual speed. |
+| Choosing Usual or Slow never changes the next rhythm, the review or the saved map. | Setting the speed saves nothing, starts or stops no sound, and draws no random number. A review's knocks and taps are laid out at the speed of its own phrase, to the nearest millisecond. | That the same rhythm comes next, and that the review reads and plays as it did before the choice. |
+| In an echo, the woodpecker drums only your last complete answer, or the arrow's end at first. | An echo's next phrase has that rhythm and the chosen length. Only complete answers are added to it, each with the rhythm that its arrow would have had. | That the page drums that phrase, and gives the echo each answer. |
+| An echo ends exactly by its three rules. | It ends when and how they say, and never has more than six answers. Its journey is the arrow's two rhythms and then its answers. | That the page stops there, says how it ended, and plays and draws that journey. |
+| Echoes leave the arrows as they were. | Saving an echo adds it, if its arrow is still on the map, and changes no arrow. Echoes have no effect on the favorites, the count of tidied answers or the next phrase. Those that settled on each family are counted and ranked correctly. | That an echo's answers aren't mapped too, and that the rings, table, average and session stay as they were. |
+| The saved map changes only when an answer is mapped, an echo finishes or you agree to erase it. | The map is saved only after an arrow or a finished echo has been added, or you've said yes in a dialog. It's erased only after a yes. | That it's saved at all, and that what's saved is the right map, with your earlier arrows and echoes still on it. |
+| Erasing leaves no arrow or echo behind. | None of it. | That the browser's storage has neither afterward, even if a map had been set aside or storage is full, and that an unfinished echo goes too. |
+| New phrases probe the map's emptiest regions. | The woodpecker always finds a phrase of the chosen length. Of the rhythms that it knows, it picks one that's farthest from its nearest arrow's start. So it picks none that's on the map until they all are. | That it's given the saved map, and that the rhythms it knows cover the space between the patterns. |
+| New phrases fall between familiar proportions. | Each of the woodpecker's own rhythms is at least 36 parts from every pattern. | Only the gaps that all the rules share, below. |
+| A pattern gets credit only for answers that moved toward it. | All of it. The nearest pattern gets the credit just when the answer ends within 52 parts of it, having come at least a third of the way. That holds in a review and on the map. The count of tidied answers and the average score are right. | The words and rings that show this. |
+| An arrow never counts for a family unless it ends closer to one of its patterns. | All of it, and that it counts just when it points at the family. | Only the gaps that all the rules share, below. |
+| A family is named as the favorite only if enough arrows point at it, and no family has more. | The counts, their order and the count that's needed are right. Just the families with enough arrows and the most qualify, so none does on a map with under five. | That the headline names those families, or none if there are three or more. |
 
-**Where the proofs stop.** They're about the functions in site/src/rules and timeline.stet, apart from
-those on `set_pace` in game.stet, and the claims on saving in app.stet, which cover every handler and
-task. Where the table doesn't rule out a panic, a proof is about the calls that return. They take
-Stet's own libraries and its page runtime on trust. No proof says that the page passes the rules the
-taps that the player made, or shows what the rules return.
+**Where the proofs stop.**
+
+- They're about the calculations in site/src/rules and timeline.stet, and about setting the speed and
+  when the page saves. That the page hands those calculations the player's taps, and shows what they
+  return, is only tested.
+- Every rule about patterns, distances or angles relies on the list of 22 patterns and the formula for
+  distance. Those are only tested, as is their agreement with the triangle on the screen.
+- The favorite is proved to follow its rule, and not to be the pattern that you really tap. Ten exact
+  tresillos can name the march.
+- Unless a row rules out a crash, its proof says only that the result is right when there is one.
+- The proofs take Stet's own libraries and its page runtime on trust.
 
 **Checked as it runs.** A saved map counts as unreadable if a rhythm's shares don't add up, a score
 is out of range, or an echo doesn't stop just where its rules end it. Nothing checks that its arrows
 and echoes came from real answers. Indexes and sums outside the proved functions are checked too, and
-panic if they fail.
+stop with an error if they fail.
 
 **Only tested.** That's everything else: timing the taps, the turns, the sound, the drawings, the
 words and the notice of an unreadable map. Most page tests use a fake speaker. site/test/speaker.py
