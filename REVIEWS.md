@@ -54,3 +54,57 @@ README.md names or allows the first four, so I haven't counted them as bugs.
   arrows, the page says that it can't be read. The next answer sets it aside, and nothing offers it again.
 - **Erasing in one tab leaves another tab's session counting.** That tab still says "4 of 10 mapped" with
   an empty map, and its card still shows the rhythms of an arrow that was picked there.
+
+## 2027-01-09, of ea2433f
+
+This looks where the review above didn't, again in headless Chromium with emulated touch and nobody
+listening. I found one bug that saves a wrong arrow, and two small ones in what's shown. The program
+hasn't changed, so the two bugs above still stand.
+
+**Tried.** 120 turns with random dropped and extra taps, on both speeds and lengths. Their scores,
+slips and mapping agreed with a Python copy of the matching, which I then ran over all 507 phrases.
+These did no harm: playing by keyboard alone, a double tap on **Erase the map** or a table's button,
+Back after an erasure elsewhere, blocked storage, a map damaged five times, dark mode, and the beads
+against the audio clock on a slowed processor. I also tried high contrast and large text.
+
+### Bugs, worst first
+
+1. **A dropped knock and a doubled tap often cancel out, and the answer is mapped.**
+   - Input: on 7 knocks, to the phrase 640, 520, 520, tap 1160, 70, 450, 640, 520, 520. That's an exact
+     copy with the second knock left out, and a stray tap 70 ms after the third.
+   - Right: "1 knock dropped and 1 extra tap", 67, and no arrow. Six taps are exactly on their knocks,
+     and the answer isn't steady. README.md says that then "two slips don't cancel out", if they explain
+     it better. The page does say this for 640, 520, 70, 450, 640, 1040, which has the same stray tap
+     and leaves out the sixth knock.
+   - Seen: it scores 38, says "Tidied toward the staircase, 3:1:2", and saves an arrow to 54 : 18 : 29,
+     which neither round played. Only erasing the whole map removes it. On 4 knocks, 1160, 70, 450
+     scores 0 and is mapped too.
+   - It ends an echo as well. To an echo's 720, 480, 480, tap 1200, 70, 410. It "flew off the map" and is
+     saved, though README.md says that taps that don't line up with the knocks never end one.
+   - In the Python copy, exact answers with one knock dropped and another doubled 70 ms later were mapped
+     in 1,427 of 2,028 tries on 4 knocks, and in 874 of 3,549 on 7.
+
+2. **On a phone that's held sideways, picking an echo doesn't bring its trail into view.**
+   - Input: have an arrow that was heard as 400, 400, 880 and tapped as 340, 340, 1000, with an echo
+     that was answered 336, 336, 1008 twice. At 844 by 390, pick that echo in its table.
+   - Right: its trail is on the screen, as TICKET.md says that it is. README.md makes an exception only
+     for a picked answer, in favor of **Follow the echo**, and an echo has no such button.
+   - Seen: the page stops at the triangle's empty lower part. Only the first bead shows, at the top
+     edge, and the journey's card is out of view too. At 667 by 331, none of the trail shows.
+
+3. **In a high-contrast theme, the beads never fill.**
+   - Input: with `forced-colors: active`, as a Windows contrast theme sets, start a turn and tap twice.
+   - Right: two of the four beads are filled, since they count the knocks and taps.
+   - Seen: all four are empty. On the map, the bars and three of the legend's four symbols are blank.
+
+### For the owner to decide
+
+- **After a slip, the sentence about speed can be far out.** To 820, 520, 340, I tapped 780, 530, which
+  is the first three knocks at about their speed. The review marks the first knock as the dropped one,
+  and says "You played at 66% of its speed". In the Python copy, with gaps that vary by 4% and one of
+  four knocks dropped, 6 answers in 100 were over a fifth out. Three taps can be read either way.
+- **An arrow that couldn't be saved is dropped when another tab saves.** Fill the storage, answer in
+  one tab, free it, and answer in a second. The first tab's arrow is gone from its own map, and its
+  session still counts it. That tab had said that its changes couldn't be saved.
+- **Very large text cuts off a journey's numbers.** At 390 pixels wide, with the browser's font at 24
+  pixels, 48 : 26 : 26 reads as "48 : 26 : 2". They fit at 20 pixels.
