@@ -34,6 +34,36 @@ test "four taps can hide two slips too, if a gap is under a tenth of them" {
   expect answer([0, 360, 840, 933]).tapped is none and answer([0, 360, 840, 934]).tapped is not none
 }
 
+// The phrase's gaps and the answer's are in milliseconds.
+fn answer_to(heard: [Int; 3], gaps: [Int]) -> Answer {
+  length: Length = if gaps.size > 3 { :twice } else { :once }
+  Answer(Phrase { rhythm: shares(heard[0] / 2, heard[1] / 2), length }, taps_at(times_of(gaps)))
+}
+
+test "a dropped knock and a doubled tap don't cancel out" {
+  (gaps, score) = each<(List<Int>, Int)>(
+    ([1160, 70, 450, 640, 520, 520], 67),
+    ([1160, 70, 450], 33),
+    ([2320, 140, 900], 33),
+  )
+  usual = answer_to([640, 520, 520], gaps)
+  judged = Answer(usual.phrase.at(each(Pace.all)), usual.taps)
+  expect (judged.score, judged.dropped_count(), judged.extra_count()) == (score, 1, 1)
+  expect not judged.alignment.pairs.any(pair => pair.knock == 1 or pair.tap == 2)
+  expect judged.tapped is none
+}
+
+test "a gap of exactly a tenth, or exactly half of the phrase's, isn't a doubled tap" {
+  (heard, exact, score, under) = each(
+    ([640, 520, 520], [992, 168, 520], 16, [993, 167, 520]),
+    ([280, 400, 1000], [140, 540, 1000], 67, [139, 541, 1000]),
+  )
+  (kept, doubled) = (answer_to(heard, exact), answer_to(heard, under))
+  expect kept.score == score and kept.tapped is not none
+  expect (doubled.score, doubled.dropped_count(), doubled.extra_count()) == (33, 1, 1)
+  expect doubled.tapped is none
+}
+
 test "one or two taps score nothing" {
   expect answer([0]).score == 0 and answer([0, 1680]).score == 0
 }

@@ -91,6 +91,15 @@ test "a dropped knock doesn't count, and the sixth answer can still settle" {
   expect ending(tab) == "The echo settled on the march, 1:1:1"
 }
 
+test "a doubled tap doesn't count, and can't make the echo fly off" {
+  tab = follow_s()
+  saved = tab.stored(:local, "woodpecker-map")
+  answer_with(tab, [1200, 70, 410])
+  expect read_back(tab, ".verdict h2") == ["1 knock dropped and 1 extra tap"] and score(tab) == "33"
+  expect done(tab) == "Echo: 0 of 6 answers done" and tab.stored(:local, "woodpecker-map") == saved
+  expect listen(tab, "Try it again") == [720, 480, 480]
+}
+
 test "an echo in the map's corner waits for a slow player, and can fly off" {
   corner = Arrow { heard: shares(140, 200), tapped: shares(84, 84), score: 18 }
   tab = open_page(arrows: [corner, Arrow { ..corner, tapped: shares(80, 84) }])

@@ -1,3 +1,4 @@
+import json
 import test_tabs { BrowserTab, css, wait }
 import ../player { FakeSpeaker, answer_each, follow, last_played, open_page, progress, read_back }
 import ../rules/chart { Arrow }
@@ -64,6 +65,21 @@ test "echoes that didn't settle are listed too, and are among those that the cou
   expect read_back(tab, ".settlings li:not(.unused)") == ["march: 1"]
   expect read_back(tab, ".echoes .hint")
     == ["Even with no pull at all, up to a quarter of echoes settle by chance."]
+}
+
+test "an echo that was saved as flying off by a doubled tap still opens, and is listed" {
+  tab = open_page()
+  saved = json.fill(
+    `{"arrows":[?],"echoes":[{"arrow":?,"answers":[?]}]}`,
+    arrow_s,
+    arrow_s,
+    shares(600, 35),
+  )
+  tab.store(:local, "woodpecker-map", saved)
+  tab.reload()
+  tab.click("Your map")
+  expect read_back(tab, ".echoes tbody tr") == ["1 43:29:29 It flew off the map 1"]
+  expect tab.stored(:local, "woodpecker-map") == saved
 }
 
 test "picking an echo draws its trail and plays its journey, until something else is picked" {

@@ -88,6 +88,18 @@ test "a dropped knock is drawn hollow" {
   expect tab.count(css(`.match[x1="520"][x2="520"]`)) == 1 and not tab.is_visible("Pattern")
 }
 
+test "a dropped knock and a doubled tap are drawn hollow, and add no arrow" {
+  tab = open_page_to_hear(shares(320, 260))
+  saved = tab.stored(:local, "woodpecker-map")
+  tab.click("7 knocks")
+  drummed = listen(tab, "Start listening")
+  answer_with(tab, [1160, 70, 450, 640, 520, 520])
+  expect read_back(tab, ".verdict h2") == ["1 knock dropped and 1 extra tap"] and score(tab) == "67"
+  expect number(tab, ".lane.woodpecker .unmatched", "cx") == dots(tab, "woodpecker")[1]
+  expect number(tab, ".lane.you .unmatched", "cx") == dots(tab, "you")[2]
+  expect tab.stored(:local, "woodpecker-map") == saved and listen(tab, "Try it again") == drummed
+}
+
 test "an extra tap before the phrase moves the knocks along" {
   tab = known_turn()
   answer_with(tab, [820, 360, 480, 840])
