@@ -1,4 +1,4 @@
-import ./model { plain_cost }
+import ./model { all_matchings, plain_cost }
 import ./phrase { knock_times, repertoire }
 
 const four: List<Int> = [0, 360, 840, 1680]
@@ -37,18 +37,6 @@ test "tapping evenly is bad timing and not a slip, whatever the phrase" {
   for rhythm in repertoire {
     expect align(knock_times(rhythm, :once), [0, 1, 2, 3]).pairs.size == 4
   }
-}
-
-// Every way to go on from `pairs`, which is far too slow for the page.
-fn all_matchings(pairs: List<Pair>, knock_count: Size, tap_count: Size) -> List<List<Pair>> {
-  var found: List<List<Pair>> = [pairs]
-  for knock in (pairs.last().map(pair => pair.knock + 1) else 0)..knock_count {
-    for tap in (pairs.last().map(pair => pair.tap + 1) else 0)..tap_count {
-      found.append(all_matchings(pairs + [Pair { knock, tap }], knock_count, tap_count))
-    }
-  }
-
-  found
 }
 
 type Gaps = List<u8> where 1 <= it.size <= 7

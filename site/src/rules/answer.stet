@@ -27,6 +27,14 @@ pub type Answer {
   claim if @taps.count() == @phrase.knock_count() and plays_one_rhythm(@taps.times) {
     @tapped is not none
   }
+  // An answer with a doubled tap is never complete.
+  claim if @taps.has_doubled_tap(@phrase) { @tapped is none }
+  // No answer ends beyond the map's edge, unless that gap was under a fifth in the phrase already.
+  claim if @tapped is some(tapped) {
+    every gap in 0..3 {
+      10 * tapped.shares()[gap] >= 840 or 5 * @phrase.rhythm.shares()[gap] < 840
+    }
+  }
 
 // Whether some taps play three gaps, once or twice alike, with none under a ninth of the three.
 pub spec fn plays_one_rhythm(times: [Int]) -> Bool {

@@ -1,8 +1,8 @@
 import ./alignment { Pair }
 import ./helpers { Spare, on_map, shares, taps_at }
 import ./model {
-  Tenths, Wobble, could_be_meant, gaps_of, is_plain_score, one_for_one, plain_cost, plain_fractions,
-  times_of, wobbled,
+  Tenths, Wobble, all_matchings, could_be_meant, gaps_of, is_plain_score, is_plainly_doubled,
+  one_for_one, plain_cost, plain_fractions, times_of, wobbled,
 }
 import ./phrase { Length, knock_times, repertoire }
 
@@ -214,6 +214,49 @@ test "an uneven answer with slips has the plain score" (
     or (times.size == knocks.size
       and could_be_meant(gaps_of(times))
       and pairs == one_for_one(times.size))
+}
+
+type ShortGap = Int where 50 <= it <= 400
+
+// One gap is replaced by a short one, which may be on either side of each limit.
+test "a doubled tap is found, and its answer gets the best matching that has slips" (
+  cuts: [Spare; 2],
+  length: Length,
+  pace: Pace,
+  wobble: Wobble,
+  tenths: Tenths,
+  place: u8,
+  short: ShortGap,
+) {
+  phrase = Phrase { rhythm: on_map(cuts), length }
+  knocks = phrase.knocks()
+  var gaps = wobbled(gaps_of(knocks), wobble, tenths)
+  gaps[place % gaps.size] = short
+  times = times_of(gaps)
+  judged = Answer(phrase.at(pace), taps_at(times))
+  expect judged.taps.has_doubled_tap(judged.phrase) == is_plainly_doubled(knocks, times)
+  if not is_plainly_doubled(knocks, times) { return }
+
+  pairs = judged.alignment.pairs
+  expect pairs.size < knocks.size and is_plain_score(judged.score, pairs, knocks, times)
+  found = plain_cost(pairs, knocks, times)
+  for other in all_matchings([], knocks.size, knocks.size) {
+    if 2 <= other.size < knocks.size { expect found <= plain_cost(other, knocks, times) + 5.0 }
+  }
+}
+
+test "no copy of a phrase is complete if it drops one knock and bounces on another" {
+  set_time_limit(2m)
+  length = each(Length.all)
+  for heard in repertoire {
+    phrase = Phrase { rhythm: heard, length }
+    for dropped in phrase.knocks() {
+      kept = phrase.knocks().filter(time => time != dropped)
+      for doubled in kept {
+        expect Answer(phrase, taps_at((kept + [doubled + 50]).sorted())).tapped is none
+      }
+    }
+  }
 }
 
 test "any taps at all can be judged" (choice: u16, length: Length, gaps: List<u16>) {

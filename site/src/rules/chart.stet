@@ -38,6 +38,7 @@ pub fn Chart.record(edit self, answer: Answer) -> Arrow? {
   claim never panics
   claim @echoes == old @echoes
   claim if answer.taps.count() != knock_count { identical(self, old self) }
+  claim if answer.taps.has_doubled_tap(answer.phrase) { identical(self, old self) }
   claim (result is not none) == (answer.taps.count() == knock_count == answer.alignment.pairs.size)
   claim if result is some(arrow) {
     @arrows == old @arrows + [arrow]

@@ -61,6 +61,7 @@ pub fn Echo.hear(edit self, answer: Answer) {
     answer.taps.count() == answer.phrase.knock_count() == answer.alignment.pairs.size
   claim never panics
   claim @arrow == old @arrow
+  claim if answer.taps.has_doubled_tap(answer.phrase) { identical(self, old self) }
   claim if is_complete {
     answer.tapped is some(tapped)
       and @answers == old @answers + [tapped]

@@ -42,6 +42,30 @@ pub fn could_be_meant(gaps: [Int]) -> Bool {
   true
 }
 
+// Whether an answer with the right number of taps has a doubled one. Both performances are brought
+// to the product of their lengths, so that a tenth and a half are exact.
+pub fn is_plainly_doubled(knocks: [Int], taps: [Int]) -> Bool {
+  heard = gaps_of(knocks).map(gap => gap * gaps_of(taps).sum())
+  tapped = gaps_of(taps).map(gap => gap * gaps_of(knocks).sum())
+  for i, gap in tapped {
+    if 10 * gap < heard[..3].sum() and 2 * gap < heard[i] { return true }
+  }
+
+  false
+}
+
+// Every way to go on from `pairs`, which is far too slow for the page.
+pub fn all_matchings(pairs: List<Pair>, knock_count: Size, tap_count: Size) -> List<List<Pair>> {
+  var found: List<List<Pair>> = [pairs]
+  for knock in (pairs.last().map(pair => pair.knock + 1) else 0)..knock_count {
+    for tap in (pairs.last().map(pair => pair.tap + 1) else 0)..tap_count {
+      found.append(all_matchings(pairs + [Pair { knock, tap }], knock_count, tap_count))
+    }
+  }
+
+  found
+}
+
 // Whether a score is right for these matches. The page rounds the score, and before that it moves
 // each inner tap by up to half a millisecond, which changes the gaps on both sides of it.
 pub fn is_plain_score(score: Int, pairs: [Pair], knocks: [Int], taps: [Int]) -> Bool {

@@ -1,5 +1,6 @@
 // The player's taps: collecting them, telling when they've finished, and taking their speed away.
 import ./phrase { Phrase }
+import ./rhythm { whole }
 
 // An answer stops here, so that drumming on the keys can't make one too long to line up.
 pub const max_taps = 20
@@ -104,6 +105,21 @@ fn longest_gap(times: [Int]) -> Int {
   claim every i in 1..times.size { result >= times[i] - times[i - 1] }
 
   List.filled_by(times.size - 1, i => times[i + 1] - times[i]).max() else 0
+}
+
+// Whether there's a tap for each knock, but one of them is a bounce. Its gap is under a tenth of a
+// round, and under half of the phrase's gap in the same place. This goes by the times themselves,
+// since a shape's rounding could put a gap of exactly half under it.
+pub fn Taps.has_doubled_tap(self, phrase: Phrase) -> Bool {
+  claim never panics
+
+  if @count() != phrase.knock_count() { return false }
+  List.filled_by(@count() - 1, i => i).any(i => {
+    // The gap's part of a round is `stretched / @length_ms()`.
+    stretched = (@times[i + 1] - @times[i]) * phrase.length.rounds
+    10 * stretched < @length_ms()
+      and 2 * stretched * whole < phrase.rhythm.shares()[i % 3] * @length_ms()
+  })
 }
 
 // The taps, stretched to a standard length. The lining up, the score and the map see only this, so
