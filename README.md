@@ -44,6 +44,7 @@ and it has only been tried in Chromium.
 - **A complete answer** is one that would have been mapped. Its rhythm is the next phrase, even if
   that's a familiar pattern. After any other answer, the same phrase is drummed again. So taps that
   don't line up with the knocks never end an echo, even if one of their gaps is under a tenth.
+  Nor does a doubled tap, so an echo can fly off only from a phrase that has a short gap already.
 - **It ends** by the first of these that applies. It *flew off the map* if the answer has a gap under
   a tenth. It *settled* on a pattern if its last two answers are both within 24 parts in 840 of it,
   in the same order. It *didn't settle* if that was its sixth. The arrow isn't one of its answers.
@@ -75,6 +76,7 @@ any order. "Choices and limits", below, has the score, and says when an arrow po
 | The woodpecker waits for a slower answer. | The silence that ends an answer is longer than any of the phrase's gaps at half speed. While there are too few taps, it also allows for a dropped knock at that speed, or for a true copy at 40%. This holds on Usual and on Slow. | That the page waits for that silence, and longer for a slower player. |
 | The score is the one that's described below. | It is, to the nearest point, for the matches that were found. The taps are first scaled to the usual speed, and rounded to milliseconds. No answer with a slip scores 100. | That it agrees with a separate, simpler calculation, with and without slips. |
 | Only answers with the right number of taps enter the map. | Any other answer leaves the map as it was. Only taps before the closing silence count, so below half speed a longer answer can be cut short and mapped. | Only the gaps that all the rules share, below. |
+| An answer with a doubled tap never adds an arrow, and never counts for an echo. | One that's found to have a doubled tap leaves the map and the echo as they were. It's found or not alike at any speed. No complete answer has a gap under a tenth, unless that gap was under a fifth in the phrase. | That finding them follows the rule below exactly, and that the answer gets the best matching that has slips. |
 | An answer whose taps and knocks all match enters the map. | It adds one arrow, and keeps the rest. Four taps always match four knocks if no gap is under a ninth of the three. For seven, that's proved only if both rounds are the same to the millisecond. | That uneven taps match too, for any pattern with each gap up to a fifth out. |
 | An arrow runs from what was heard to what was tapped. | It starts at the rhythm that the knocks are timed by. It ends at the one that was tapped, to within 1.01 parts in each gap. With seven taps, each gap is added to its repeat. | Where it's drawn. |
 | On Slow, every gap is exactly twice what it would be on Usual. | Any phrase that's set to Slow has its gaps doubled, and keeps its rhythm and number of knocks. | That each turn uses the chosen speed, and that the sound, the bird and the beads keep time. |
@@ -123,9 +125,15 @@ colors of a table's row under the pointer. They need Python 3.10. Nobody has lis
 - **A steady answer has no slips,** however far it is from the phrase. That's one with the right
   number of taps, in which no gap is under a tenth of a round, or over two thirds longer than it is
   in the other round. Each of its taps matches its own knock.
-- **Otherwise two slips don't cancel out.** If an answer with the right count is better explained by
-  a dropped knock and an extra tap, its gaps aren't the phrase's gaps, so it stays off the map too.
-  An unsteady answer may be read that way, as when one of seven taps follows a long hesitation.
+- **An answer with a doubled tap is never complete.** Take one with the right number of taps, brought
+  to the phrase's length. It has a doubled tap if any gap is both under a tenth of a round and under
+  half of the phrase's gap in the same place. Exactly a tenth, or exactly half, isn't under. It's
+  scored by the best matching that has slips, and the phrase is drummed again. A slower bounce can
+  still be mapped, since taps can't always show what was meant.
+- **Any other answer gets the best matching,** in which a slip counts as much as a tap that's 420 ms
+  out at the usual speed. If that has a dropped knock and an extra tap, the answer stays off the map
+  too. An unsteady answer may be read that way, as when one of seven taps follows a long hesitation.
+- **After a slip, the sentence about speed is a guess,** since it goes by the taps that were matched.
 - **A phrase that misses the map is drummed again,** since its region is still the emptiest.
 - **Speed has practical limits.** Taps are timed to the millisecond, two within 50 ms count as one,
   an answer holds 20, and a silence ends it. Once there are enough taps, that's a little over twice

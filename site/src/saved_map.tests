@@ -4,7 +4,7 @@ import ./player {
   FakeSpeaker, answer_each, answer_with, follow, listen, open_page, progress, read_back, tap_gaps,
 }
 import ./rules/helpers { arrow_s, echo_of, shares }
-import ./rules/model { plain_ending }
+import ./rules/model { is_plainly_doubled, plain_ending, times_of }
 import ./rules/phrase { repertoire, room_around }
 import ./sound/speaker { Speaker }
 
@@ -354,11 +354,13 @@ test "an echo can be followed and listed when the browser has no room to save" {
   expect read_back(tab, ".echoes td.wrap") == ["It settled on the march, 1:1:1"]
 }
 
-// Each of these lines up with any of the others, so it's always a complete answer.
+// Each of these lines up with any of the others, so it's a complete answer unless it has a doubled
+// tap. The last has one, except after a short gap.
 table Reply | gaps: [Int; 3] {
   march     | [560, 560, 560]
   near_miss | [600, 540, 540]
   gallop    | [840, 420, 420]
+  short     | [740, 740, 200]
   too_short | [760, 760, 160]
 }
 
@@ -374,7 +376,8 @@ fn stored_echoes(tab: BrowserTab) -> List<List<[Int; 3]>> {
 
 // Each move begins and ends with the woodpecker waiting for an answer in an echo of the one arrow.
 test "an echo drums the last complete answer, and is saved just when it finishes" (moves: Moves) {
-  tab = open_page(arrows: [arrow_s])
+  arrow = Arrow { ..arrow_s, tapped: shares(360, 360) }
+  tab = open_page(arrows: [arrow])
   tab.set_frame_rate(1)
   var answers = List<[Int; 3]>(), finished = List<List<[Int; 3]>>()
   var drummed = follow(tab)
@@ -383,9 +386,11 @@ test "an echo drums the last complete answer, and is saved just when it finishes
     match move {
       :answer(reply, is_slow) => {
         answer_with(tab, reply.gaps.map(gap => if is_slow { 2 * gap } else { gap / 2 }))
-        answers.push(reply.gaps)
+        is_doubled = is_plainly_doubled(times_of(drummed), times_of(reply.gaps))
+        if not is_doubled { answers.push(reply.gaps) }
         is_over = plain_ending(answers) != ""
-        if is_over { finished.push(answers) } else { drummed = listen(tab, "Next phrase") }
+        button = if is_doubled { "Try it again" } else { "Next phrase" }
+        if is_over { finished.push(answers) } else { drummed = listen(tab, button) }
       }
       :slip => {
         answer_with(tab, drummed[..2])
@@ -406,8 +411,8 @@ test "an echo drums the last complete answer, and is saved just when it finishes
     }
 
     if is_over { (answers, drummed) = ([], follow(tab)) }
-    expect drummed == (answers.last() else [720, 480, 480])
+    expect drummed == (answers.last() else [720, 720, 240])
     expect tab.has_text(css(".echo-header"), "{answers.size} of 6 answers done")
-    expect stored_echoes(tab) == finished and stored_arrows(tab) == [arrow_s]
+    expect stored_echoes(tab) == finished and stored_arrows(tab) == [arrow]
   }
 }

@@ -46,8 +46,9 @@ pub spec fn Alignment.is_placing_of(self, knocks: [Int], taps: [Int]) -> Bool {
 // so that a badly timed tap isn't taken for a dropped one and an extra one.
 const slip_cost = 420
 
-// The knocks are in milliseconds. The taps may be in any unit.
-pub fn align(knocks: [Int], taps: [Int]) -> Alignment {
+// The knocks are in milliseconds. The taps may be in any unit. If a knock is given as `dropped`, no
+// tap is matched with it.
+pub fn align(knocks: [Int], taps: [Int], dropped: Size? = none) -> Alignment {
   require not knocks.is_empty() and not taps.is_empty()
   proved require is_performance(knocks) and is_performance(taps)
   claim never panics
@@ -55,17 +56,39 @@ pub fn align(knocks: [Int], taps: [Int]) -> Alignment {
   claim result.placed.size == taps.size and result.pairs.size <= knocks.size
   claim every pair in result.pairs { pair.knock < knocks.size }
   claim result.is_placing_of(knocks, taps)
+  claim if dropped is some(knock) and knock < knocks.size {
+    result.pairs.size < max(knocks.size, 2)
+  }
 
   // A lone tap has no speed, and is taken to answer the first knock.
   var best = Alignment { pairs: [Pair { knock: 0, tap: 0 }], placed: taps.map(_ => knocks[0]) }
   var lowest = Int.max_value()
   for (first, last) in possible_ends(knocks.size, taps.size) {
-    candidate = align_between(knocks, taps, first, last)
+    if dropped == first.knock or dropped == last.knock { continue }
+    candidate = align_between(knocks, taps, first, last, dropped)
     price = candidate.cost(knocks)
     if price < lowest { (best, lowest) = (candidate, price) }
   }
 
   best
+}
+
+// The best alignment that leaves a knock unmatched, even if matching them all would cost less.
+pub fn align_with_slips(knocks: [Int], taps: [Int]) -> Alignment {
+  require 2 <= knocks.size == taps.size
+  proved require is_performance(knocks) and is_performance(taps)
+  claim never panics
+  claim terminates
+  claim result.placed.size == taps.size and result.pairs.size < knocks.size
+  claim every pair in result.pairs { pair.knock < knocks.size }
+  claim result.is_placing_of(knocks, taps)
+
+  best = align(knocks, taps)
+  if best.pairs.size < knocks.size { return best }
+  List
+      .filled_by(knocks.size, knock => align(knocks, taps, dropped: knock))
+      .min_by(candidate => candidate.cost(knocks))
+    else panic("there are no knocks")
 }
 
 // Matches each tap with its own knock, however far apart they are.
@@ -123,16 +146,18 @@ fn Alignment.cost(self, knocks: [Int]) -> Int {
 }
 
 // The best alignment that begins with `first` and ends with `last`.
-fn align_between(knocks: [Int], taps: [Int], first: Pair, last: Pair) -> Alignment {
+fn align_between(knocks: [Int], taps: [Int], first: Pair, last: Pair, dropped: Size?) -> Alignment {
   require first.knock < last.knock < knocks.size and first.tap < last.tap < taps.size
+  require dropped != first.knock and dropped != last.knock
   proved require is_performance(knocks) and is_performance(taps)
   claim never panics
   claim result.placed.size == taps.size and result.pairs.size <= knocks.size
   claim every pair in result.pairs { pair.knock < knocks.size }
   claim result.is_placing_of(knocks, taps)
+  claim if dropped is some(knock) and knock < knocks.size { result.pairs.size < knocks.size }
 
   placed = place(knocks, taps, first, last)
-  costs = remaining_costs(knocks[..last.knock], placed[..last.tap])
+  costs = remaining_costs(knocks[..last.knock], placed[..last.tap], dropped)
 
   var pairs: List<Pair> = [first]
   var knock = first.knock + 1, tap = first.tap + 1
@@ -141,8 +166,10 @@ fn align_between(knocks: [Int], taps: [Int], first: Pair, last: Pair) -> Alignme
     invariant is_in_order(pairs) and pairs.size <= min(knock, tap)
     invariant every pair in pairs { pair.knock < knock and pair.tap < tap }
     invariant pairs.first() == first
+    invariant if dropped is some(passed) and passed < knock { pairs.size < knock }
 
-    if costs[knock][tap] == costs[knock + 1][tap + 1] + (placed[tap] - knocks[knock]).abs() {
+    if dropped != knock
+        and costs[knock][tap] == costs[knock + 1][tap + 1] + (placed[tap] - knocks[knock]).abs() {
       pairs.push(Pair { knock, tap })
       knock += 1
       tap += 1
@@ -165,7 +192,7 @@ fn place(knocks: [Int], taps: [Int], first: Pair, last: Pair) -> List<Int> {
 }
 
 // Entry [k][t] is the least that it costs to line up knocks[k..] with taps[t..].
-fn remaining_costs(knocks: [Int], taps: [Int]) -> List<List<Int>> {
+fn remaining_costs(knocks: [Int], taps: [Int], dropped: Size?) -> List<List<Int>> {
   proved require knocks.size <= max_taps and taps.size <= max_taps
   proved require knocks.all(time => time.abs() <= farthest)
     and taps.all(time => time.abs() <= farthest)
@@ -184,7 +211,8 @@ fn remaining_costs(knocks: [Int], taps: [Int]) -> List<List<Int>> {
         (knocks.size - k + taps.size - t) * slip_cost
       } else {
         matched = costs[k + 1][t + 1] + (taps[t] - knocks[k]).abs()
-        min(matched, min(costs[k + 1][t], costs[k][t + 1]) + slip_cost)
+        slipped = min(costs[k + 1][t], costs[k][t + 1]) + slip_cost
+        if dropped == k { slipped } else { min(matched, slipped) }
       }
     }
   }

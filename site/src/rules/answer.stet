@@ -1,9 +1,11 @@
 // Judges a finished answer: how it lines up, what it scores, and what rhythm it had.
-import ./alignment { Alignment, align, align_in_order, farthest }
+import ./alignment { Alignment, align, align_in_order, align_with_slips, farthest }
 import ./patterns { Pattern, is_right_credit, moved_toward }
 import ./phrase { Pace, Phrase }
 import ./rhythm { Rhythm, divide_rounded, whole }
-import ./taps { Taps, is_performance, is_rescaled, shape_length, speed_keeps_shape }
+import ./taps {
+  Taps, is_performance, is_rescaled, shape_length, speed_keeps_doubled_taps, speed_keeps_shape,
+}
 
 pub type Score = Int where 0 <= it <= 100
 
@@ -82,7 +84,9 @@ pub fn Answer.new(phrase: Phrase, taps: Taps) -> Answer {
 
   (knocks, shape) = (phrase.at(:usual).knocks(), taps.shape())
   proof if plays_one_rhythm(taps.times) { one_rhythm_is_steady(taps) }
-  lined_up = if shape.size == knocks.size and is_steady(shape) {
+  lined_up = if taps.has_doubled_tap(phrase) {
+    align_with_slips(knocks, shape)
+  } else if shape.size == knocks.size and is_steady(shape) {
     align_in_order(knocks, shape)
   } else {
     align(knocks, shape)
@@ -91,7 +95,11 @@ pub fn Answer.new(phrase: Phrase, taps: Taps) -> Answer {
   is_complete = shape.size == knocks.size == lined_up.pairs.size
   tapped: Rhythm? = if is_complete { rhythm_of(shape) } else { none }
   prove if is_complete { shape[shape.size - 1] == shape_length }
-  proof if tapped is some(found) { shape_keeps_rhythm(found, taps) }
+  proof if tapped is some(found) {
+    shape_keeps_rhythm(found, taps)
+    long_gaps_stay_on_map(phrase, taps)
+  }
+
   Answer { phrase, taps, alignment: lined_up, score: score_of(lined_up, knocks), tapped }
 }
 
@@ -153,6 +161,7 @@ pub proof fn speed_is_ignored(phrase: Phrase, taps: Taps, other: Taps, from: Int
   claim a.score == b.score and a.alignment == b.alignment and a.tapped == b.tapped
 
   speed_keeps_shape(taps, other, from, to)
+  speed_keeps_doubled_taps(phrase, taps, other, from, to)
 }
 
 // Nor does the pace that the woodpecker drummed it at.
@@ -178,6 +187,29 @@ proof fn shape_keeps_rhythm(tapped: Rhythm, taps: Taps) {
   }
 }
 
+// Half of a fifth is a tenth, so only a doubled tap can take such a gap off the map.
+proof fn long_gaps_stay_on_map(phrase: Phrase, taps: Taps) {
+  require taps.count() == phrase.knock_count() and not taps.has_doubled_tap(phrase)
+  claim every gap in 0..3 {
+    5 * phrase.rhythm.shares()[gap] < whole or 10 * time_in(gap, taps.shape()) >= shape_length
+  }
+
+  (times, shape, rounds) = (taps.times, taps.shape(), phrase.length.rounds)
+  prove every i in 0..times.size - 1 {
+    5 * phrase.rhythm.shares()[i % 3] < whole
+      or 10 * rounds * (times[i + 1] - times[i]) >= taps.length_ms()
+  }
+
+  prove every i in 0..times.size - 1 {
+    (shape[i + 1] - shape[i] + 1) * taps.length_ms() > (times[i + 1] - times[i]) * shape_length
+  }
+
+  prove every i in 0..times.size - 1 {
+    5 * phrase.rhythm.shares()[i % 3] < whole
+      or 10 * rounds * (shape[i + 1] - shape[i]) >= shape_length
+  }
+}
+
 // If the three gaps come round twice, each is added to its repeat.
 fn rhythm_of(times: [Int]) -> Rhythm {
   proved require is_performance(times) and times.size is 4 | 7
@@ -185,6 +217,11 @@ fn rhythm_of(times: [Int]) -> Rhythm {
   claim every gap in 0..3 {
     (result.shares()[gap] * times[times.size - 1] - time_in(gap, times) * whole).abs()
       <= times[times.size - 1]
+  }
+
+  // Rounding never takes a gap under a tenth.
+  claim every gap in 0..3 {
+    10 * time_in(gap, times) < times[times.size - 1] or 10 * result.shares()[gap] >= whole
   }
 
   var gaps = [0, 0, 0]

@@ -87,10 +87,10 @@ test "on Slow, the speed is measured against the phrase as it was drummed" {
 
 // On a slow phrase's own clock, two slips would cost less than the errors in these taps.
 test "on Slow, badly timed taps aren't taken for slips any sooner" {
-  usual = Phrase { rhythm: shares(180, 240), length: :once }
-  taps = taps_at([0, 300, 1560, 1680])
+  usual = Phrase { rhythm: shares(140, 200), length: :once }
+  taps = taps_at([0, 150, 1250, 1680])
   expect align(usual.at(:slow).knocks(), taps.shape()).pairs.size == 3
-  expect Answer(usual.at(each(Pace.all)), taps).tapped == shares(150, 630)
+  expect Answer(usual.at(each(Pace.all)), taps).tapped == shares(75, 550)
 }
 
 // Every knock is at a multiple of 20 ms, so a speed in twentieths needs no rounding.

@@ -52,7 +52,7 @@ test "echoes are counted by the family that they settled on, whatever its order"
     chart.keep(echo_of(arrow_s, [gaps, gaps]))
   }
 
-  chart.keep(echo_of(arrow_s, [[560, 560, 560], [160, 760, 760]]))
+  chart.keep(echo_of(arrow_s, [[200, 740, 740], [160, 760, 760]]))
   chart.keep(echo_of(arrow_s, List.filled(6, [640, 520, 520])))
   expect ranking(chart.settlings()[..3]) == "gallop 2, march 1, skip 0"
   expect chart.arrows == [arrow_s] and json.decode<Chart>(json.encode(chart)) == chart
@@ -60,7 +60,7 @@ test "echoes are counted by the family that they settled on, whatever its order"
 
 test "an echo isn't kept once its arrow has been erased" {
   var chart = Chart()
-  expect chart.keep(echo_of(arrow_s, [[160, 760, 760]])) fails ArrowErased {}
+  expect chart.keep(echo_of(arrow_s, [[200, 740, 740], [160, 760, 760]])) fails ArrowErased {}
   expect chart == Chart()
 }
 

@@ -15,6 +15,7 @@ fn endings(answers: [[Int; 3]]) -> List<Text> {
 
 const even = [560, 560, 560]
 const crooked = [640, 520, 520]
+const lopsided = [200, 200, 1280]
 
 test "an echo settles once two answers in a row are by one pattern, not counting its arrow" {
   expect endings([[330, 255, 255], [596, 542, 542], even]) == ["", "", "1:1:1"]
@@ -28,7 +29,7 @@ test "a near miss, another order or an earlier visit doesn't settle it" {
 
 test "settling and flying off both come before running out" {
   expect endings([crooked, crooked, crooked, crooked, even, even])[4..] == ["", "1:1:1"]
-  expect endings([crooked, crooked, crooked, crooked, even, [160, 760, 760]])[5] == "flew off"
+  expect endings([crooked, crooked, crooked, crooked, lopsided, [160, 200, 1320]])[5] == "flew off"
 }
 
 test "a gap of exactly a tenth is on the map" {
@@ -45,7 +46,12 @@ test "an answer with a slip leaves the echo as it was" {
 }
 
 test "a gap under a tenth doesn't end it if the taps don't line up with the knocks" {
-  expect endings([[840, 420, 420], [160, 760, 760], [760, 760, 160]]) == ["", "", "flew off"]
+  expect endings([lopsided, [140, 1240, 300], [140, 200, 1340]]) == ["", "", "flew off"]
+}
+
+test "nor does it if it's under half of the phrase's gap" {
+  expect endings([[840, 420, 420], [160, 760, 760], [760, 760, 160]]) == ["", "", ""]
+  expect endings([lopsided, [98, 200, 1382], [100, 200, 1380]]) == ["", "", "flew off"]
 }
 
 type Nudge = Int where -22 <= it <= 22

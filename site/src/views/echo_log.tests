@@ -2,8 +2,10 @@ import json
 import test_tabs { BrowserTab, css, wait }
 import ../player { FakeSpeaker, answer_each, follow, last_played, open_page, progress, read_back }
 import ../rules/chart { Arrow }
+import ../rules/echo { Echo }
 import ../rules/helpers { arrow_s, echo_of, shares }
 import ../rules/model { gaps_of }
+import ../rules/rhythm { Rhythm }
 import ../sound/speaker { Speaker }
 import ./map { crowd, expect_readable_labels }
 
@@ -39,11 +41,16 @@ test "echoes are listed and counted, outlast a reload, and leave the rest of the
   }
 }
 
+// A saved echo of S that flew off by a doubled tap, which none can do any longer.
+fn flown_echo(answers: List<Rhythm>) -> Echo {
+  json.decode<Echo>(json.fill(`{"arrow":?,"answers":?}`, arrow_s, answers))
+}
+
 // The first settles, the second flies off, and the third doesn't settle.
 fn open_echoes(arrows: List<Arrow>) -> BrowserTab {
   tab = open_page(arrows: arrows + [arrow_s], echoes: [
     echo_of(arrow_s, [[660, 510, 510], [596, 542, 542], even]),
-    echo_of(arrow_s, [[368, 480, 832], [68, 600, 1012]]),
+    flown_echo([shares(184, 240), shares(34, 300)]),
     echo_of(arrow_s, [
       [600, 540, 540],
       even,
