@@ -95,3 +95,22 @@ pub fn answer_each(tab: BrowserTab, answers: [[Int; 3]]) {
     answer_with(tab, gaps)
   }
 }
+
+// Whether there's a match, and all of each is within a window of this height.
+pub fn is_on_screen(tab: BrowserTab, selector: Str, height: Int) -> Bool {
+  boxes = tab.bounding_boxes(css(selector))
+
+  // A page scrolls by whole pixels.
+  not boxes.is_empty()
+    and boxes.all(box => box.y.round() >= 0.0 and (box.y + box.height).round() <= F64(height))
+}
+
+// Watches a review that has just appeared for five seconds, in which its result mustn't move.
+pub fn expect_result_stays(tab: BrowserTab, selector: Str, height: Int) {
+  expect is_on_screen(tab, selector, height)
+  first = tab.bounding_boxes(css(selector))
+  for _ in 0..10 {
+    wait(500ms)
+    expect tab.bounding_boxes(css(selector)) == first
+  }
+}

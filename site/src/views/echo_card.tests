@@ -1,7 +1,7 @@
 import test_tabs { BrowserTab, css, wait }
 import ../player {
-  FakeSpeaker, answer_each, answer_with, await_review, follow, last_played, listen, open_page,
-  progress, read_back, score, tap_gaps,
+  FakeSpeaker, answer_each, answer_with, await_review, expect_result_stays, follow, last_played,
+  listen, open_page, progress, read_back, score, tap_gaps,
 }
 import ../rules/helpers { arrow_s, shares }
 import ../rules/model { gaps_of }
@@ -187,4 +187,18 @@ test "someone can tap just where they pressed to start each turn of an echo, and
     _ = listen(tab, label)
     expect not tab.bounding_boxes(css(".turn button")).any(other => other.overlaps(button))
   }
+}
+
+test "in a short window, how the echo ended stays on the screen" {
+  set_time_limit(2m)
+  (width, height) = each((1366, 657), (375, 553))
+  tab = open_page(arrows: [arrow_s])
+  tab.resize(width, height)
+  _ = follow(tab)
+  answer_with(tab, even)
+  _ = listen(tab, "Next phrase")
+  tap_gaps(tab, even)
+  await_review(tab)
+  expect ending(tab) == "The echo settled on the march, 1:1:1"
+  expect_result_stays(tab, ".ending h2", height)
 }

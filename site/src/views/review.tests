@@ -1,7 +1,7 @@
 import test_tabs { BrowserTab, css, wait }
 import ../player {
-  FakeSpeaker, answer_with, await_review, last_played, listen, number, open_page_to_hear, read_back,
-  score, tap_gaps,
+  FakeSpeaker, answer_with, await_review, expect_result_stays, last_played, listen, number,
+  open_page, open_page_to_hear, read_back, score, tap_gaps,
 }
 import ../rules/helpers { shares }
 import ../sound/speaker { Speaker }
@@ -115,4 +115,20 @@ test "going on to the next phrase ends the playback" {
   calls = Speaker.play.calls.size
   wait(10s)
   expect Speaker.play.calls.size == calls and sounded().starts_with("woodpecker")
+}
+
+test "on a sideways phone each score and verdict stays on the screen, and Enter goes on" {
+  set_time_limit(2m)
+  tab = open_page()
+  tab.resize(844, 390)
+  for button in ["Start listening", "Next phrase"] {
+    tab.scroll_by(css(".turn"), 0.0, 1000.0)
+    _ = listen(tab, button)
+    tap_gaps(tab, [560, 560, 560])
+    await_review(tab)
+    expect_result_stays(tab, ".score, .verdict h2", 390)
+  }
+
+  tab.press("enter")
+  expect tab.is_visible("Listen…")
 }
