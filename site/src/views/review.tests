@@ -8,6 +8,8 @@ import ../sound/speaker { Speaker }
 
 with test_tabs, Speaker = FakeSpeaker {}
 
+const even = [560, 560, 560]
+
 fn known_turn() -> BrowserTab {
   tab = open_page_to_hear(shares(180, 240))
   expect listen(tab, "Start listening") == [360, 480, 840]
@@ -124,11 +126,56 @@ test "on a sideways phone each score and verdict stays on the screen, and Enter 
   for button in ["Start listening", "Next phrase"] {
     tab.scroll_by(css(".turn"), 0.0, 1000.0)
     _ = listen(tab, button)
-    tap_gaps(tab, [560, 560, 560])
+    tap_gaps(tab, even)
     await_review(tab)
     expect_result_stays(tab, ".score, .verdict h2", 390)
   }
 
   tab.press("enter")
   expect tab.is_visible("Listen…")
+}
+
+type Arrival = answer | slip | end_an_echo | stop_an_echo | leave_the_map
+
+test "however a review is reached, its result is shown, and only the player scrolls it away" {
+  set_time_limit(2m)
+  (width, height) = each((667, 331), (375, 553))
+  tab = open_page()
+  tab.resize(width, height)
+  tab.set_frame_rate(2)
+  _ = listen(tab, "Start listening")
+  arrival = each(Arrival.all)
+  if arrival is :end_an_echo | :stop_an_echo | :leave_the_map { answer_with(tab, even) }
+  if arrival is :end_an_echo | :stop_an_echo { _ = listen(tab, "Follow the echo") }
+  if arrival == :end_an_echo {
+    answer_with(tab, even)
+    _ = listen(tab, "Next phrase")
+  }
+
+  tab.scroll_by(css("main"), 0.0, 1000.0)
+  match arrival {
+    :answer | :end_an_echo => tap_gaps(tab, even)
+    :slip => tap_gaps(tab, even[..2])
+    :stop_an_echo => tab.click("Stop the echo")
+    :leave_the_map => {
+      tab.click("Your map")
+      tab.click("The woods")
+    }
+  }
+
+  await_review(tab)
+  result = if arrival == :end_an_echo { ".ending" } else { ".verdict" }
+  expect_result_stays(tab, result, height)
+  expect tab.is_focused(css("button.primary"))
+}
+
+test "a review stays where the player scrolls it, even before its button takes the focus" {
+  tab = open_page()
+  tab.resize(667, 331)
+  tap_gaps(tab, listen(tab, "Start listening"))
+  await_review(tab)
+  before = tab.bounding_box(css(".verdict"))
+  tab.scroll_by(css(".verdict"), 0.0, 20.0)
+  wait(5s)
+  expect tab.bounding_box(css(".verdict")).y == before.y - 20.0
 }
