@@ -22,6 +22,7 @@
 .turn:has(.unsettled) .echo-header { pointer-events: none; }
 
 .verdicts { display: grid; gap: 1rem; }
+.verdicts, .ending { scroll-margin-block: 0.5rem; }
 .ending h2 { color: var(--echo); font-size: 1.6rem; }
 
 .journey-player { display: grid; gap: 0.5rem; }

@@ -27,7 +27,7 @@ pub view EchoHeader(echo: Echo) {
 }
 
 pub view EchoEnding(ending: Ending) {
-  <div class="ending">
+  <div class="ending" id="ending">
     <h2>"The echo {words.outcome(ending)}"</h2>
     <p>
       match ending {

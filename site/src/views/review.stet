@@ -1,4 +1,5 @@
 // What the player is shown once their answer has been judged.
+import browser
 import icons { Icon }
 import ../game
 import ../keys { Controls }
@@ -19,9 +20,19 @@ pub view Review(answer: Answer) {
   // A tap that comes too late mustn't press a button that has just appeared.
   var is_settled = false
 
-  task settle {
+  // The page may still be scrolled to where the last review's buttons were.
+  task show_result {
+    Window.scroll_into_view("verdict")
+
+    // In very large text, there may be room only for how the echo ended.
+    if game.current_echo?.ending() is not none { Window.scroll_into_view("ending") }
+  }
+
+  // The button may be below the window's edge, and scrolling to it would hide the result.
+  fn settle(button: HTMLButtonElement) {
     await sleep(700ms)
     @is_settled = true
+    button.focus(prevent_scroll: true)
   }
 
   <div class="verdicts" id="verdict">
@@ -68,7 +79,7 @@ pub view Review(answer: Answer) {
     <button
       class="primary"
       aria-describedby="verdict"
-      autofocus={@is_settled}
+      on.mount={await settle(element)}
       on.click={screens.leave_review()}
     >
       if answer.tapped is none {
