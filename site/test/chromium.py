@@ -46,6 +46,12 @@ class Tab:
         assert "exceptionDetails" not in reply, reply
         return reply["result"].get("value")
 
+    def wait_until(self, condition):
+        deadline = time.monotonic() + 30
+        while not self.run(condition):
+            assert time.monotonic() < deadline, f"{condition} never came true"
+            time.sleep(0.02)
+
     def before_each_page(self, script):
         self.call("Page.addScriptToEvaluateOnNewDocument", source=script)
 
@@ -85,6 +91,7 @@ def open_tab(site):
     assert program, "Chromium isn't on the PATH"
     with tempfile.TemporaryDirectory(ignore_cleanup_errors=True) as profile:
         flags = ["--headless", "--remote-debugging-pipe", "--disable-background-networking"]
+        flags.append("--autoplay-policy=document-user-activation-required")
         if os.geteuid() == 0:
             flags.append("--no-sandbox")  # Chromium won't start as root without this.
 
