@@ -38,10 +38,20 @@ def middle_of(tab, selector):
     return {"x": box["x"] + box["width"] / 2, "y": box["y"] + box["height"] / 2}
 
 
-def touch(tab, selector=".steps"):
+def touch(tab, selector=".steps", seconds=0.05, end="touchEnd"):
     tab.call("Input.dispatchTouchEvent", type="touchStart", touchPoints=[middle_of(tab, selector)])
-    time.sleep(0.05)
-    tab.call("Input.dispatchTouchEvent", type="touchEnd", touchPoints=[])
+    time.sleep(seconds)
+    tab.call("Input.dispatchTouchEvent", type=end, touchPoints=[])
+
+
+def click(tab):
+    for kind in ["mousePressed", "mouseReleased"]:
+        tab.call("Input.dispatchMouseEvent", type=kind, button="left", **middle_of(tab, ".steps"))
+
+
+def caps_lock(tab):
+    for kind in ["rawKeyDown", "keyUp"]:
+        tab.call("Input.dispatchKeyEvent", type=kind, key="CapsLock", windowsVirtualKeyCode=20)
 
 
 def expect_heard(tab, knocks):
@@ -51,10 +61,28 @@ def expect_heard(tab, knocks):
     assert (heard := tab.run("heard")) == knocks, f"expected {knocks}, but heard {heard}"
 
 
-with fresh_page() as tab:
-    touch(tab)
-    expect_heard(tab, ["you"])
-    time.sleep(4)
-    touch(tab, "button.primary")
-    expect_heard(tab, ["you"] + PHRASE)
-    print("passed: the first touch knocks once, and the first phrase has only its own knocks")
+# Each way to tap, and what's heard of it as the page's first. The last two don't allow sound.
+FIRST_TAPS = {
+    "a touch": (touch, ["you"]),
+    "a long touch": (lambda tab: touch(tab, seconds=0.4), ["you"]),
+    "a click": (click, ["you"]),
+    "a key": (lambda tab: tab.press("j"), ["you"]),
+    "a touch that the browser takes over": (lambda tab: touch(tab, end="touchCancel"), []),
+    "a key that isn't a gesture": (caps_lock, []),
+}
+
+# Each thing to do next, and all that it may add.
+SEQUELS = {
+    "another touch": (touch, ["you"]),
+    "a choice": (lambda tab: touch(tab, ".choices button"), []),
+    "starting": (lambda tab: touch(tab, "button.primary"), PHRASE),
+}
+
+for first, (tap, knocks) in FIRST_TAPS.items():
+    for sequel, (go_on, added) in SEQUELS.items():
+        with fresh_page() as tab:
+            tap(tab)
+            expect_heard(tab, knocks)
+            go_on(tab)
+            expect_heard(tab, knocks + added)
+            print(f"passed: {first}, and then {sequel}")
