@@ -158,6 +158,8 @@ colors of a table's row under the pointer. They need Python 3.10. Nobody has lis
 - **The triangle** leaves out rhythms with a gap under a tenth of the phrase. An arrow toward one is
   dashed, and stops at the edge, as does the trail of an echo that flew off. The labels are drawn
   over everything else, so on a phone they can hide a short arrow, which the table still plays.
+- **The first trial tap knocks** by the time that a finger has lifted, which is when a browser first
+  allows sound. A tap that couldn't sound, such as a swipe or Caps Lock, is never played later.
 - **A review opens on its result,** which is how the echo ended, if it just has, and otherwise the
   score and verdict. That stays on the screen until you scroll or move on, even if the buttons are
   then below the edge. Enter goes on from there.

@@ -1,5 +1,6 @@
 #!/usr/bin/env python3
 """Makes a first trial tap in a browser that allows no sound before a gesture."""
+import concurrent.futures
 import contextlib
 import json
 import os
@@ -38,7 +39,7 @@ def middle_of(tab, selector):
     return {"x": box["x"] + box["width"] / 2, "y": box["y"] + box["height"] / 2}
 
 
-def touch(tab, selector=".steps", seconds=0.05, end="touchEnd"):
+def touch(tab, selector=".steps", seconds=0, end="touchEnd"):
     tab.call("Input.dispatchTouchEvent", type="touchStart", touchPoints=[middle_of(tab, selector)])
     time.sleep(seconds)
     tab.call("Input.dispatchTouchEvent", type=end, touchPoints=[])
@@ -64,7 +65,7 @@ def expect_heard(tab, knocks):
 # Each way to tap, and what's heard of it as the page's first. The last two don't allow sound.
 FIRST_TAPS = {
     "a touch": (touch, ["you"]),
-    "a long touch": (lambda tab: touch(tab, seconds=0.4), ["you"]),
+    "a long touch": (lambda tab: touch(tab, seconds=1), ["you"]),
     "a click": (click, ["you"]),
     "a key": (lambda tab: tab.press("j"), ["you"]),
     "a touch that the browser takes over": (lambda tab: touch(tab, end="touchCancel"), []),
@@ -78,11 +79,18 @@ SEQUELS = {
     "starting": (lambda tab: touch(tab, "button.primary"), PHRASE),
 }
 
-for first, (tap, knocks) in FIRST_TAPS.items():
-    for sequel, (go_on, added) in SEQUELS.items():
-        with fresh_page() as tab:
-            tap(tab)
-            expect_heard(tab, knocks)
-            go_on(tab)
-            expect_heard(tab, knocks + added)
-            print(f"passed: {first}, and then {sequel}")
+
+def check(first, sequel):
+    (tap, knocks), (go_on, added) = FIRST_TAPS[first], SEQUELS[sequel]
+    with fresh_page() as tab:
+        tap(tab)
+        expect_heard(tab, knocks)
+        go_on(tab)
+        expect_heard(tab, knocks + added)
+    return f"{first}, and then {sequel}"
+
+
+# They spend most of their time listening, so three can run at once.
+with concurrent.futures.ThreadPoolExecutor(3) as pool:
+    for run in [pool.submit(check, first, sequel) for first in FIRST_TAPS for sequel in SEQUELS]:
+        print("passed:", run.result())

@@ -5,7 +5,8 @@ import ./timbre
 
 pub port Speaker {
   // Each stroke's time is counted from now. Returns how many milliseconds later than that it will
-  // be heard, which can be a good part of a second over Bluetooth.
+  // be heard, which can be a good part of a second over Bluetooth. Strokes that are all due at once
+  // are heard with the press that's under way, or never.
   play(strokes: [Stroke]) -> Int
 
   // Cancels the strokes that haven't been heard yet.
@@ -30,8 +31,41 @@ pub WebSpeaker is Speaker {
 
 fn schedule(strokes: [Stroke]) -> Int {
   if @studio is none and window.supports("AudioContext") { @studio = open_studio() }
-  Studio { context, forest, knocks } = @studio else return 0
-  if context.state != :running { wake(context) }
+  context = @studio?.context else return 0
+  if context.state == :running {
+    start(strokes)
+  } else if strokes.all(stroke => stroke.at == 0) {
+    start_during_press(context, strokes)
+  } else {
+    wake(context)
+    start(strokes)
+  }
+
+  if not context.supports("outputLatency") { return 0 }
+  (context.output_latency * 1000.0).to_int_clamped(0, 500)
+}
+
+// A suspended context would keep a tap's knock until whatever woke it, so the knock waits here.
+action start_during_press(context: AudioContext, strokes: List<Stroke>) {
+  restart if running
+
+  await context.resume() catch _ { return }
+  start(strokes)
+}
+
+// A touch allows sound only as the finger lifts. Some presses never do, and the next one ends their
+// wait.
+task follow_press {
+  run while start_during_press.running
+
+  context = @studio?.context else return
+  window.on_pointerup(_ => wake(context), capture: true)
+  window.on_pointerdown(_ => start_during_press.stop(), capture: true)
+  window.on_keydown(_ => start_during_press.stop(), capture: true)
+}
+
+fn start(strokes: [Stroke]) {
+  Studio { context, forest, knocks } = @studio else return
   if @channels.is_empty() {
     @channels = Voice.all.map(voice => open_channel(context, forest, voice))
   }
@@ -43,12 +77,10 @@ fn schedule(strokes: [Stroke]) -> Int {
     source.connect(@channels[Int(stroke.voice)])
     source.start(now + F64(stroke.at) / 1000.0)
   }
-
-  if not context.supports("outputLatency") { return 0 }
-  (context.output_latency * 1000.0).to_int_clamped(0, 500)
 }
 
 fn disconnect() {
+  start_during_press.stop()
   for channel in @channels { channel.disconnect() }
   @channels = []
 }
