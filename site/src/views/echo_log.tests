@@ -1,6 +1,8 @@
 import json
 import test_tabs { BrowserTab, css, wait }
-import ../player { FakeSpeaker, answer_each, follow, last_played, open_page, progress, read_back }
+import ../player {
+  FakeSpeaker, answer_each, follow, is_on_screen, last_played, open_page, progress, read_back,
+}
 import ../rules/chart { Arrow }
 import ../rules/echo { Echo }
 import ../rules/helpers { arrow_s, echo_of, shares }
@@ -122,4 +124,22 @@ test "a trail comes into view, and leaves every label readable, on a laptop and 
   card = tab.bounding_box(css(".sample"))
   expect not tab.bounding_boxes(css(".label")).any(label => label.overlaps(card))
   expect not tab.overflows_horizontally(css(".sheet"))
+}
+
+test "on a sideways phone, a trail near the top and an arrow near the bottom come into view" {
+  set_time_limit(2m)
+  high = Arrow { heard: shares(200, 200), tapped: shares(170, 170), score: 71 }
+  low = Arrow { heard: shares(390, 280), tapped: shares(420, 280), score: 86 }
+  tab = open_page(arrows: [high, low], echoes: [
+    echo_of(high, [[336, 336, 1008], [336, 336, 1008]]),
+  ])
+  (width, height) = each((844, 390), (667, 331))
+  tab.resize(width, height)
+  tab.click("Your map")
+  tab.click("Hear echo 1")
+  expect is_on_screen(tab, ".trail", height)
+  for answer in [1, 2] {
+    tab.click("Hear answer {answer}")
+    expect is_on_screen(tab, ".arrow.picked", height) and is_on_screen(tab, ".follow", height)
+  }
 }
