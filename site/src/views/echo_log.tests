@@ -143,3 +143,58 @@ test "on a sideways phone, a trail near the top and an arrow near the bottom com
     expect is_on_screen(tab, ".arrow.picked", height) and is_on_screen(tab, ".follow", height)
   }
 }
+
+// This runs from the triangle's top corner to its bottom edge, so any other fits if it does.
+const tallest = Arrow { heard: shares(84, 84), tapped: shares(378, 378), score: 0 }
+
+fn open_tallest(width: Int, height: Int) -> BrowserTab {
+  wander: List<[Int; 3]> = [[200, 200, 1280], [740, 740, 200]]
+  tab = open_page(arrows: [tallest], echoes: [echo_of(tallest, wander + wander + wander)])
+  tab.set_frame_rate(1)
+  tab.resize(width, height)
+  tab.click("Your map")
+  tab
+}
+
+fn expect_picks_in_view(tab: BrowserTab, height: Int) {
+  tab.click("Hear echo 1")
+  expect is_on_screen(tab, ".trail", height)
+  tab.click("Hear answer 1")
+  expect is_on_screen(tab, ".arrow.picked", height) and is_on_screen(tab, ".follow", height)
+  expect not tab.overflows_horizontally(css("html, .sheet"))
+}
+
+// The sizes are on both sides of each width at which the layout changes.
+test "the tallest trail and arrow come into view in any window down to 667 by 331" {
+  set_time_limit(4m)
+  width = each(667, 704, 705, 844, 1056, 1057, 1920)
+  tab = open_tallest(width, 331)
+  for height in 331..800 by 45 {
+    tab.resize(width, height)
+    expect_picks_in_view(tab, height)
+  }
+}
+
+test "an arrow that's pressed on a partly hidden triangle comes into view too, with its button" {
+  tab = open_tallest(667, 331)
+  (scrolled, end) = each((0.0, ".heard"), (300.0, ".head"))
+  tab.scroll_by(css("h1"), 0.0, scrolled)
+  expect not is_on_screen(tab, ".arrow", 331)
+  tab.click(css(".arrow {end}"))
+  expect is_on_screen(tab, ".arrow.picked", 331) and is_on_screen(tab, ".follow", 331)
+}
+
+test "in a short window every label can be read, and neither the card nor the legend covers one" {
+  set_time_limit(2m)
+  tab = open_tallest(667, 331)
+  tab.click(each("Hear echo 1", "Hear answer 1"))
+  for (width, height) in [
+    (667, 331), (667, 700), (844, 390), (1024, 600), (1920, 331), (1920, 450),
+  ] {
+    tab.resize(width, height)
+    expect_readable_labels(tab)
+    for box in tab.bounding_boxes(css(".sample, .legend")) {
+      expect not tab.bounding_boxes(css(".label, .corner")).any(label => label.overlaps(box))
+    }
+  }
+}
