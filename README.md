@@ -163,8 +163,9 @@ colors of a table's row under the pointer. They need Python 3.10. Nobody has lis
 - **A review opens on its result,** which is how the echo ended, if it just has, and otherwise the
   score and verdict. That stays on the screen until you scroll or move on, even if the buttons are
   then below the edge. Enter goes on from there.
-- **Picking an answer in the table** scrolls to the triangle. If the window is too short for all of
-  it, as on a phone that's held sideways, **Follow the echo** is shown even if the arrow then isn't.
+- **What you pick comes into view:** an echo's whole trail, or a whole arrow with its **Follow the
+  echo**, in any window down to 667 by 331. In a short one the triangle is smaller, with its card
+  beside it, and its labels are still 12 pixels tall.
 - **A saved map that can't be read** is left alone, and both screens say so. The next mapped answer
   starts a new map, and the old one is set aside in the browser's storage. The notice goes once that
   answer is saved. If the damage comes while the page is open, the new map keeps the arrows that the

@@ -135,3 +135,28 @@
   .logbook td.wrap { min-width: 0; line-height: 1.2; }
   .logbook td button { gap: 0.15rem; padding-inline: 0.35rem; }
 }
+
+/* Where the triangle would be too tall for the window, it shrinks, and its card stands beside it.
+   Its labels are drawn larger to make up for that, and never come to under 12 pixels. */
+@media (width >= 40rem) and (height < 32rem),
+  (40rem <= width <= 66rem) and (height < 42rem),
+  (40rem <= width <= 44rem) and (height < 46rem) {
+  .atlas { width: min(74rem, 100% - 1.2rem); }
+
+  .atlas figure {
+    display: grid;
+    grid-template: auto 1fr / minmax(0, max(352px, (100svh - 8px) * 700 / 640)) minmax(11rem, 1fr);
+    gap: 0.5rem 0.75rem;
+    align-items: start;
+  }
+
+  .drawing { grid-row: span 2; container-type: inline-size; scroll-margin-block: 4px; }
+  .triangle { font-size: 24px; }
+  .triangle .corner { font-size: 1em; }
+  .atlas .sample { position: static; grid-auto-flow: row; grid-template-columns: 1fr; width: auto; max-width: 20rem; margin: 0; font-size: 0.85rem; }
+  .atlas .sample .journey { grid-template-columns: 1fr 1fr; }
+  .legend { position: static; grid-template-columns: 1fr; margin: 0; }
+
+  @container (width > 400px) { .triangle { font-size: 21px; } }
+  @container (width > 495px) { .triangle { font-size: 17px; } }
+}

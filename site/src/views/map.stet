@@ -19,15 +19,19 @@ pub view MapScreen() {
   fn pick(choice: Sample) {
     @picked = choice
     choice.play()
+    if choice is :arrow(arrow) {
+      Window.scroll_into_view("picked")
+      if game.can_follow(arrow) { Window.scroll_into_view("follow") }
+    }
   }
 
   // The tables are below the triangle, where what they pick would be shown unseen.
   fn pick_from_table(choice: Sample) {
-    pick(choice)
     Window.scroll_into_view("figure")
 
-    // A phone that's held sideways can't show the whole figure.
-    if choice is :arrow(arrow) and game.can_follow(arrow) { Window.scroll_into_view("follow") }
+    // A short window may have room for the triangle, but not for all of the legend too.
+    Window.scroll_into_view("drawing")
+    pick(choice)
   }
 
   // Another tab may erase the map while an echo's trail is showing.

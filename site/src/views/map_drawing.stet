@@ -25,6 +25,7 @@ table step_for(key: Str) -> (F64, F64)? {
 // The arrows that aren't in `latest` are from earlier sessions, and are fainter.
 pub view MapDrawing(arrows: List<Arrow>, latest: List<Arrow>, picked: Sample?, on.pick: Sample) {
   live pulls = arrows.filter_map(arrow => arrow.pull())
+  live first_picked = arrows.find_where(arrow => picked == Sample.arrow(arrow))
 
   live cursor: Point? = match picked {
     some(:pattern(Pattern { rhythm, .. }) | :spot(rhythm)) => point_of(rhythm)
@@ -51,7 +52,7 @@ pub view MapDrawing(arrows: List<Arrow>, latest: List<Arrow>, picked: Sample?, o
     pick_at(Point { x: from.x + across, y: from.y + down })
   }
 
-  <div class="drawing" role="presentation" on.click={press(event)}>
+  <div class="drawing" id="drawing" role="presentation" on.click={press(event)}>
     <svg
       class="triangle"
       class.has-trail={picked is some(:echo(_))}
@@ -75,6 +76,7 @@ pub view MapDrawing(arrows: List<Arrow>, latest: List<Arrow>, picked: Sample?, o
       }
       for i, arrow in arrows key i {
         <ArrowMark
+          id={if @first_picked == i { "picked" } else { none }}
           arrow={arrow}
           is_old={not latest.is_empty() and not latest.has(arrow)}
           is_picked={picked == Sample.arrow(arrow)}
@@ -135,12 +137,13 @@ view Label(pattern: Pattern, is_pulling: Bool, on.pick) {
   </g>
 }
 
-view ArrowMark(arrow: Arrow, is_old: Bool, is_picked: Bool, on.pick) {
+view ArrowMark(arrow: Arrow, is_old: Bool, is_picked: Bool, on.pick, ...g) {
   live start = point_of(arrow.heard)
   live tip = arrow_tip(arrow.heard, arrow.tapped)
   live degrees = (@tip.y - @start.y).atan2(@tip.x - @start.x).to_degrees()
 
   <g
+    ...
     role="presentation"
     class="arrow"
     class.old={is_old}
