@@ -1,0 +1,102 @@
+#!/usr/bin/env python3
+"""Looks at the page in a high-contrast theme, where a browser paints over its backgrounds."""
+import json
+import os
+import sys
+import time
+
+sys.dont_write_bytecode = True
+import chromium
+
+ARROW_S = {
+    "heard": {"first": 390, "second": 220, "third": 230},
+    "tapped": {"first": 360, "second": 240, "third": 240},
+    "score": 86,
+}
+
+# The relative luminance of each pixel of a picture.
+LUMINANCES = """(async png => {
+  const bytes = Uint8Array.from(atob(png), letter => letter.charCodeAt(0))
+  const picture = await createImageBitmap(new Blob([bytes]))
+  const pen = new OffscreenCanvas(picture.width, picture.height).getContext("2d")
+  pen.drawImage(picture, 0, 0)
+  const light = [...pen.getImageData(0, 0, picture.width, picture.height).data].map(byte => (byte / 255) ** 2.2)
+  return Array.from({ length: light.length / 4 }, (_, i) =>
+    +(0.2126 * light[4 * i] + 0.7152 * light[4 * i + 1] + 0.0722 * light[4 * i + 2]).toFixed(3))
+})"""
+
+
+def luminances(tab, x, y, width, height):
+    clip = {"x": round(x), "y": round(y), "width": round(width), "height": round(height), "scale": 1}
+    return tab.run(f"{LUMINANCES}('{tab.call('Page.captureScreenshot', clip=clip)['data']}')")
+
+
+def are_distinct(one, other):
+    """Whether they have the contrast that WCAG asks of a graphic, which is 3 to 1."""
+    return max(one, other) + 0.05 >= 3 * (min(one, other) + 0.05)
+
+
+def boxes(tab, selector):
+    return tab.run(f"[...document.querySelectorAll('{selector}')].map(each => each.getBoundingClientRect().toJSON())")
+
+
+def filled(tab, selector):
+    """For each match, whether its middle stands out from a spot just above it."""
+    middles = [(box["x"] + box["width"] / 2, box["y"] + box["height"] / 2, box["y"] - 3) for box in boxes(tab, selector)]
+    return [are_distinct(*luminances(tab, x, y, 1, 1), *luminances(tab, x, above, 1, 1)) for x, y, above in middles]
+
+
+def open_page(tab, scheme, saved):
+    features = [{"name": "forced-colors", "value": "active"}, {"name": "prefers-color-scheme", "value": scheme}]
+    tab.call("Emulation.setEmulatedMedia", features=features)
+    tab.open_page()
+    tab.run(f"localStorage.setItem('woodpecker-map', {json.dumps(json.dumps(saved))})")
+    tab.open_page()
+
+
+def tap(tab, count):
+    tab.wait_for("Your turn")
+    start = time.time() - 0.56 * count
+    for i in range(count):
+        tab.press("j", at=start + 0.56 * i)
+
+
+def freeze(tab):
+    """Covers the page with a copy that stays as it is, however long the pictures take."""
+    tab.run("""{
+      const app = document.querySelector('.app'), still = app.cloneNode(true)
+      app.replaceWith(still)
+      window.thaw = () => still.replaceWith(app)
+    }""")
+
+
+def the_beads_and_the_sessions_marks_fill(tab, scheme):
+    open_page(tab, scheme, {"arrows": []})
+    tab.click("Start listening")
+    tap(tab, 2)
+    freeze(tab)
+    assert (beads := filled(tab, ".beads span")) == [True, True, False, False], beads
+    tab.run("thaw()")
+    tab.click("Try it again")
+    tap(tab, 4)
+    tab.wait_for("1 of 10 mapped")
+    assert (marks := filled(tab, ".notches span")) == [True] + [False] * 9, marks
+
+
+def the_map_has_its_bars_and_its_legend(tab, scheme):
+    open_page(tab, scheme, {"arrows": [ARROW_S] * 6})
+    tab.click("Your map")
+    tab.wait_for("The march and the aksak pull you in")
+    assert (bars := filled(tab, ".bar")) == [True, True] + [False] * 5, bars
+    assert len(symbols := boxes(tab, ".legend span")) == 4
+    for box in symbols:
+        inside = luminances(tab, box["x"] + 5, box["y"] + 5, box["width"] - 10, box["height"] - 10)
+        assert are_distinct(min(inside), max(inside)), f"the symbol at {box} is blank"
+
+
+with chromium.open_tab(os.environ["SITE"]) as tab:
+    tab.call("Emulation.setDeviceMetricsOverride", width=1280, height=1000, deviceScaleFactor=1, mobile=False)
+    for test in [the_beads_and_the_sessions_marks_fill, the_map_has_its_bars_and_its_legend]:
+        for scheme in ["light", "dark"]:
+            test(tab, scheme)
+            print(f"passed: {test.__name__.replace('_', ' ')}, in a {scheme} theme")
