@@ -94,9 +94,68 @@ def the_map_has_its_bars_and_its_legend(tab, scheme):
         assert are_distinct(min(inside), max(inside)), f"the symbol at {box} is blank"
 
 
+# Finds one of each kind of sign on the card, with a switch that takes it away or puts it back. A sign
+# is a shape with no words, a drawing that lies on the card's own color, or a class that shows a state.
+SIGNS = """{
+  const signs = new Map()
+  for (const each of document.querySelectorAll('.sheet *')) {
+    const name = [each.parentElement, each].map(it => [it.tagName, ...it.classList].join('.')).join(' ')
+    const { width, height } = each.getBoundingClientRect()
+    const is_shape = each instanceof HTMLElement && each.textContent == '' && !each.querySelector('svg')
+    if ((is_shape || each.matches('.corner, .strip')) && width * height > 0) {
+      signs.set(name, [each, () => each.style.opacity = each.style.opacity ? '' : '0'])
+    }
+    for (const state of ['done', 'extra', 'yours', 'sounding']) {
+      if (each.classList.contains(state)) signs.set(`${state} of ${name}`, [each, () => each.classList.toggle(state)])
+    }
+  }
+  for (const [each] of signs.values()) each.style.transition = 'none'
+  window.signs = signs;
+  [...signs.keys()]
+}"""
+
+
+def unseen_signs(tab):
+    freeze(tab)
+    unseen = []
+    for name in tab.run(SIGNS):
+        box = tab.run(f"signs.get('{name}')[0].getBoundingClientRect().toJSON()")
+        area = (box["x"] - 4, box["y"] - 4, box["width"] + 8, min(box["height"], 40) + 8)
+        pictures = []
+        for _ in range(2):
+            pictures.append(luminances(tab, *area))
+            tab.run(f"signs.get('{name}')[1]()")
+        if sum(map(are_distinct, *pictures)) < 20:
+            unseen.append(name)
+    tab.run("thaw()")
+    return unseen
+
+
+def every_shape_and_state_can_be_seen(tab, scheme):
+    march = {"first": 280, "second": 280, "third": 280}
+    open_page(tab, scheme, {"arrows": [ARROW_S] * 6, "echoes": [{"arrow": ARROW_S, "answers": [march, march]}]})
+    tab.click("Start listening")
+    tap(tab, 4)
+    tab.wait_until("!!document.querySelector('.sounding')")
+    unseen = unseen_signs(tab)
+    tab.click("Next phrase")
+    tap(tab, 5)
+    unseen += unseen_signs(tab)
+    tab.click("Your map")
+    for label in ["Hear answer 1", "Hear echo 1"]:
+        tab.run(f"document.querySelector('[aria-label=\"{label}\"]').click()")
+        tab.wait_until("!!document.querySelector('.sample .sounding')")
+        unseen += unseen_signs(tab)
+    assert not unseen, f"these make no plain difference: {sorted(set(unseen))}"
+
+
 with chromium.open_tab(os.environ["SITE"]) as tab:
-    tab.call("Emulation.setDeviceMetricsOverride", width=1280, height=1000, deviceScaleFactor=1, mobile=False)
-    for test in [the_beads_and_the_sessions_marks_fill, the_map_has_its_bars_and_its_legend]:
+    tab.call("Emulation.setDeviceMetricsOverride", width=1280, height=2000, deviceScaleFactor=1, mobile=False)
+    for test in [
+        the_beads_and_the_sessions_marks_fill,
+        the_map_has_its_bars_and_its_legend,
+        every_shape_and_state_can_be_seen,
+    ]:
         for scheme in ["light", "dark"]:
             test(tab, scheme)
             print(f"passed: {test.__name__.replace('_', ' ')}, in a {scheme} theme")
