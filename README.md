@@ -113,8 +113,10 @@ stop with an error if they fail.
 **Only tested.** That's everything else: timing the taps, the turns, the sound, the drawings, the
 words and the notice of an unreadable map. Most page tests use a fake speaker. site/test/speaker.py
 plays the built page's real one into a recording, in Chromium, and checks each knock's millisecond
-and side, the birds' pitches, and that pausing silences a phrase. site/test/rows.py looks at the
-colors of a table's row under the pointer. They need Python 3.10. Nobody has listened to the sound.
+and side, the birds' pitches, and that pausing silences a phrase. site/test/first_tap.py makes a
+first tap in a browser that allows no sound before a gesture. site/test/contrast.py looks at the page
+in high contrast, and site/test/rows.py at a table's row under the pointer. They need Python 3.10.
+Touch, high contrast and small windows are emulated, and nobody has listened to the sound.
 
 ## Choices and limits
 
@@ -166,6 +168,8 @@ colors of a table's row under the pointer. They need Python 3.10. Nobody has lis
 - **What you pick comes into view:** an echo's whole trail, or a whole arrow with its **Follow the
   echo**, in any window down to 667 by 331. In a short one the triangle is smaller, with its card
   beside it, and its labels are still 12 pixels tall.
+- **In a high-contrast theme,** the beads, the session's marks and the map's bars are outlines that
+  fill. The triangle, its legend and the review's drawing keep their own colors.
 - **A saved map that can't be read** is left alone, and both screens say so. The next mapped answer
   starts a new map, and the old one is set aside in the browser's storage. The notice goes once that
   answer is saved. If the damage comes while the page is open, the new map keeps the arrows that the

@@ -4,6 +4,7 @@
 @import "./styles/review.css";
 @import "./styles/map.css";
 @import "./styles/echo.css";
+@import "./styles/contrast.css";
 
 @palette { color: #1f5c4d }
 

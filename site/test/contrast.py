@@ -1,5 +1,6 @@
 #!/usr/bin/env python3
 """Looks at the page in a high-contrast theme, where a browser paints over its backgrounds."""
+import concurrent.futures
 import json
 import os
 import sys
@@ -62,7 +63,7 @@ def tap(tab, count):
 
 
 def freeze(tab):
-    """Covers the page with a copy that stays as it is, however long the pictures take."""
+    """Swaps the page for a copy that stays as it is, however long the pictures take."""
     tab.run("""{
       const app = document.querySelector('.app'), still = app.cloneNode(true)
       app.replaceWith(still)
@@ -94,11 +95,11 @@ def the_map_has_its_bars_and_its_legend(tab, scheme):
         assert are_distinct(min(inside), max(inside)), f"the symbol at {box} is blank"
 
 
-# Finds one of each kind of sign on the card, with a switch that takes it away or puts it back. A sign
-# is a shape with no words, a drawing that lies on the card's own color, or a class that shows a state.
+# Finds one of each kind of sign, with a switch that takes it away or puts it back. A sign
+# is a shape with no words, a drawing that lies on the card's own color, or a state.
 SIGNS = """{
   const signs = new Map()
-  for (const each of document.querySelectorAll('.sheet *')) {
+  for (const each of document.querySelectorAll('.sheet *, .masthead *')) {
     const name = [each.parentElement, each].map(it => [it.tagName, ...it.classList].join('.')).join(' ')
     const { width, height } = each.getBoundingClientRect()
     const is_shape = each instanceof HTMLElement && each.textContent == '' && !each.querySelector('svg')
@@ -107,6 +108,9 @@ SIGNS = """{
     }
     for (const state of ['done', 'extra', 'yours', 'sounding']) {
       if (each.classList.contains(state)) signs.set(`${state} of ${name}`, [each, () => each.classList.toggle(state)])
+    }
+    for (const state of ['ariaSelected', 'ariaPressed']) {
+      if (each[state] == 'true') signs.set(`${state} of ${name}`, [each, () => each[state] = each[state] != 'true'])
     }
   }
   for (const [each] of signs.values()) each.style.transition = 'none'
@@ -149,13 +153,17 @@ def every_shape_and_state_can_be_seen(tab, scheme):
     assert not unseen, f"these make no plain difference: {sorted(set(unseen))}"
 
 
-with chromium.open_tab(os.environ["SITE"]) as tab:
-    tab.call("Emulation.setDeviceMetricsOverride", width=1280, height=2000, deviceScaleFactor=1, mobile=False)
-    for test in [
-        the_beads_and_the_sessions_marks_fill,
-        the_map_has_its_bars_and_its_legend,
-        every_shape_and_state_can_be_seen,
-    ]:
-        for scheme in ["light", "dark"]:
+def check(scheme):
+    with chromium.open_tab(os.environ["SITE"]) as tab:
+        tab.call("Emulation.setDeviceMetricsOverride", width=1280, height=2000, deviceScaleFactor=1, mobile=False)
+        for test in [
+            the_beads_and_the_sessions_marks_fill,
+            the_map_has_its_bars_and_its_legend,
+            every_shape_and_state_can_be_seen,
+        ]:
             test(tab, scheme)
             print(f"passed: {test.__name__.replace('_', ' ')}, in a {scheme} theme")
+
+
+with concurrent.futures.ThreadPoolExecutor() as pool:
+    list(pool.map(check, ["light", "dark"]))
