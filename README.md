@@ -76,7 +76,7 @@ any order. "Choices and limits", below, has the score, and says when an arrow po
 | The woodpecker waits for a slower answer. | The silence that ends an answer is longer than any of the phrase's gaps at half speed. While there are too few taps, it also allows for a dropped knock at that speed, or for a true copy at 40%. This holds on Usual and on Slow. | That the page waits for that silence, and longer for a slower player. |
 | The score is the one that's described below. | It is, to the nearest point, for the matches that were found. The taps are first scaled to the usual speed, and rounded to milliseconds. No answer with a slip scores 100. | That it agrees with a separate, simpler calculation, with and without slips. |
 | Only answers with the right number of taps enter the map. | Any other answer leaves the map as it was. Only taps before the closing silence count, so below half speed a longer answer can be cut short and mapped. | Only the gaps that all the rules share, below. |
-| An answer with a doubled tap never adds an arrow, and never counts for an echo. | One that's found to have a doubled tap leaves the map and the echo as they were. It's found or not alike at any speed. No complete answer has a gap under a tenth, unless that gap was under a fifth in the phrase. | That finding them follows the rule below exactly, and that the answer gets the best matching that has slips. |
+| An answer with a doubled tap never adds an arrow, and never counts for an echo. | One that's found to have a doubled tap leaves the map and the echo as they were. Playing faster or slower doesn't change whether one is found. No complete answer ends beyond the triangle's edge, unless the gap that's too short was under a fifth in the phrase. | That finding them follows the rule below exactly, and that the answer gets the best matching that has slips. |
 | An answer whose taps and knocks all match enters the map. | It adds one arrow, and keeps the rest. Four taps always match four knocks if no gap is under a ninth of the three. For seven, that's proved only if both rounds are the same to the millisecond. | That uneven taps match too, for any pattern with each gap up to a fifth out. |
 | An arrow runs from what was heard to what was tapped. | It starts at the rhythm that the knocks are timed by. It ends at the one that was tapped, to within 1.01 parts in each gap. With seven taps, each gap is added to its repeat. | Where it's drawn. |
 | On Slow, every gap is exactly twice what it would be on Usual. | Any phrase that's set to Slow has its gaps doubled, and keeps its rhythm and number of knocks. | That each turn uses the chosen speed, and that the sound, the bird and the beads keep time. |

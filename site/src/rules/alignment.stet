@@ -85,10 +85,8 @@ pub fn align_with_slips(knocks: [Int], taps: [Int]) -> Alignment {
 
   best = align(knocks, taps)
   if best.pairs.size < knocks.size { return best }
-  List
-      .filled_by(knocks.size, knock => align(knocks, taps, dropped: knock))
-      .min_by(candidate => candidate.cost(knocks))
-    else panic("there are no knocks")
+  candidates = List.filled_by(knocks.size, knock => align(knocks, taps, dropped: knock))
+  candidates.min_by(candidate => candidate.cost(knocks)) else panic("there are no knocks")
 }
 
 // Matches each tap with its own knock, however far apart they are.
@@ -201,6 +199,7 @@ fn remaining_costs(knocks: [Int], taps: [Int], dropped: Size?) -> List<List<Int>
 
   var costs = List.filled(knocks.size + 1, List.filled(taps.size + 1, 0))
   for k in reverse 0..=knocks.size {
+    // Each row is worked out from the one below it, which is within its bounds already.
     invariant is_table(costs, knocks.size, taps.size)
 
     for t in reverse 0..=taps.size {

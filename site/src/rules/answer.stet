@@ -130,9 +130,7 @@ proof fn one_rhythm_is_steady(taps: Taps) {
 
   prove shape[shape.size - 1] == shape_length
   if times.size == 7 {
-    prove every i in 1..7 { 18 * (times[i] - times[i - 1]) >= length }
     prove every i in 1..7 { shape[i] - shape[i - 1] >= 50_000 }
-    prove every i in 1..4 { times[i] - times[i - 1] == times[i + 3] - times[i + 2] }
     prove every i in 1..4 {
       ((shape[i] - shape[i - 1]) - (shape[i + 3] - shape[i + 2])).abs() <= 1
     } by {

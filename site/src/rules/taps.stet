@@ -186,7 +186,10 @@ proof fn speed_keeps_bounce(a: Int, b: Int, c: Int, d: Int, heard: Share, from: 
   require from > 0 and to > 0 and c * from == a * to and d * from == b * to
   claim is_bounce(a, b, heard) == is_bounce(c, d, heard)
 
+  // The margin by which a gap is under a tenth is scaled too, so it keeps its sign.
   prove (10 * c - d) * from == (10 * a - b) * to
+
+  // So is the margin by which it's under half.
   prove (2 * c * whole - heard * d) * from == (2 * a * whole - heard * b) * to
 }
 
