@@ -177,6 +177,11 @@ Touch, high contrast and small windows are emulated, and nobody has listened to 
 - **Erasing** also removes a map that was set aside. It's offered only while the map shows an arrow.
 - **Leaving in the middle of a turn** pauses it, and throws the answer away, even if it has all its
   taps and the review is a moment off. A reload starts a new session, and keeps the map.
+- **Erasing in one tab** leaves another tab's session counting, and its card may still show an arrow
+  that was picked there.
+- **An arrow that couldn't be saved,** because storage was full, is dropped when another tab saves,
+  though its session still counts it.
+- **Very large text** can cut off a journey's numbers, as a 24-pixel font does at 390 pixels wide.
 - **A browser that's killed** may lose its last minute of arrows and echoes.
 - **A page from before there were echoes** can open today's map, but leaves them out when it saves.
 
