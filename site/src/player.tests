@@ -3,6 +3,7 @@ import json
 import test_tabs { BrowserTab, becomes_true, css, open_blank_tab, wait }
 import ./rules/chart { Arrow }
 import ./rules/echo { Echo }
+import ./rules/model { gaps_of, times_of }
 import ./rules/phrase { repertoire }
 import ./rules/rhythm { Rhythm }
 import ./sound/speaker { Speaker }
@@ -15,18 +16,33 @@ pub FakeSpeaker is Speaker {
   fn hush(self) {}
 }
 
+// This is spelled out apart from the page's own, since changing that would lose everyone's map.
+pub const storage_key = "woodpecker-map"
+
+pub fn stored_map(tab: BrowserTab) -> Text? { tab.stored(:local, storage_key) }
+
+// An open page takes this for another tab's save.
+pub fn store_map(tab: BrowserTab, text: Str) { tab.store(:local, storage_key, text) }
+
 // Opens the page with these already on its map. One with no echoes is saved as it was before there
 // were any.
 pub fn open_page(arrows: List<Arrow> = [], echoes: List<Echo> = []) -> BrowserTab {
   tab = open_blank_tab()
   if not echoes.is_empty() {
-    tab.store(:local, "woodpecker-map", json.fill(`{"arrows": ?, "echoes": ?}`, arrows, echoes))
+    store_map(tab, json.fill(`{"arrows": ?, "echoes": ?}`, arrows, echoes))
   } else if not arrows.is_empty() {
-    tab.store(:local, "woodpecker-map", json.fill(`{"arrows": ?}`, arrows))
+    store_map(tab, json.fill(`{"arrows": ?}`, arrows))
   }
 
   tab.visit("/")
   tab.set_frame_rate(10)
+  tab
+}
+
+// The same, on the map's screen.
+pub fn open_map(arrows: List<Arrow>, echoes: List<Echo> = []) -> BrowserTab {
+  tab = open_page(arrows: arrows, echoes: echoes)
+  tab.click("Your map")
   tab
 }
 
@@ -41,6 +57,15 @@ pub fn last_played() -> List<Stroke> {
   calls[calls.size - 1].args.strokes
 }
 
+// What was last played, in three forms. The last two count their times from the first stroke.
+pub fn played_gaps() -> List<Int> { gaps_of(last_played().map(stroke => stroke.at)) }
+pub fn played_times() -> List<Int> { times_of(played_gaps()) }
+
+pub fn played_voices_and_times() -> Text {
+  strokes = last_played().sorted_by(stroke => stroke.at)
+  strokes.map(stroke => "{stroke.voice.name} {stroke.at - strokes[0].at}").join(", ")
+}
+
 // Presses a button that starts a turn, waits for the phrase to end, and returns its gaps.
 pub fn listen(tab: BrowserTab, button: Str) -> List<Int> {
   tab.click(button)
@@ -48,7 +73,7 @@ pub fn listen(tab: BrowserTab, button: Str) -> List<Int> {
   expect knocks.all(knock => knock.voice == :woodpecker)
   ends_in = Duration.from_ms(knocks[knocks.size - 1].at)
   expect becomes_true(ends_in + 1s, () => tab.is_visible("Your turn"))
-  List.filled_by(knocks.size - 1, i => knocks[i + 1].at - knocks[i].at)
+  gaps_of(knocks.map(knock => knock.at))
 }
 
 pub fn tap_gaps(tab: BrowserTab, gaps: [Int], key: Str = "space") {

@@ -1,9 +1,10 @@
 import json
 import test_tabs { BrowserTab, css, wait }
 import ./player {
-  FakeSpeaker, answer_each, answer_with, follow, listen, open_page, progress, read_back, tap_gaps,
+  FakeSpeaker, answer_each, answer_with, follow, listen, open_page, progress, read_back,
+  storage_key, store_map, stored_map, tap_gaps,
 }
-import ./rules/helpers { arrow_s, echo_of, shares }
+import ./rules/helpers { arrow_s, echo_of, even, shares }
 import ./rules/model { is_plainly_doubled, plain_ending, times_of }
 import ./rules/phrase { repertoire, room_around }
 import ./sound/speaker { Speaker }
@@ -11,7 +12,7 @@ import ./sound/speaker { Speaker }
 with test_tabs, Speaker = FakeSpeaker {}
 
 type Step =
-  | echo
+  | true_copy
   | march
   | drop_a_knock
   | add_a_tap
@@ -22,8 +23,10 @@ type Step =
 
 type Steps = List<Step> where it.size <= 6
 
+fn set_aside_map(tab: BrowserTab) -> Text? { tab.stored(:local, "{storage_key}.unread") }
+
 fn stored_arrows(tab: BrowserTab) -> List<Arrow> {
-  text = tab.stored(:local, "woodpecker-map") else return []
+  text = stored_map(tab) else return []
   json.decode<Chart>(text).arrows
 }
 
@@ -46,7 +49,7 @@ fn take_step(tab: BrowserTab, step: Step, edit model: List<Arrow>) {
   heard = shares(gaps[0] / 2, gaps[1] / 2)
   expect not model.any(arrow => arrow.heard == heard)
   match step {
-    :echo => {
+    :true_copy => {
       answer_with(tab, gaps)
       model.push(Arrow { heard, tapped: heard, score: 100 })
     }
@@ -91,7 +94,7 @@ fn map_scoring(score: Int) -> Text {
 
 fn open_saved(text: Str) -> BrowserTab {
   tab = open_page()
-  tab.store(:local, "woodpecker-map", text)
+  store_map(tab, text)
   tab.reload()
   tab
 }
@@ -119,12 +122,12 @@ test "both screens say that the map can't be read, until an answer starts a new 
   gaps = listen(tab, "Answer the woodpecker")
   answer_with(tab, gaps[..2])
   expect notices(tab) == [true, true]
-  expect tab.stored_keys(:local) == ["woodpecker-map"]
-  expect tab.stored(:local, "woodpecker-map") == map_scoring(180)
+  expect tab.stored_keys(:local) == [storage_key]
+  expect stored_map(tab) == map_scoring(180)
 
   answer_with(tab, listen(tab, "Answer the woodpecker"))
   expect notices(tab) == [false, false] and tab.count(css(".arrow")) == 1
-  expect tab.stored(:local, "woodpecker-map.unread") == map_scoring(180)
+  expect set_aside_map(tab) == map_scoring(180)
 }
 
 test "a first visit has no notice" { expect notices(open_page()) == [false, false] }
@@ -147,35 +150,35 @@ test "a damaged map is either shown, or owned up to and left alone" (
 ) {
   text = damaged(map_scoring(80), damage, place)
   tab = open_saved(map_scoring(80))
-  tab.store(:local, "woodpecker-map", text)
+  store_map(tab, text)
   if is_reloaded { tab.reload() }
   is_broken = json.try_decode<Chart>(text) is none
   expect notices(tab) == [is_broken, is_broken]
   expect tab.count(css(".arrow")) == if is_broken and is_reloaded { 0 } else { 1 }
-  expect tab.stored(:local, "woodpecker-map") == text
+  expect stored_map(tab) == text
 }
 
 test "if the map is damaged while it's open, the new one keeps the arrows that still show" {
   is_reloaded = each(false, true)
   tab = open_saved(map_scoring(80))
-  tab.store(:local, "woodpecker-map", map_scoring(180))
+  store_map(tab, map_scoring(180))
   if is_reloaded { tab.reload() }
   expect tab.has_text(css(".unreadable"), "The new one keeps the arrows") == not is_reloaded
   answer_with(tab, listen(tab, "Start listening"))
   expect stored_arrows(tab).size == if is_reloaded { 1 } else { 2 }
-  expect tab.stored(:local, "woodpecker-map.unread") == map_scoring(180)
+  expect set_aside_map(tab) == map_scoring(180)
 }
 
 test "the notice stays for as long as the new map can't be saved" {
   tab = open_saved(map_scoring(180))
   tab.set_storage_full(true)
   answer_with(tab, listen(tab, "Start listening"))
-  expect notices(tab) == [true, true] and tab.stored(:local, "woodpecker-map") == map_scoring(180)
+  expect notices(tab) == [true, true] and stored_map(tab) == map_scoring(180)
 
   tab.set_storage_full(false)
   answer_with(tab, listen(tab, "Answer the woodpecker"))
   expect notices(tab) == [false, false]
-  expect tab.stored(:local, "woodpecker-map.unread") == map_scoring(180)
+  expect set_aside_map(tab) == map_scoring(180)
 }
 
 fn keys_with_arrows(tab: BrowserTab) -> List<Text> {
@@ -189,7 +192,7 @@ test "erasing removes the map that was set aside too, and Cancel leaves both" {
   tab.click("Erase the map")
   tab.click("Cancel")
   expect stored_arrows(tab).size == 1
-  expect tab.stored(:local, "woodpecker-map.unread") == map_scoring(180)
+  expect set_aside_map(tab) == map_scoring(180)
 
   tab.click("Erase the map")
   tab.click("Erase")
@@ -212,25 +215,24 @@ fn Past.saved_text(self) -> Text {
 test "erasing leaves no arrow under any key, whatever was saved, even if storage is full" {
   (first, last) = (each(Past.all), each(Past.all))
   tab = open_saved(first.saved_text())
-  tab.store(:local, "woodpecker-mapping", "another page’s")
+  similar_key = "{storage_key}ping"
+  tab.store(:local, similar_key, "another page’s")
   answer_with(tab, listen(tab, "Start listening"))
   other = open_page()
-  tab.store(:local, "woodpecker-map", last.saved_text())
+  store_map(tab, last.saved_text())
   tab.set_storage_full(each(false, true))
   tab.click("Your map")
   tab.click("Erase the map")
   tab.click("Erase")
   expect keys_with_arrows(tab) == []
   expect notices(tab) == [false, false] and tab.is_visible("No arrows yet")
-  expect tab.stored(:local, "woodpecker-mapping") == "another page’s"
+  expect tab.stored(:local, similar_key) == "another page’s"
 
   // Nor does a tab that had the old arrows bring them back.
   tab.set_storage_full(false)
   answer_with(other, listen(other, "Start listening"))
-  expect keys_with_arrows(tab) == ["woodpecker-map"] and stored_arrows(tab).size == 1
+  expect keys_with_arrows(tab) == [storage_key] and stored_arrows(tab).size == 1
 }
-
-const even = [560, 560, 560]
 
 test "an echo outlasts a pause and a look at the map, and leaves no trace once it's stopped" {
   tab = open_page()
@@ -239,7 +241,7 @@ test "an echo outlasts a pause and a look at the map, and leaves no trace once i
     answer_with(tab, [360, 240, 240])
   }
 
-  before = tab.stored(:local, "woodpecker-map")
+  before = stored_map(tab)
   expect listen(tab, "Follow the echo") == [720, 480, 480]
   answer_with(tab, [330, 255, 255])
   _ = listen(tab, "Next phrase")
@@ -249,8 +251,8 @@ test "an echo outlasts a pause and a look at the map, and leaves no trace once i
   tab.click("Stop the echo")
   tab.click("Your map")
   expect tab.count(css(".arrow")) == 3 and not tab.is_visible("Your echoes")
-  expect tab.stored(:local, "woodpecker-map") == before
-  expect tab.stored_keys(:local) == ["woodpecker-map"]
+  expect stored_map(tab) == before
+  expect tab.stored_keys(:local) == [storage_key]
 
   tab.click("The woods")
   wait(700ms)
@@ -311,7 +313,7 @@ test "an echo that finishes before its tab has heard of an erasure isn't saved" 
   _ = follow(tab)
   answer_with(tab, even)
   _ = listen(tab, "Next phrase")
-  tab.store(:local, "woodpecker-map", none, is_heard: false)
+  tab.store(:local, storage_key, none, is_heard: false)
   tap_gaps(tab, even)
   wait(3s)
   expect tab.stored_keys(:local) == []
@@ -321,7 +323,7 @@ test "a review doesn't offer the echo of an arrow that another tab has erased" {
   tab = open_page()
   answer_with(tab, listen(tab, "Start listening"))
   expect tab.is_visible("Follow the echo")
-  tab.store(:local, "woodpecker-map", `{"arrows":[]}`)
+  store_map(tab, `{"arrows":[]}`)
   expect not tab.is_visible("Follow the echo")
 }
 
@@ -369,7 +371,7 @@ type Move = answer(Reply, is_slow: Bool) | slip | look_at_the_map | stop | start
 type Moves = List<Move> where it.size <= 5
 
 fn stored_echoes(tab: BrowserTab) -> List<List<[Int; 3]>> {
-  json.decode<Chart>(tab.stored(:local, "woodpecker-map") else "").echoes.map(kept => {
+  json.decode<Chart>(stored_map(tab) else "").echoes.map(kept => {
     kept.answers.map(rhythm => [2 * rhythm.first, 2 * rhythm.second, 2 * rhythm.third])
   })
 }

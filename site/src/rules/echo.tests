@@ -1,5 +1,5 @@
 import random
-import ./helpers { arrow_s, echo_of, shares, taps_at }
+import ./helpers { arrow_s, crooked, echo_of, even, shares, taps_at }
 import ./model { plain_ending, times_of }
 import ./phrase { repertoire }
 
@@ -13,8 +13,6 @@ fn endings(answers: [[Int; 3]]) -> List<Text> {
   })
 }
 
-const even = [560, 560, 560]
-const crooked = [640, 520, 520]
 const lopsided = [200, 200, 1280]
 
 test "an echo settles once two answers in a row are by one pattern, not counting its arrow" {

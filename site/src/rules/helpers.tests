@@ -24,6 +24,13 @@ pub fn on_map(cuts: [Spare; 2]) -> Rhythm {
   shares(84 + early, 84 + late - early)
 }
 
+// Two sets of gaps, in milliseconds. The first is the march, and the second is a phrase near it.
+pub const even = [560, 560, 560]
+pub const crooked = [640, 520, 520]
+
+// It was heard as `crooked` and tapped as `even`, so it points at the march and lands on it.
+pub const marched = Arrow { heard: shares(320, 260), tapped: shares(280, 280), score: 81 }
+
 // It was heard as 780, 440, 460 and tapped as 720, 480, 480, which is exactly the aksak.
 pub const arrow_s = Arrow { heard: shares(390, 220), tapped: shares(360, 240), score: 86 }
 

@@ -1,16 +1,12 @@
 import test_tabs { BrowserTab, css, wait }
 import ../player {
-  FakeSpeaker, answer_each, answer_with, await_review, expect_result_stays, follow, last_played,
-  listen, open_page, progress, read_back, score, tap_gaps,
+  FakeSpeaker, answer_each, answer_with, await_review, expect_result_stays, follow, listen,
+  open_page, played_gaps, progress, read_back, score, stored_map, tap_gaps,
 }
-import ../rules/helpers { arrow_s, shares }
-import ../rules/model { gaps_of }
+import ../rules/helpers { arrow_s, crooked, even, shares }
 import ../sound/speaker { Speaker }
 
 with test_tabs, Speaker = FakeSpeaker {}
-
-const even = [560, 560, 560]
-const crooked = [640, 520, 520]
 
 fn done(tab: BrowserTab) -> Text { read_back(tab, ".echo-header p").join("") }
 fn ending(tab: BrowserTab) -> Text { read_back(tab, ".ending h2").join("") }
@@ -51,7 +47,7 @@ test "the journey plays the arrow and then each complete answer, and shows which
     ("Answer 2 35:32:32", [596, 542, 542]),
     ("Answer 3 33:33:33", even),
   ] {
-    expect gaps_of(last_played().map(stroke => stroke.at)) == gaps
+    expect played_gaps() == gaps
     expect read_back(tab, ".sounding") == [label] and tab.count(css(".playhead")) == 0
     wait(2580ms)
   }
@@ -93,10 +89,10 @@ test "a dropped knock doesn't count, and the sixth answer can still settle" {
 
 test "a doubled tap doesn't count, and can't make the echo fly off" {
   tab = follow_s()
-  saved = tab.stored(:local, "woodpecker-map")
+  saved = stored_map(tab)
   answer_with(tab, [1200, 70, 410])
   expect read_back(tab, ".verdict h2") == ["1 knock dropped and 1 extra tap"] and score(tab) == "33"
-  expect done(tab) == "Echo: 0 of 6 answers done" and tab.stored(:local, "woodpecker-map") == saved
+  expect done(tab) == "Echo: 0 of 6 answers done" and stored_map(tab) == saved
   expect listen(tab, "Try it again") == [720, 480, 480]
 }
 

@@ -1,24 +1,20 @@
 import json
 import test_tabs { BrowserTab, css, wait }
 import ../player {
-  FakeSpeaker, answer_each, follow, is_on_screen, last_played, open_page, progress, read_back,
+  FakeSpeaker, answer_each, follow, is_on_screen, open_map, open_page, played_gaps, progress,
+  read_back, store_map, stored_map,
 }
 import ../rules/chart { Arrow }
 import ../rules/echo { Echo }
-import ../rules/helpers { arrow_s, echo_of, shares }
-import ../rules/model { gaps_of }
+import ../rules/helpers { arrow_s, echo_of, even, marched, shares }
 import ../rules/rhythm { Rhythm }
 import ../sound/speaker { Speaker }
 import ./map { crowd, expect_readable_labels }
 
 with test_tabs, Speaker = FakeSpeaker {}
 
-const even = [560, 560, 560]
-
 test "echoes are listed and counted, outlast a reload, and leave the rest of the map as it was" {
-  marched = Arrow { heard: shares(320, 260), tapped: shares(280, 280), score: 81 }
-  tab = open_page(arrows: List.filled(5, marched))
-  tab.click("Your map")
+  tab = open_map(List.filled(5, marched))
   the_rest = ".summary, .favorites li, .pulling text, .logbook:not(.echoes) tbody tr"
   before = read_back(tab, the_rest)
   expect not tab.is_visible("Your echoes")
@@ -50,7 +46,7 @@ fn flown_echo(answers: List<Rhythm>) -> Echo {
 
 // The first settles, the second flies off, and the third doesn't settle.
 fn open_echoes(arrows: List<Arrow>) -> BrowserTab {
-  tab = open_page(arrows: arrows + [arrow_s], echoes: [
+  open_map(arrows + [arrow_s], echoes: [
     echo_of(arrow_s, [[660, 510, 510], [596, 542, 542], even]),
     flown_echo([shares(184, 240), shares(34, 300)]),
     echo_of(arrow_s, [
@@ -62,8 +58,6 @@ fn open_echoes(arrows: List<Arrow>) -> BrowserTab {
       even,
     ]),
   ])
-  tab.click("Your map")
-  tab
 }
 
 test "echoes that didn't settle are listed too, and are among those that the counts are out of" {
@@ -84,11 +78,11 @@ test "an echo that was saved as flying off by a doubled tap still opens, and is 
     arrow_s,
     shares(600, 35),
   )
-  tab.store(:local, "woodpecker-map", saved)
+  store_map(tab, saved)
   tab.reload()
   tab.click("Your map")
   expect read_back(tab, ".echoes tbody tr") == ["1 43:29:29 It flew off the map 1"]
-  expect tab.stored(:local, "woodpecker-map") == saved
+  expect stored_map(tab) == saved
 }
 
 test "picking an echo draws its trail and plays its journey, until something else is picked" {
@@ -103,7 +97,7 @@ test "picking an echo draws its trail and plays its journey, until something els
   expect tab.count(css(".trail .bead")) == 4 and tab.count(css(".arrow")) == 1
   wait(500ms)
   for step, gaps in [[780, 440, 460], [720, 480, 480], [368, 480, 832], [68, 600, 1012]] {
-    expect gaps_of(last_played().map(stroke => stroke.at)) == gaps
+    expect played_gaps() == gaps
     expect tab.attribute(css(".trail .sounding"), "transform") == "translate({stops[step]})"
     expect tab.count(css(".journey li:nth-child({step + 1}).sounding")) == 1
     wait(2580ms)

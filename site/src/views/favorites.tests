@@ -1,13 +1,10 @@
 import test_tabs { BrowserTab, css }
-import ../player { FakeSpeaker, answer_with, listen, open_page, open_page_to_hear, read_back }
+import ../player { FakeSpeaker, answer_with, listen, open_map, open_page_to_hear, read_back }
 import ../rules/chart { Arrow }
-import ../rules/helpers { shares }
+import ../rules/helpers { crooked, even, marched, shares }
 import ../sound/speaker { Speaker }
 
 with test_tabs, Speaker = FakeSpeaker {}
-
-// This points at the march.
-const even = Arrow { heard: shares(320, 260), tapped: shares(280, 280), score: 81 }
 
 // This points at the gallop and the flourish.
 const galloped = Arrow { heard: shares(390, 220), tapped: shares(420, 210), score: 86 }
@@ -20,17 +17,15 @@ const halfway = Arrow { heard: shares(460, 190), tapped: shares(370, 235), score
 
 const copied = Arrow { heard: shares(320, 260), tapped: shares(320, 260), score: 100 }
 
-fn open_map(groups: [(Size, Arrow)]) -> BrowserTab {
-  tab = open_page(arrows: groups.flat_map(((count, arrow)) => List.filled(count, arrow)))
-  tab.click("Your map")
-  tab
+fn repeated(groups: [(Size, Arrow)]) -> List<Arrow> {
+  groups.flat_map(((count, arrow)) => List.filled(count, arrow))
 }
 
 fn headline(tab: BrowserTab) -> Text { read_back(tab, ".summary h2").join("") }
 fn evidence(tab: BrowserTab) -> Text { read_back(tab, ".evidence").join("") }
 
 test "one even answer doesn't make the march a favorite" {
-  tab = open_map([(1, even)])
+  tab = open_map([marched])
   expect headline(tab) == "No clear favorite yet"
   expect evidence(tab) == "A favorite needs 4 arrows pointing at it. The highest count is 1."
   expect read_back(tab, ".favorites .number") == ["1", "0", "0", "0", "0", "0", "0"]
@@ -38,9 +33,9 @@ test "one even answer doesn't make the march a favorite" {
 }
 
 test "an even answer is still reviewed as tidied toward the march" {
-  tab = open_page_to_hear(even.heard)
-  expect listen(tab, "Start listening") == [640, 520, 520]
-  answer_with(tab, [560, 560, 560])
+  tab = open_page_to_hear(marched.heard)
+  expect listen(tab, "Start listening") == crooked
+  answer_with(tab, even)
   expect read_back(tab, ".verdict h2") == ["Tidied toward the march, 1:1:1"]
 }
 
@@ -54,41 +49,41 @@ test "a favorite needs 3 plus three tenths of all the arrows" {
     (8, 12, 9, "No clear favorite yet"),
     (9, 11, 9, "The march pulls you in"),
   )
-  tab = open_map([(evens, even), (copies, copied)])
+  tab = open_map(repeated([(evens, marched), (copies, copied)]))
   expect headline(tab) == expected
   expect evidence(tab)
     == "A favorite needs {needed} arrows pointing at it. The highest count is {evens}."
 }
 
 test "two families that tie are both named" {
-  tab = open_map([(6, galloped), (4, copied)])
+  tab = open_map(repeated([(6, galloped), (4, copied)]))
   expect headline(tab) == "The gallop and the flourish pull you in"
 }
 
 test "a family with enough arrows isn't named if another has more" {
-  tab = open_map([(6, galloped), (1, overshot), (3, copied)])
+  tab = open_map(repeated([(6, galloped), (1, overshot), (3, copied)]))
   expect headline(tab) == "The flourish pulls you in"
   expect read_back(tab, ".favorites li")[..3]
     == ["flourish 1:1:3 7", "gallop 1:1:2 6", "march 1:1:1 0"]
 }
 
 test "three families that tie are no clear favorite" {
-  tab = open_map([(10, halfway)])
+  tab = open_map(repeated([(10, halfway)]))
   expect headline(tab) == "No clear favorite yet"
   expect evidence(tab)
     == "A favorite needs 6 arrows pointing at it. The highest count is 10, and 3 patterns share it."
 }
 
 test "someone who always goes halfway to the march isn't told of the aksak, where they land" {
-  half_even = Arrow { ..even, tapped: shares(300, 270), score: 90 }
-  tab = open_map([(9, halfway), (1, each(half_even, even))])
+  half_even = Arrow { ..marched, tapped: shares(300, 270), score: 90 }
+  tab = open_map(repeated([(9, halfway), (1, each(half_even, marched))]))
   expect headline(tab) == "The march pulls you in"
   expect read_back(tab, "tbody td").count(cell => cell == "The aksak, 3:2:2") == 9
   expect tab.count(css(`[data-pattern="3:2:2"].pulling`)) == 1
 }
 
 test "the page says which figures are about pointing, and which about landing" {
-  tab = open_map([(1, halfway)])
+  tab = open_map([halfway])
   expect tab.name_of(css(".favorites")) == "Arrows that point at each pattern"
   expect tab.is_visible("Answers landed here") and tab.has_text(css("thead"), "Tidied toward")
 }

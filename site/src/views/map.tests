@@ -1,6 +1,7 @@
 import test_tabs { BrowserTab, css, wait }
 import ../player {
-  FakeSpeaker, answer_with, last_played, listen, open_page, progress, read_back, score, tap_gaps,
+  FakeSpeaker, answer_with, last_played, listen, open_map, open_page, played_times, progress,
+  read_back, score, store_map, stored_map, tap_gaps,
 }
 import ../rules/chart { Arrow }
 import ../rules/helpers { arrow_s, shares }
@@ -22,12 +23,6 @@ const answers: List<Arrow> = [
   Arrow { heard: shares(250, 300), tapped: shares(280, 280), score: 85 },
   Arrow { heard: shares(184, 240), tapped: shares(34, 300), score: 28 },
 ]
-
-fn open_map(arrows: List<Arrow>) -> BrowserTab {
-  tab = open_page(arrows: arrows)
-  tab.click("Your map")
-  tab
-}
 
 fn arrow_count(tab: BrowserTab) -> Int { tab.count(css(".arrow")) }
 
@@ -146,7 +141,7 @@ test "a saved map that can't be read is set aside, and play goes on" {
     ("\"heard\":{good},\"tapped\":{good},\"score\":100", 1),
   )
   tab = open_page()
-  tab.store(:local, "woodpecker-map", `{"arrows":[{` + fields + `}]}`)
+  store_map(tab, `{"arrows":[{` + fields + `}]}`)
   tab.reload()
   answer_with(tab, listen(tab, "Start listening"))
   tab.click("Your map")
@@ -162,25 +157,20 @@ test "the favorites are ranked, and add up" {
   expect tab.attribute(css(".favorites li:nth-child(2) .bar span"), "style") == "width: 33%;"
 }
 
-fn sounded() -> List<Int> {
-  strokes = last_played()
-  strokes.map(stroke => stroke.at - strokes[0].at)
-}
-
 test "an arrow plays what was heard, and then what was tapped" {
   tab = open_map([answers[0]])
   tab.click(css(".arrow .heard"))
   expect read_back(tab, ".sample p") == ["Heard 21:29:50", "Tapped 25:25:50"]
-  expect sounded() == [0, 360, 840, 1680]
+  expect played_times() == [0, 360, 840, 1680]
   for x in [0, 180, 420, 840] { expect tab.count(css(".sample .woodpecker [cx='{x}']")) == 1 }
   wait(3s)
-  expect sounded() == [0, 420, 840, 1680] and last_played()[0].voice == :you
+  expect played_times() == [0, 420, 840, 1680] and last_played()[0].voice == :you
 }
 
 test "a pattern or any other spot can be heard" {
   tab = open_map([])
   tab.click("Hear the tresillo, with 0 arrows pointing at it")
-  expect sounded() == [0, 630, 1260, 1680, 2310, 2940, 3360]
+  expect played_times() == [0, 630, 1260, 1680, 2310, 2940, 3360]
 
   // The first press is near enough to 1:1:1. The second is near the top, on the line down the
   // middle.
@@ -282,7 +272,7 @@ test "the table lists the newest answer first, and plays the right one once it's
   tab.click("Score")
   expect read_back(tab, "tbody td:last-child") == ["28", "85", "86", "86", "88"]
   tab.click("Hear answer 3")
-  expect sounded() == [0, 840, 1200, 1680] and tab.count(css(".arrow.picked")) == 1
+  expect played_times() == [0, 840, 1200, 1680] and tab.count(css(".arrow.picked")) == 1
 }
 
 test "an answer that's picked at the foot of the table comes into view, with its echo's button" {
@@ -323,5 +313,5 @@ test "erasing asks first, and then starts everything over" {
   expect arrow_count(tab) == 0 and tab.count(css(".sample .strip")) == 0
   tab.click("The woods")
   expect tab.is_visible("Start listening") and progress(tab) == "0 of 10 mapped"
-  expect tab.stored(:local, "woodpecker-map") == `{"arrows":[],"echoes":[]}`
+  expect stored_map(tab) == `{"arrows":[],"echoes":[]}`
 }

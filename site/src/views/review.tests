@@ -1,25 +1,17 @@
 import test_tabs { BrowserTab, css, wait }
 import ../player {
-  FakeSpeaker, answer_with, await_review, expect_result_stays, last_played, listen, number,
-  open_page, open_page_to_hear, read_back, score, tap_gaps,
+  FakeSpeaker, answer_with, await_review, expect_result_stays, listen, number, open_page,
+  open_page_to_hear, played_voices_and_times, read_back, score, stored_map, tap_gaps,
 }
-import ../rules/helpers { shares }
+import ../rules/helpers { even, shares }
 import ../sound/speaker { Speaker }
 
 with test_tabs, Speaker = FakeSpeaker {}
-
-const even = [560, 560, 560]
 
 fn known_turn() -> BrowserTab {
   tab = open_page_to_hear(shares(180, 240))
   expect listen(tab, "Start listening") == [360, 480, 840]
   tab
-}
-
-// What was last played, with each time counted from the first stroke.
-fn sounded() -> Text {
-  strokes = last_played().sorted_by(stroke => stroke.at)
-  strokes.map(stroke => "{stroke.voice.name} {stroke.at - strokes[0].at}").join(", ")
 }
 
 // The drawing's clock runs from 20 to 520.
@@ -59,13 +51,14 @@ test "the two play in turn and then together, each from its own tree" {
   tap_gaps(tab, [300, 300, 600])
   await_review(tab)
   wait(500ms)
-  expect sounded() == "woodpecker 0, woodpecker 360, woodpecker 840, woodpecker 1680"
+  expect played_voices_and_times()
+    == "woodpecker 0, woodpecker 360, woodpecker 840, woodpecker 1680"
   expect tab.count(css(".woodpecker .impact")) == 1 and tab.count(css(".you .impact")) == 0
   wait(2580ms)
-  expect sounded() == "you 0, you 420, you 840, you 1680"
+  expect played_voices_and_times() == "you 0, you 420, you 840, you 1680"
   expect tab.count(css(".woodpecker .impact")) == 0 and tab.count(css(".you .impact")) == 1
   wait(2580ms)
-  expect sounded().starts_with("woodpecker 0, you 0, woodpecker 360, you 420,")
+  expect played_voices_and_times().starts_with("woodpecker 0, you 0, woodpecker 360, you 420,")
   expect read_back(tab, ".sounding") == ["Together"] and tab.count(css(".playhead")) == 1
   before = number(tab, ".playhead", "x1")
   wait(500ms)
@@ -79,7 +72,7 @@ test "a button plays the exact pattern, in place of whatever was playing" {
   answer_with(tab, [410, 430, 840])
   tab.click("Pattern")
   wait(10s)
-  expect sounded() == "pattern 0, pattern 420, pattern 840, pattern 1680"
+  expect played_voices_and_times() == "pattern 0, pattern 420, pattern 840, pattern 1680"
 }
 
 test "a dropped knock is drawn hollow" {
@@ -92,14 +85,14 @@ test "a dropped knock is drawn hollow" {
 
 test "a dropped knock and a doubled tap are drawn hollow, and add no arrow" {
   tab = open_page_to_hear(shares(320, 260))
-  saved = tab.stored(:local, "woodpecker-map")
+  saved = stored_map(tab)
   tab.click("7 knocks")
   drummed = listen(tab, "Start listening")
   answer_with(tab, [1160, 70, 450, 640, 520, 520])
   expect read_back(tab, ".verdict h2") == ["1 knock dropped and 1 extra tap"] and score(tab) == "67"
   expect number(tab, ".lane.woodpecker .unmatched", "cx") == dots(tab, "woodpecker")[1]
   expect number(tab, ".lane.you .unmatched", "cx") == dots(tab, "you")[2]
-  expect tab.stored(:local, "woodpecker-map") == saved and listen(tab, "Try it again") == drummed
+  expect stored_map(tab) == saved and listen(tab, "Try it again") == drummed
 }
 
 test "an extra tap before the phrase moves the knocks along" {
@@ -116,7 +109,7 @@ test "going on to the next phrase ends the playback" {
   _ = listen(tab, "Next phrase")
   calls = Speaker.play.calls.size
   wait(10s)
-  expect Speaker.play.calls.size == calls and sounded().starts_with("woodpecker")
+  expect Speaker.play.calls.size == calls and played_voices_and_times().starts_with("woodpecker")
 }
 
 test "on a sideways phone each score and verdict stays on the screen, and Enter goes on" {

@@ -2,26 +2,23 @@ import json
 import test_tabs { BrowserTab, css, wait }
 import ../player {
   FakeSpeaker, answer_with, await_review, follow, last_played, listen, open_page, open_page_to_hear,
-  progress, read_back, score, tap_gaps,
+  played_gaps, progress, read_back, score, storage_key, stored_map, tap_gaps,
 }
 import ../rules/chart { Arrow, Chart }
-import ../rules/helpers { arrow_s, shares }
-import ../rules/model { gaps_of }
+import ../rules/helpers { arrow_s, even, shares }
 import ../rules/phrase { Pace, repertoire, room_around }
 import ../sound/speaker { Speaker }
 
 with test_tabs, Speaker = FakeSpeaker {}
 
 const slow_p: List<Int> = [1280, 1040, 1040]
-const even: List<Int> = [560, 560, 560]
 const slow_even: List<Int> = [1120, 1120, 1120]
 
 fn chosen(tab: BrowserTab) -> List<Text> { tab.texts(css(`.choices [aria-pressed="true"]`)) }
-fn sounded() -> List<Int> { gaps_of(last_played().map(stroke => stroke.at)) }
 
 fn played_by(tab: BrowserTab, button: Str) -> List<Int> {
   tab.click(button)
-  sounded()
+  played_gaps()
 }
 
 // The woodpecker's next phrase is P, which is 640, 520, 520 on Usual.
@@ -66,15 +63,15 @@ test "a slow phrase's review has its milliseconds and speed, and the answer is m
 test "choosing Usual leaves that review and the saved map as they were, until the next phrase" {
   tab = review_slow_p()
   review = ".verdicts, figure, .replays, .progress"
-  (before, saved) = (read_back(tab, review), tab.stored(:local, "woodpecker-map"))
+  (before, saved) = (read_back(tab, review), stored_map(tab))
   tab.click("Usual")
   expect chosen(tab) == ["4 knocks", "Usual"] and read_back(tab, review) == before
-  expect tab.stored(:local, "woodpecker-map") == saved
-  expect tab.stored_keys(:local) == ["woodpecker-map"]
+  expect stored_map(tab) == saved
+  expect tab.stored_keys(:local) == [storage_key]
 
   // The playback that began by itself goes on.
   wait(4s)
-  expect read_back(tab, ".sounding") == ["You"] and sounded() == slow_even
+  expect read_back(tab, ".sounding") == ["You"] and played_gaps() == slow_even
   expect played_by(tab, "Woodpecker") == slow_p
   expect played_by(tab, "You") == slow_even and played_by(tab, "Pattern") == slow_even
   tab.click("Together")
@@ -102,8 +99,8 @@ test "the map lists and plays a slow answer as any other, even with Slow chosen"
   expect read_back(tab, "tbody tr")[0].contains(" 38:31:31 33:33:33 ")
   expect played_by(tab, css("tbody tr:first-child button")) == [640, 520, 520]
   wait(3s)
-  expect sounded() == even
-  expect played_by(tab, css(".favorites li:first-child button")) == even + even
+  expect played_gaps() == even
+  expect played_by(tab, css(".favorites li:first-child button")) == even[..] + even
 }
 
 test "a paused phrase carries on as chosen, and a reload goes back to Usual" {
@@ -153,7 +150,7 @@ test "an echo is drummed as chosen at each turn, and its journey keeps the usual
     [560, 560, 560],
     [560, 560, 560],
   ] {
-    expect sounded() == gaps
+    expect played_gaps() == gaps
     wait(2580ms)
   }
 }
@@ -189,10 +186,10 @@ test "whatever is chosen between turns, the same rhythms come and the same arrow
       }
     }
 
-    (review, saved) = (tab.texts(css(".verdicts, figure")), tab.stored(:local, "woodpecker-map"))
+    (review, saved) = (tab.texts(css(".verdicts, figure")), stored_map(tab))
     for pace in paces { tab.click(pace.label) }
     expect tab.texts(css(".verdicts, figure")) == review
-    expect tab.stored(:local, "woodpecker-map") == saved
+    expect stored_map(tab) == saved
     expect json.decode<Chart>(saved else "").arrows == arrows
 
     drummed = listen(tab, css("button.primary"))
