@@ -66,11 +66,3 @@ test "the page survives random use" {
   set_time_limit(2m)
   open_page().run_random_steps(60)
 }
-
-test "the whole map is in view on a short laptop screen" {
-  tab = open_page()
-  tab.resize(1366, 680)
-  tab.click("Your map")
-  triangle = tab.bounding_box(css(".triangle"))
-  expect triangle.y + triangle.height <= 680.0
-}

@@ -97,6 +97,8 @@ pub fn answer_with(tab: BrowserTab, gaps: [Int]) {
 pub fn score(tab: BrowserTab) -> Text { tab.texts(css(".score strong")).join("") }
 pub fn progress(tab: BrowserTab) -> Text { tab.texts(css(".progress")).join("") }
 
+pub fn arrow_count(tab: BrowserTab) -> Int { tab.count(css(".arrow")) }
+
 // The text of each match, with the spaces taken out of its proportions.
 pub fn read_back(tab: BrowserTab, selector: Str) -> List<Text> {
   tab.texts(css(selector)).map(text => text.replace("\u{a0}", " ").replace(" : ", ":"))

@@ -1,10 +1,10 @@
 import json
 import test_tabs { BrowserTab, css, wait }
 import ./player {
-  FakeSpeaker, answer_each, answer_with, follow, listen, open_page, progress, read_back,
-  storage_key, store_map, stored_map, tap_gaps,
+  FakeSpeaker, answer_each, answer_with, arrow_count, follow, listen, open_page, progress,
+  read_back, storage_key, store_map, stored_map, tap_gaps,
 }
-import ./rules/helpers { arrow_s, echo_of, even, shares }
+import ./rules/helpers { arrow_s, echo_of, even, five_arrows, shares }
 import ./rules/model { is_plainly_doubled, plain_ending, times_of }
 import ./rules/phrase { repertoire, room_around }
 import ./sound/speaker { Speaker }
@@ -82,6 +82,21 @@ test "the saved map is a plain list of the complete answers since it was erased"
   }
 }
 
+test "two tabs that answer at the same time both reach the map" {
+  (one, other) = (open_page(), open_page())
+  _ = listen(one, "Start listening")
+  _ = listen(other, "Start listening")
+  for _ in 0..4 {
+    one.press("j")
+    other.press("j")
+    wait(400ms)
+  }
+
+  wait(2s)
+  one.click("Your map")
+  expect arrow_count(one) == 2
+}
+
 // A map with one arrow, which can't be read unless the score is from 0 to 100.
 fn map_scoring(score: Int) -> Text {
   json.fill(
@@ -132,6 +147,22 @@ test "both screens say that the map can't be read, until an answer starts a new 
 
 test "a first visit has no notice" { expect notices(open_page()) == [false, false] }
 
+test "a saved map that can't be read is set aside, and play goes on" {
+  (good, bad) = (`{"first":180,"second":240,"third":420}`, `{"first":1,"second":1,"third":1}`)
+  (fields, kept) = each<(Text, Int)>(
+    ("\"heard\":{bad}", 0),
+    ("\"heard\":{good},\"tapped\":{bad},\"score\":100", 0),
+    ("\"heard\":{good},\"tapped\":{good},\"score\":101", 0),
+    ("\"heard\":{good},\"tapped\":{good},\"score\":100", 1),
+  )
+  tab = open_page()
+  store_map(tab, `{"arrows":[{` + fields + `}]}`)
+  tab.reload()
+  answer_with(tab, listen(tab, "Start listening"))
+  tab.click("Your map")
+  expect arrow_count(tab) == kept + 1
+}
+
 type Damage = cut_short | lose_a_byte | gain_a_digit
 
 fn damaged(text: Str, damage: Damage, place: u8) -> Text {
@@ -179,6 +210,23 @@ test "the notice stays for as long as the new map can't be saved" {
   answer_with(tab, listen(tab, "Answer the woodpecker"))
   expect notices(tab) == [false, false]
   expect set_aside_map(tab) == map_scoring(180)
+}
+
+test "erasing asks first, and then starts everything over" {
+  tab = open_page(arrows: five_arrows)
+  answer_with(tab, listen(tab, "Start listening"))
+  tab.click("Your map")
+  tab.click("Hear answer 6")
+  tab.click("Erase the map")
+  tab.click("Cancel")
+  expect arrow_count(tab) == 6
+
+  tab.click("Erase the map")
+  tab.click("Erase")
+  expect arrow_count(tab) == 0 and tab.count(css(".sample .strip")) == 0
+  tab.click("The woods")
+  expect tab.is_visible("Start listening") and progress(tab) == "0 of 10 mapped"
+  expect stored_map(tab) == `{"arrows":[],"echoes":[]}`
 }
 
 fn keys_with_arrows(tab: BrowserTab) -> List<Text> {
@@ -354,6 +402,21 @@ test "an echo can be followed and listed when the browser has no room to save" {
   answer_each(tab, [even, even])
   tab.click("Your map")
   expect read_back(tab, ".echoes td.wrap") == ["It settled on the march, 1:1:1"]
+}
+
+test "an echo that was saved as flying off by a doubled tap still opens, and is listed" {
+  tab = open_page()
+  text = json.fill(
+    `{"arrows":[?],"echoes":[{"arrow":?,"answers":[?]}]}`,
+    arrow_s,
+    arrow_s,
+    shares(600, 35),
+  )
+  store_map(tab, text)
+  tab.reload()
+  tab.click("Your map")
+  expect read_back(tab, ".echoes tbody tr") == ["1 43:29:29 It flew off the map 1"]
+  expect stored_map(tab) == text
 }
 
 // Each of these lines up with any of the others, so it's a complete answer unless it has a doubled

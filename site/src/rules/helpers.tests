@@ -1,3 +1,4 @@
+import json
 import ./answer { Answer }
 import ./chart { Arrow }
 import ./echo { Echo }
@@ -34,6 +35,16 @@ pub const marched = Arrow { heard: shares(320, 260), tapped: shares(280, 280), s
 // It was heard as 780, 440, 460 and tapped as 720, 480, 480, which is exactly the aksak.
 pub const arrow_s = Arrow { heard: shares(390, 220), tapped: shares(360, 240), score: 86 }
 
+// The first three are pulled to 1:1:2, 1:1:2 and 2:1:1, the fourth to 1:1:1, and the last to
+// nothing.
+pub const five_arrows: List<Arrow> = [
+  Arrow { heard: shares(180, 240), tapped: shares(210, 210), score: 86 },
+  Arrow { heard: shares(240, 180), tapped: shares(215, 205), score: 88 },
+  Arrow { heard: shares(420, 180), tapped: shares(420, 210), score: 86 },
+  Arrow { heard: shares(250, 300), tapped: shares(280, 280), score: 85 },
+  Arrow { heard: shares(184, 240), tapped: shares(34, 300), score: 28 },
+]
+
 // The echo of an arrow, after some answers whose gaps are in milliseconds.
 pub fn echo_of(arrow: Arrow, answers: [[Int; 3]]) -> Echo {
   var echo = Echo.begin(arrow) else panic("the arrow has no echo")
@@ -42,4 +53,18 @@ pub fn echo_of(arrow: Arrow, answers: [[Int; 3]]) -> Echo {
   }
 
   echo
+}
+
+// A saved echo of S that flew off by a doubled tap, which none can do any longer.
+fn flown_echo(answers: List<Rhythm>) -> Echo {
+  json.decode<Echo>(json.fill(`{"arrow":?,"answers":?}`, arrow_s, answers))
+}
+
+// Three echoes of S. The first settles, the second flies off, and the third doesn't settle.
+pub fn three_echoes() -> List<Echo> {
+  [
+    echo_of(arrow_s, [[660, 510, 510], [596, 542, 542], even]),
+    flown_echo([shares(184, 240), shares(34, 300)]),
+    echo_of(arrow_s, [[600, 540, 540], even, [840, 420, 420], [420, 840, 420], crooked, even]),
+  ]
 }

@@ -1,7 +1,7 @@
 import test_tabs { BrowserTab, css }
-import ../player { FakeSpeaker, answer_with, listen, open_map, open_page_to_hear, read_back }
+import ../player { FakeSpeaker, open_map, read_back }
 import ../rules/chart { Arrow }
-import ../rules/helpers { crooked, even, marched, shares }
+import ../rules/helpers { five_arrows, marched, shares }
 import ../sound/speaker { Speaker }
 
 with test_tabs, Speaker = FakeSpeaker {}
@@ -24,19 +24,21 @@ fn repeated(groups: [(Size, Arrow)]) -> List<Arrow> {
 fn headline(tab: BrowserTab) -> Text { read_back(tab, ".summary h2").join("") }
 fn evidence(tab: BrowserTab) -> Text { read_back(tab, ".evidence").join("") }
 
+test "the favorites are ranked, and add up" {
+  tab = open_map(five_arrows)
+  expect read_back(tab, ".summary") == [
+    "No clear favorite yet A favorite needs 5 arrows pointing at it. The highest count is 3. You tidied 4 of 5 answers toward a familiar pattern. Your average score is 75.",
+  ]
+  expect read_back(tab, ".favorites li")[..3] == ["gallop 1:1:2 3", "march 1:1:1 1", "skip 1:2:2 0"]
+  expect tab.attribute(css(".favorites li:nth-child(2) .bar span"), "style") == "width: 33%;"
+}
+
 test "one even answer doesn't make the march a favorite" {
   tab = open_map([marched])
   expect headline(tab) == "No clear favorite yet"
   expect evidence(tab) == "A favorite needs 4 arrows pointing at it. The highest count is 1."
   expect read_back(tab, ".favorites .number") == ["1", "0", "0", "0", "0", "0", "0"]
   expect tab.is_visible("Hear the march, with 1 arrow pointing at it")
-}
-
-test "an even answer is still reviewed as tidied toward the march" {
-  tab = open_page_to_hear(marched.heard)
-  expect listen(tab, "Start listening") == crooked
-  answer_with(tab, even)
-  expect read_back(tab, ".verdict h2") == ["Tidied toward the march, 1:1:1"]
 }
 
 test "a favorite needs 3 plus three tenths of all the arrows" {

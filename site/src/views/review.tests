@@ -3,7 +3,7 @@ import ../player {
   FakeSpeaker, answer_with, await_review, expect_result_stays, listen, number, open_page,
   open_page_to_hear, played_voices_and_times, read_back, score, stored_map, tap_gaps,
 }
-import ../rules/helpers { even, shares }
+import ../rules/helpers { crooked, even, marched, shares }
 import ../sound/speaker { Speaker }
 
 with test_tabs, Speaker = FakeSpeaker {}
@@ -36,6 +36,13 @@ test "a tidied answer is named, and drawn at the woodpecker's speed" {
   expect dots(tab, "you") == [20.0, 145.0, 270.0, 520.0]
   expect tab.count(css(`.match[x1="127.1"][x2="145"]`)) == 1 and tab.count(css(".match")) == 4
   expect tab.count(css(`.tidy[x1="145"]`)) == 1 and tab.count(css(".unmatched")) == 0
+}
+
+test "an even answer is still reviewed as tidied toward the march" {
+  tab = open_page_to_hear(marched.heard)
+  expect listen(tab, "Start listening") == crooked
+  answer_with(tab, even)
+  expect read_back(tab, ".verdict h2") == ["Tidied toward the march, 1:1:1"]
 }
 
 test "an even answer is reviewed in percent, like any other" {

@@ -1,13 +1,14 @@
+// Usual and Slow, as they affect every part of the page.
 import json
 import test_tabs { BrowserTab, css, wait }
-import ../player {
+import ./player {
   FakeSpeaker, answer_with, await_review, follow, last_played, listen, open_page, open_page_to_hear,
   played_gaps, progress, read_back, score, storage_key, stored_map, tap_gaps,
 }
-import ../rules/chart { Arrow, Chart }
-import ../rules/helpers { arrow_s, even, shares }
-import ../rules/phrase { Pace, repertoire, room_around }
-import ../sound/speaker { Speaker }
+import ./rules/chart { Arrow, Chart }
+import ./rules/helpers { arrow_s, even, shares }
+import ./rules/phrase { Pace, repertoire, room_around }
+import ./sound/speaker { Speaker }
 
 with test_tabs, Speaker = FakeSpeaker {}
 
