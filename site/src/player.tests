@@ -3,6 +3,7 @@ import json
 import test_tabs { BrowserTab, becomes_true, css, open_blank_tab, wait }
 import ./rules/chart { Arrow }
 import ./rules/echo { Echo }
+import ./rules/helpers { arrow_s, crooked, echo_of, even, marched }
 import ./rules/model { gaps_of, times_of }
 import ./rules/phrase { repertoire }
 import ./rules/rhythm { Rhythm }
@@ -44,6 +45,13 @@ pub fn open_map(arrows: List<Arrow>, echoes: List<Echo> = []) -> BrowserTab {
   tab = open_page(arrows: arrows, echoes: echoes)
   tab.click("Your map")
   tab
+}
+
+// S and then ten arrows to the march, with eleven echoes of S, so that each table has two pages.
+// Only the first echo didn't settle.
+pub fn open_long_map() -> BrowserTab {
+  (wandered, settled) = (echo_of(arrow_s, List.filled(6, crooked)), echo_of(arrow_s, [even, even]))
+  open_map([arrow_s] + List.filled(10, marched), echoes: [wandered] + List.filled(10, settled))
 }
 
 // The map has just one empty spot, so that's where the woodpecker has to drum.

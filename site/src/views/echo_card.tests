@@ -96,8 +96,10 @@ test "a doubled tap doesn't count, and can't make the echo fly off" {
   expect listen(tab, "Try it again") == [720, 480, 480]
 }
 
+// It was tapped as 168, 168, 1344.
+const corner = Arrow { heard: shares(140, 200), tapped: shares(84, 84), score: 18 }
+
 test "an echo in the map's corner waits for a slow player, and can fly off" {
-  corner = Arrow { heard: shares(140, 200), tapped: shares(84, 84), score: 18 }
   tab = open_page(arrows: [corner, Arrow { ..corner, tapped: shares(80, 84) }])
   expect follow(tab) == [168, 168, 1344]
   answer_with(tab, [336, 336, 2688])
@@ -107,6 +109,22 @@ test "an echo in the map's corner waits for a slow player, and can fly off" {
   tab.click("Your map")
   tab.click("Hear answer 2")
   expect not tab.is_visible("Follow the echo")
+}
+
+test "each ending is explained, and leads back to the session" {
+  (arrow, answers, reason) = each<(Arrow, List<[Int; 3]>, Text)>(
+    (arrow_s, [even, even], "Your last two answers were both close to it."),
+    (arrow_s, List.filled(6, crooked), "No two answers in a row were close to the same pattern."),
+    (
+      corner,
+      [[160, 168, 1352]],
+      "One of your gaps was under a tenth of the three, which is beyond the triangle’s edge.",
+    ),
+  )
+  tab = open_page(arrows: [arrow])
+  _ = follow(tab)
+  answer_each(tab, answers)
+  expect read_back(tab, ".ending p") == [reason] and tab.is_visible("Back to the session")
 }
 
 test "a review offers the echo only for an answer that's mapped, and inside the triangle" {

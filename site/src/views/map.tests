@@ -1,7 +1,7 @@
 import test_tabs { css, wait }
 import ../player {
-  FakeSpeaker, answer_with, arrow_count, last_played, listen, open_map, open_page, played_gaps,
-  played_times, read_back, score,
+  FakeSpeaker, answer_with, arrow_count, last_played, listen, open_long_map, open_map, open_page,
+  played_gaps, played_times, read_back, score,
 }
 import ../rules/helpers { arrow_s, five_arrows, three_echoes }
 import ../rules/model {
@@ -67,6 +67,12 @@ test "a pattern has a ring for each answer that it pulled in" {
 
   // The last arrow stops on the right edge, a third of the way down from the top.
   expect tab.attribute(css(".cut-short .shaft"), "d")?.ends_with("L460.0 224.9") == true
+}
+
+test "a pattern has six rings at most" {
+  tab = open_long_map()
+  expect tab.count(css(`[data-pattern="1:1:1"] .ring`)) == 6
+  expect tab.count(css(`[data-pattern="3:2:2"] .ring`)) == 1
 }
 
 test "an arrow plays what was heard, and then what was tapped" {
@@ -135,6 +141,24 @@ test "the arrow keys walk over the map from its middle" {
     == ["This spot, 31:32:37", "The aksak, 2:2:3", "This spot, 27:27:47", "The gallop, 1:1:2"]
 }
 
+test "neither a press beside the triangle nor a step past its edge changes what's picked" {
+  tab = open_map([])
+  tab.click("Hear the march, with 0 arrows pointing at it")
+  tab.point_at(css(".triangle"), 60.0, 300.0)
+  tab.pointer_down()
+  tab.pointer_up()
+  expect read_back(tab, ".sample p") == ["The march, 1:1:1"]
+
+  last = "This spot, 44:44:13"
+  for label in [
+    "This spot, 35:35:30", "The tresillo, 3:3:2", "The skip, 2:2:1", "This spot, 42:42:16", last,
+    last, last,
+  ] {
+    tab.press_in(css(".triangle"), "down")
+    expect read_back(tab, ".sample p") == [label]
+  }
+}
+
 test "a shortcut with an arrow key is left to the browser, and doesn't walk over the map" {
   tab = open_map([])
   (held, key) = (each("alt", "ctrl", "meta"), each("up", "down", "left", "right"))
@@ -164,4 +188,16 @@ test "picking an echo draws its trail and plays its journey, until something els
 
   tab.click("Hear answer 1")
   expect tab.count(css(".trail, .journey")) == 0
+}
+
+test "an echo's journey and its line of the legend show only while it's picked" {
+  tab = open_long_map()
+  tab.click("Answers")
+  tab.click("Answers")
+  expect not tab.is_visible("The echo’s trail")
+  tab.click("Hear echo 1")
+  expect tab.is_visible("This echo didn’t settle") and tab.count(css(".journey li")) == 8
+  expect tab.is_visible("The echo’s trail")
+  tab.click("Hear the march, with 11 arrows pointing at it")
+  expect tab.count(css(".journey")) == 0 and not tab.is_visible("The echo’s trail")
 }

@@ -90,6 +90,26 @@ test "a dropped knock is drawn hollow" {
   expect tab.count(css(`.match[x1="520"][x2="520"]`)) == 1 and not tab.is_visible("Pattern")
 }
 
+test "a lone tap leaves three knocks hollow, and has no speed or pattern" {
+  tab = open_page_to_hear(marched.heard)
+  expect listen(tab, "Start listening") == crooked
+  answer_with(tab, [])
+  expect read_back(tab, ".verdict h2") == ["3 knocks dropped"] and score(tab) == "0"
+  expect tab.count(css(".unmatched")) == 3 and tab.count(css("figcaption")) == 0
+  expect not tab.is_visible("Pattern") and tab.is_visible("Try it again")
+}
+
+test "the drawing labels each gap that has room, and explains its hollow dots or its dashes" {
+  (gaps, labels, key) = each<([Int; 3], List<Text>, Text)>(
+    ([1160, 70, 450], ["1160 ms", "450 ms"], "Hollow dots found no match"),
+    (even, ["560 ms", "560 ms", "560 ms"], "Dashes mark an exact 1:1:1"),
+  )
+  tab = open_page_to_hear(marched.heard)
+  expect listen(tab, "Start listening") == crooked
+  answer_with(tab, gaps)
+  expect read_back(tab, ".lane.you .length") == labels and read_back(tab, ".key") == [key]
+}
+
 test "a dropped knock and a doubled tap are drawn hollow, and add no arrow" {
   tab = open_page_to_hear(shares(320, 260))
   saved = stored_map(tab)
