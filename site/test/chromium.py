@@ -11,6 +11,15 @@ import tempfile
 import threading
 import time
 
+# Python can't read a PNG by itself, so the page does. Each pixel comes back as one number.
+DECODE = """(async png => {
+  const bytes = Uint8Array.from(atob(png), letter => letter.charCodeAt(0))
+  const picture = await createImageBitmap(new Blob([bytes]))
+  const pen = new OffscreenCanvas(picture.width, picture.height).getContext("2d")
+  pen.drawImage(picture, 0, 0)
+  return [...new Uint32Array(pen.getImageData(0, 0, picture.width, picture.height).data.buffer)]
+})"""
+
 
 class Tab:
     def __init__(self, browser, address):
@@ -53,7 +62,7 @@ class Tab:
             time.sleep(0.02)
 
     def before_each_page(self, script):
-        self.call("Page.addScriptToEvaluateOnNewDocument", source=script)
+        return self.call("Page.addScriptToEvaluateOnNewDocument", source=script)["identifier"]
 
     def open_page(self):
         self.call("Page.navigate", url=self.address)
@@ -74,6 +83,12 @@ class Tab:
         """`at` is when the keyboard says that it was pressed, in seconds since 1970."""
         for kind in ["keyDown", "keyUp"]:
             self.call("Input.dispatchKeyEvent", type=kind, key=key, timestamp=at or time.time())
+
+    def colors(self, x, y, width, height):
+        """The red, green and blue of each pixel in a part of the page."""
+        clip = {"x": round(x), "y": round(y), "width": round(width), "height": round(height), "scale": 1}
+        png = self.call("Page.captureScreenshot", clip=clip)["data"]
+        return [tuple(pixel.to_bytes(4, "little")[:3]) for pixel in self.run(f"{DECODE}('{png}')")]
 
 
 class QuietHandler(http.server.SimpleHTTPRequestHandler):

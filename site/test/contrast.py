@@ -1,35 +1,21 @@
 #!/usr/bin/env python3
 """Looks at the page in a high-contrast theme, where a browser paints over its backgrounds."""
 import concurrent.futures
-import json
 import os
 import sys
 import time
 
 sys.dont_write_bytecode = True
 import chromium
+import maps
 
-ARROW_S = {
-    "heard": {"first": 390, "second": 220, "third": 230},
-    "tapped": {"first": 360, "second": 240, "third": 240},
-    "score": 86,
-}
-
-# The relative luminance of each pixel of a picture.
-LUMINANCES = """(async png => {
-  const bytes = Uint8Array.from(atob(png), letter => letter.charCodeAt(0))
-  const picture = await createImageBitmap(new Blob([bytes]))
-  const pen = new OffscreenCanvas(picture.width, picture.height).getContext("2d")
-  pen.drawImage(picture, 0, 0)
-  const light = [...pen.getImageData(0, 0, picture.width, picture.height).data].map(byte => (byte / 255) ** 2.2)
-  return Array.from({ length: light.length / 4 }, (_, i) =>
-    +(0.2126 * light[4 * i] + 0.7152 * light[4 * i + 1] + 0.0722 * light[4 * i + 2]).toFixed(3))
-})"""
+ARROW_S = maps.arrow(heard=maps.rhythm(390, 220), tapped=maps.rhythm(360, 240), score=86)
 
 
-def luminances(tab, x, y, width, height):
-    clip = {"x": round(x), "y": round(y), "width": round(width), "height": round(height), "scale": 1}
-    return tab.run(f"{LUMINANCES}('{tab.call('Page.captureScreenshot', clip=clip)['data']}')")
+def luminances(tab, *area):
+    """The relative luminance of each pixel in a part of the page."""
+    weights = (0.2126, 0.7152, 0.0722)
+    return [sum(weight * (byte / 255) ** 2.2 for weight, byte in zip(weights, color)) for color in tab.colors(*area)]
 
 
 def are_distinct(one, other):
@@ -45,14 +31,6 @@ def filled(tab, selector):
     """For each match, whether its middle stands out from a spot just above it."""
     middles = [(box["x"] + box["width"] / 2, box["y"] + box["height"] / 2, box["y"] - 3) for box in boxes(tab, selector)]
     return [are_distinct(*luminances(tab, x, y, 1, 1), *luminances(tab, x, above, 1, 1)) for x, y, above in middles]
-
-
-def open_page(tab, scheme, saved):
-    features = [{"name": "forced-colors", "value": "active"}, {"name": "prefers-color-scheme", "value": scheme}]
-    tab.call("Emulation.setEmulatedMedia", features=features)
-    tab.open_page()
-    tab.run(f"localStorage.setItem('woodpecker-map', {json.dumps(json.dumps(saved))})")
-    tab.open_page()
 
 
 def tap(tab, count):
@@ -71,8 +49,8 @@ def freeze(tab):
     }""")
 
 
-def the_beads_and_the_sessions_marks_fill(tab, scheme):
-    open_page(tab, scheme, {"arrows": []})
+def the_beads_and_the_sessions_marks_fill(tab):
+    maps.open_page(tab, arrows=[])
     tab.click("Start listening")
     tap(tab, 2)
     freeze(tab)
@@ -84,8 +62,8 @@ def the_beads_and_the_sessions_marks_fill(tab, scheme):
     assert (marks := filled(tab, ".notches span")) == [True] + [False] * 9, marks
 
 
-def the_map_has_its_bars_and_its_legend(tab, scheme):
-    open_page(tab, scheme, {"arrows": [ARROW_S] * 6})
+def the_map_has_its_bars_and_its_legend(tab):
+    maps.open_page(tab, arrows=[ARROW_S] * 6)
     tab.click("Your map")
     tab.wait_for("The march and the aksak pull you in")
     assert (bars := filled(tab, ".bar")) == [True, True] + [False] * 5, bars
@@ -135,9 +113,8 @@ def unseen_signs(tab):
     return unseen
 
 
-def every_shape_and_state_can_be_seen(tab, scheme):
-    march = {"first": 280, "second": 280, "third": 280}
-    open_page(tab, scheme, {"arrows": [ARROW_S] * 6, "echoes": [{"arrow": ARROW_S, "answers": [march, march]}]})
+def every_shape_and_state_can_be_seen(tab):
+    maps.open_page(tab, arrows=[ARROW_S] * 6, echoes=[maps.echo_to_the_march(ARROW_S)])
     tab.click("Start listening")
     tap(tab, 4)
     tab.wait_until("!!document.querySelector('.sounding')")
@@ -156,12 +133,14 @@ def every_shape_and_state_can_be_seen(tab, scheme):
 def check(scheme):
     with chromium.open_tab(os.environ["SITE"]) as tab:
         tab.call("Emulation.setDeviceMetricsOverride", width=1280, height=2000, deviceScaleFactor=1, mobile=False)
+        features = [{"name": "forced-colors", "value": "active"}, {"name": "prefers-color-scheme", "value": scheme}]
+        tab.call("Emulation.setEmulatedMedia", features=features)
         for test in [
             the_beads_and_the_sessions_marks_fill,
             the_map_has_its_bars_and_its_legend,
             every_shape_and_state_can_be_seen,
         ]:
-            test(tab, scheme)
+            test(tab)
             print(f"passed: {test.__name__.replace('_', ' ')}, in a {scheme} theme")
 
 

@@ -1,6 +1,5 @@
 #!/usr/bin/env python3
 """Listens to the built page's real speaker, which the page tests replace with a fake."""
-import json
 import os
 import pathlib
 import sys
@@ -8,15 +7,16 @@ import time
 
 sys.dont_write_bytecode = True
 import chromium
+import maps
 
 # The map has just one empty spot, so the woodpecker has to drum gaps of 360, 480 and 840 ms.
 HEARD = [
-    {"first": first, "second": second, "third": 840 - first - second}
+    maps.rhythm(first, second)
     for first in range(140, 510, 10)
     for second in range(140, 710 - first, 10)
     if (first, second) != (180, 240)
 ]
-MAP = json.dumps({"arrows": [{"heard": each, "tapped": each, "score": 100} for each in HEARD]})
+ARROWS = [maps.arrow(heard=each, tapped=each, score=100) for each in HEARD]
 
 
 def expect_knocks(tab, left, right):
@@ -83,7 +83,6 @@ def the_turn_waits_for_slow_headphones(tab):
 
 with chromium.open_tab(os.environ["SITE"]) as tab:
     tab.before_each_page(pathlib.Path(__file__).with_name("recorder.js").read_text())
-    tab.before_each_page(f"localStorage.setItem('woodpecker-map', {json.dumps(MAP)})")
     for test in [
         a_tap_sounds_at_once_on_the_right_and_a_phrase_keeps_its_gaps_on_the_left,
         a_slow_phrase_has_every_gap_twice_as_long,
@@ -92,7 +91,7 @@ with chromium.open_tab(os.environ["SITE"]) as tab:
         an_answer_is_timed_by_the_keyboard_and_played_beside_its_phrase,
         the_turn_waits_for_slow_headphones,
     ]:
-        tab.open_page()
+        maps.open_page(tab, arrows=ARROWS)
         tab.wait_for("Start listening")
         test(tab)
         print("passed:", test.__name__.replace("_", " "))
