@@ -1,13 +1,13 @@
 // Judges a finished answer: how it lines up, what it scores, and what rhythm it had.
-import ./alignment { Alignment, align, align_in_order, align_with_slips, farthest }
+import ./alignment { Alignment, align, align_in_order, align_with_slips }
 import ./patterns { Pattern, is_right_credit, moved_toward }
 import ./phrase { Pace, Phrase }
 import ./rhythm { Rhythm, divide_rounded, whole }
+import ./score { Score, is_right_score, score_of }
+import ./tapped_rhythm { is_rhythm_of, rhythm_of, shape_keeps_rhythm, time_in }
 import ./taps {
   Taps, is_performance, is_rescaled, shape_length, speed_keeps_doubled_taps, speed_keeps_shape,
 }
-
-pub type Score = Int where 0 <= it <= 100
 
 // The taps are lined up and scored at the usual pace, whichever the phrase was drummed at.
 pub type Answer {
@@ -49,25 +49,6 @@ pub spec fn plays_one_rhythm(times: [Int]) -> Bool {
         and g - f == d - c
     }
     else => false
-  }
-}
-
-// Whether each share is its gap's share of the time, to within a hundredth more than one part.
-pub spec fn is_rhythm_of(tapped: Rhythm, times: [Int]) -> Bool {
-  length = times.last() else 0
-  every gap in 0..3 {
-    100 * (tapped.shares()[gap] * length - time_in(gap, times) * whole).abs() <= 101 * length
-  }
-}
-
-// The time that's spent in one of the three gaps, over one round or two.
-spec fn time_in(gap: Int, times: [Int]) -> Int {
-  require 0 <= gap < 3
-
-  match times {
-    [a, b, c, d] => [b - a, c - b, d - c][gap]
-    [a, b, c, d, e, f, g] => [b - a + e - d, c - b + f - e, d - c + g - f][gap]
-    else => 0
   }
 }
 
@@ -170,21 +151,6 @@ pub proof fn pace_is_ignored(phrase: Phrase, taps: Taps, pace: Pace) {
   claim a.pull() == b.pull()
 }
 
-// A shape is so finely cut that its rounding hardly moves a rhythm.
-proof fn shape_keeps_rhythm(tapped: Rhythm, taps: Taps) {
-  require taps.count() is 4 | 7
-  require every gap in 0..3 {
-    (tapped.shares()[gap] * shape_length - time_in(gap, taps.shape()) * whole).abs() <= shape_length
-  }
-
-  claim is_rhythm_of(tapped, taps.times)
-
-  prove every gap in 0..3 {
-    (time_in(gap, taps.shape()) * taps.length_ms() - time_in(gap, taps.times) * shape_length).abs()
-      <= 2 * taps.length_ms()
-  }
-}
-
 // Half of a fifth is a tenth, so only a doubled tap can take such a gap off the map.
 proof fn long_gaps_stay_on_map(phrase: Phrase, taps: Taps) {
   require taps.count() == phrase.knock_count() and not taps.has_doubled_tap(phrase)
@@ -206,102 +172,6 @@ proof fn long_gaps_stay_on_map(phrase: Phrase, taps: Taps) {
     5 * phrase.rhythm.shares()[i % 3] < whole
       or 10 * rounds * (shape[i + 1] - shape[i]) >= shape_length
   }
-}
-
-// If the three gaps come round twice, each is added to its repeat.
-fn rhythm_of(times: [Int]) -> Rhythm {
-  proved require is_performance(times) and times.size is 4 | 7
-  claim never panics
-  claim every gap in 0..3 {
-    (result.shares()[gap] * times[times.size - 1] - time_in(gap, times) * whole).abs()
-      <= times[times.size - 1]
-  }
-
-  // Rounding never takes a gap under a tenth.
-  claim every gap in 0..3 {
-    10 * time_in(gap, times) < times[times.size - 1] or 10 * result.shares()[gap] >= whole
-  }
-
-  var gaps = [0, 0, 0]
-  for i in 1..times.size {
-    invariant gaps[0] >= 0 and gaps[1] >= 0 and gaps[2] >= 0
-    invariant gaps[0] + gaps[1] + gaps[2] == times[i - 1]
-    invariant every gap in 0..3 {
-      gaps[gap]
-        == (if i > gap + 1 { times[gap + 1] - times[gap] } else { 0 })
-          + (if i > gap + 4 { times[gap + 4] - times[gap + 3] } else { 0 })
-    }
-
-    gaps[(i - 1) % 3] += times[i] - times[i - 1]
-  }
-
-  Rhythm.of_gaps(gaps[0], gaps[1], gaps[2])
-}
-
-// The score as README.md gives it, to the nearest point.
-spec fn is_right_score(score: Int, lined_up: Alignment, knocks: [Int]) -> Bool {
-  require every pair in lined_up.pairs { pair.knock < knocks.size }
-
-  matches = lined_up.pairs.size
-  if matches <= 2 { return score == 0 }
-  slips = (knocks.size - matches) + (lined_up.placed.size - matches)
-  span = knocks[lined_up.pairs[matches - 1].knock] - knocks[lined_up.pairs[0].knock]
-  error = range_list(1, matches).sum(i => gap_error(lined_up, knocks, i))
-
-  // The exact score is points / parts.
-  points = max(100 * span - 200 * error, 0) * (matches - 2)
-  parts = span * (matches - 2 + slips)
-  2 * (score * parts - points).abs() <= parts
-}
-
-// How far out the gap that ends at a match is, in milliseconds. It's 0 if there's no such gap.
-spec fn gap_error(lined_up: Alignment, knocks: [Int], end: Int) -> Int {
-  from = lined_up.pairs.get(end - 1) else return 0
-  to = lined_up.pairs.get(end) else return 0
-  if max(from.knock, to.knock) >= knocks.size { return 0 }
-  heard = knocks[to.knock] - knocks[from.knock]
-  tapped = lined_up.placed[to.tap] - lined_up.placed[from.tap]
-  (tapped - heard).abs()
-}
-
-// The errors in the gaps are added up, and each hundredth of the phrase that they come to costs two
-// points. What's left is scaled down by the share of knocks and taps that found no match.
-fn score_of(lined_up: Alignment, knocks: [Int]) -> Score {
-  proved require is_performance(knocks) and lined_up.pairs.size <= knocks.size
-  proved require every pair in lined_up.pairs { pair.knock < knocks.size }
-  claim never panics
-  claim is_right_score(result, lined_up, knocks)
-  claim if result == 100 { lined_up.pairs.size == knocks.size == lined_up.placed.size }
-
-  pairs = lined_up.pairs
-
-  // Any two taps fit any two knocks at some speed, so the first two matches earn nothing.
-  earned = pairs.size - 2
-  if earned <= 0 { return 0 }
-  possible = knocks.size + lined_up.placed.size - pairs.size - 2
-
-  lateness = pairs.map(pair => lined_up.placed[pair.tap] - knocks[pair.knock])
-  var error = 0
-  for i in 1..pairs.size {
-    invariant 0 <= error <= i * 4 * farthest
-    invariant error == range_list(1, i).sum(end => gap_error(lined_up, knocks, end))
-
-    error += (lateness[i] - lateness[i - 1]).abs()
-  }
-
-  span = knocks[lined_up.last().knock] - knocks[lined_up.first().knock]
-
-  // These keep the products in range, and the score from 0 to 100.
-  prove 0 < span <= shape_length and 0 < earned <= possible <= 40
-  prove 0 <= max(span - 2 * error, 0) * earned <= span * possible <= 40_000_000
-
-  // One slip costs at least a point, so it can't be lost in the rounding.
-  prove if earned < possible { 100 * earned <= 99 * possible }
-  prove if earned < possible {
-    100 * max(span - 2 * error, 0) * earned <= 99 * span * possible
-  }
-
-  divide_rounded(100 * max(span - 2 * error, 0) * earned, span * possible)
 }
 
 pub fn Answer.pull(self) -> Pattern? {

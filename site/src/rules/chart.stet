@@ -1,11 +1,13 @@
 // What's on the map: an arrow for each complete answer, the favorites that they add up to, and the
 // echoes that have been followed from them.
 import json { Json }
-import ./answer { Answer, Score, is_rhythm_of }
+import ./answer { Answer }
 import ./echo { Finished }
 import ./patterns { Family, Pattern, is_pointing_at, is_right_credit, moved_toward, points_at }
 import ./phrase { Length, Phrase, repertoire, room_around }
 import ./rhythm { Rhythm }
+import ./score { Score }
+import ./tapped_rhythm { is_rhythm_of }
 
 pub data Arrow { heard: Rhythm, tapped: Rhythm, score: Score }
 pub Arrow is Json

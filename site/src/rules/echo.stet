@@ -1,10 +1,11 @@
 // An echo: the woodpecker drums each complete answer back, until the answers settle or run out.
 import json { Json }
-import ./answer { Answer, is_rhythm_of }
+import ./answer { Answer }
 import ./chart { Arrow }
 import ./patterns { Pattern, patterns }
 import ./phrase { Length, Phrase }
 import ./rhythm { Rhythm, square }
+import ./tapped_rhythm { is_rhythm_of }
 
 pub const max_answers = 6
 
