@@ -46,9 +46,9 @@ pub spec fn Alignment.is_placing_of(self, knocks: [Int], taps: [Int]) -> Bool {
 // so that a badly timed tap isn't taken for a dropped one and an extra one.
 const slip_cost = 420
 
-// The knocks are in milliseconds. The taps may be in any unit. If a knock is given as `dropped`, no
-// tap is matched with it.
-pub fn align(knocks: [Int], taps: [Int], dropped: Size? = none) -> Alignment {
+// The best alignment of all. Here and below, the knocks are in milliseconds, and the taps may be in
+// any unit.
+pub fn align(knocks: [Int], taps: [Int]) -> Alignment {
   require not knocks.is_empty() and not taps.is_empty()
   proved require is_performance(knocks) and is_performance(taps)
   claim never panics
@@ -56,21 +56,8 @@ pub fn align(knocks: [Int], taps: [Int], dropped: Size? = none) -> Alignment {
   claim result.placed.size == taps.size and result.pairs.size <= knocks.size
   claim every pair in result.pairs { pair.knock < knocks.size }
   claim result.is_placing_of(knocks, taps)
-  claim if dropped is some(knock) and knock < knocks.size {
-    result.pairs.size < max(knocks.size, 2)
-  }
 
-  // A lone tap has no speed, and is taken to answer the first knock.
-  var best = Alignment { pairs: [Pair { knock: 0, tap: 0 }], placed: taps.map(_ => knocks[0]) }
-  var lowest = Int.max_value()
-  for (first, last) in possible_ends(knocks.size, taps.size) {
-    if dropped == first.knock or dropped == last.knock { continue }
-    candidate = align_between(knocks, taps, first, last, dropped)
-    price = candidate.cost(knocks)
-    if price < lowest { (best, lowest) = (candidate, price) }
-  }
-
-  best
+  search(knocks, taps, none)
 }
 
 // The best alignment that leaves a knock unmatched, even if matching them all would cost less.
@@ -85,7 +72,7 @@ pub fn align_with_slips(knocks: [Int], taps: [Int]) -> Alignment {
 
   best = align(knocks, taps)
   if best.pairs.size < knocks.size { return best }
-  candidates = List.filled_by(knocks.size, knock => align(knocks, taps, dropped: knock))
+  candidates = List.filled_by(knocks.size, knock => search(knocks, taps, knock))
   candidates.min_by(candidate => candidate.cost(knocks)) else panic("there are no knocks")
 }
 
@@ -117,6 +104,32 @@ pub fn Alignment.placed_on(self, knocks: [Int], taps: [Int]) -> Alignment {
   }
 
   Alignment { pairs: @pairs, placed }
+}
+
+// The best alignment in which no tap is matched with the `dropped` knock, if one is given.
+fn search(knocks: [Int], taps: [Int], dropped: Size?) -> Alignment {
+  require not knocks.is_empty() and not taps.is_empty()
+  proved require is_performance(knocks) and is_performance(taps)
+  claim never panics
+  claim terminates
+  claim result.placed.size == taps.size and result.pairs.size <= knocks.size
+  claim every pair in result.pairs { pair.knock < knocks.size }
+  claim result.is_placing_of(knocks, taps)
+  claim if dropped is some(knock) and knock < knocks.size {
+    result.pairs.size < max(knocks.size, 2)
+  }
+
+  // A lone tap has no speed, and is taken to answer the first knock.
+  var best = Alignment { pairs: [Pair { knock: 0, tap: 0 }], placed: taps.map(_ => knocks[0]) }
+  var lowest = Int.max_value()
+  for (first, last) in possible_ends(knocks.size, taps.size) {
+    if dropped == first.knock or dropped == last.knock { continue }
+    candidate = align_between(knocks, taps, first, last, dropped)
+    price = candidate.cost(knocks)
+    if price < lowest { (best, lowest) = (candidate, price) }
+  }
+
+  best
 }
 
 fn possible_ends(knock_count: Size, tap_count: Size) -> List<(Pair, Pair)> {

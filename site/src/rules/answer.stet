@@ -1,13 +1,14 @@
-// Judges a finished answer: how it lines up, what it scores, and what rhythm it had.
-import ./alignment { Alignment, align, align_in_order, align_with_slips }
+// Judges a finished answer, by putting together its matching, its score and the rhythm that it had.
+import ./alignment { Alignment }
+import ./matching {
+  has_doubled_tap, long_gaps_stay_on_map, match_up, plays_one_rhythm, speed_keeps_doubled_taps,
+}
 import ./patterns { Pattern, is_right_credit, moved_toward }
 import ./phrase { Pace, Phrase }
-import ./rhythm { Rhythm, divide_rounded, whole }
+import ./rhythm { Rhythm, divide_rounded }
 import ./score { Score, is_right_score, score_of }
-import ./tapped_rhythm { is_rhythm_of, rhythm_of, shape_keeps_rhythm, time_in }
-import ./taps {
-  Taps, is_performance, is_rescaled, shape_length, speed_keeps_doubled_taps, speed_keeps_shape,
-}
+import ./tapped_rhythm { is_rhythm_of, rhythm_of, shape_keeps_rhythm }
+import ./taps { Taps, is_rescaled, shape_length, speed_keeps_shape }
 
 // The taps are lined up and scored at the usual pace, whichever the phrase was drummed at.
 pub type Answer {
@@ -30,27 +31,13 @@ pub type Answer {
     @tapped is not none
   }
   // An answer with a doubled tap is never complete.
-  claim if @taps.has_doubled_tap(@phrase) { @tapped is none }
+  claim if has_doubled_tap(@phrase, @taps) { @tapped is none }
   // No answer ends beyond the map's edge, unless that gap was under a fifth in the phrase already.
   claim if @tapped is some(tapped) {
     every gap in 0..3 {
       10 * tapped.shares()[gap] >= 840 or 5 * @phrase.rhythm.shares()[gap] < 840
     }
   }
-
-// Whether some taps play three gaps, once or twice alike, with none under a ninth of the three.
-pub spec fn plays_one_rhythm(times: [Int]) -> Bool {
-  match times {
-    [a, b, c, d] => 9 * min(b - a, min(c - b, d - c)) >= d - a
-    [a, b, c, d, e, f, g] => {
-      9 * min(b - a, min(c - b, d - c)) >= d - a
-        and e - d == b - a
-        and f - e == c - b
-        and g - f == d - c
-    }
-    else => false
-  }
-}
 
 pub fn Answer.new(phrase: Phrase, taps: Taps) -> Answer {
   // Any taps at all can be judged.
@@ -64,15 +51,7 @@ pub fn Answer.new(phrase: Phrase, taps: Taps) -> Answer {
   claim if result.score == 100 { result.tapped is not none }
 
   (knocks, shape) = (phrase.at(:usual).knocks(), taps.shape())
-  proof if plays_one_rhythm(taps.times) { one_rhythm_is_steady(taps) }
-  lined_up = if taps.has_doubled_tap(phrase) {
-    align_with_slips(knocks, shape)
-  } else if shape.size == knocks.size and is_steady(shape) {
-    align_in_order(knocks, shape)
-  } else {
-    align(knocks, shape)
-  }
-
+  lined_up = match_up(phrase, taps)
   is_complete = shape.size == knocks.size == lined_up.pairs.size
   tapped: Rhythm? = if is_complete { rhythm_of(shape) } else { none }
   prove if is_complete { shape[shape.size - 1] == shape_length }
@@ -82,96 +61,6 @@ pub fn Answer.new(phrase: Phrase, taps: Taps) -> Answer {
   }
 
   Answer { phrase, taps, alignment: lined_up, score: score_of(lined_up, knocks), tapped }
-}
-
-// Whether four or seven taps show no sign of a slip, whatever the phrase was. An extra tap tends to
-// leave a gap under a tenth of a round, and a slip puts the second round out of step with the
-// first.
-fn is_steady(times: [Int]) -> Bool {
-  proved require is_performance(times) and times.size is 4 | 7
-  claim never panics
-
-  gaps = List.filled_by(times.size - 1, i => times[i + 1] - times[i])
-  if gaps.size == 3 { return gaps.all(gap => 10 * gap >= times[3]) }
-  [0, 1, 2].all(i => {
-    (shorter, longer) = (min(gaps[i], gaps[i + 3]), max(gaps[i], gaps[i + 3]))
-    20 * shorter >= times[6] and 3 * longer <= 5 * shorter
-  })
-}
-
-// A shape's rounding is too fine to make one rhythm look unsteady.
-proof fn one_rhythm_is_steady(taps: Taps) {
-  require plays_one_rhythm(taps.times)
-  claim is_steady(taps.shape())
-
-  (times, shape, length) = (taps.times, taps.shape(), taps.length_ms())
-  prove every i in 1..times.size {
-    ((shape[i] - shape[i - 1]) * length - (times[i] - times[i - 1]) * shape_length).abs() < length
-  }
-
-  prove shape[shape.size - 1] == shape_length
-  if times.size == 7 {
-    prove every i in 1..7 { shape[i] - shape[i - 1] >= 50_000 }
-    prove every i in 1..4 {
-      ((shape[i] - shape[i - 1]) - (shape[i + 3] - shape[i + 2])).abs() <= 1
-    } by {
-      roundings_agree(
-        shape[i] - shape[i - 1],
-        shape[i + 3] - shape[i + 2],
-        (times[i] - times[i - 1]) * shape_length,
-        length,
-      )
-    }
-  }
-}
-
-// Two roundings of the same fraction differ by at most 1.
-proof fn roundings_agree(one: Int, other: Int, amount: Int, divisor: Int) {
-  require (one * divisor - amount).abs() < divisor and (other * divisor - amount).abs() < divisor
-  claim (one - other).abs() <= 1
-}
-
-// Playing the whole phrase faster or slower changes neither its score nor its place on the map.
-pub proof fn speed_is_ignored(phrase: Phrase, taps: Taps, other: Taps, from: Int, to: Int) {
-  require is_rescaled(taps, other, from, to)
-
-  spec a = Answer(phrase, taps)
-  spec b = Answer(phrase, other)
-  claim a.score == b.score and a.alignment == b.alignment and a.tapped == b.tapped
-
-  speed_keeps_shape(taps, other, from, to)
-  speed_keeps_doubled_taps(phrase, taps, other, from, to)
-}
-
-// Nor does the pace that the woodpecker drummed it at.
-pub proof fn pace_is_ignored(phrase: Phrase, taps: Taps, pace: Pace) {
-  spec a = Answer(phrase, taps)
-  spec b = Answer(phrase.at(pace), taps)
-  claim a.score == b.score and a.alignment == b.alignment and a.tapped == b.tapped
-  claim a.pull() == b.pull()
-}
-
-// Half of a fifth is a tenth, so only a doubled tap can take such a gap off the map.
-proof fn long_gaps_stay_on_map(phrase: Phrase, taps: Taps) {
-  require taps.count() == phrase.knock_count() and not taps.has_doubled_tap(phrase)
-  claim every gap in 0..3 {
-    5 * phrase.rhythm.shares()[gap] < whole or 10 * time_in(gap, taps.shape()) >= shape_length
-  }
-
-  (times, shape, rounds) = (taps.times, taps.shape(), phrase.length.rounds)
-  prove every i in 0..times.size - 1 {
-    5 * phrase.rhythm.shares()[i % 3] < whole
-      or 10 * rounds * (times[i + 1] - times[i]) >= taps.length_ms()
-  }
-
-  prove every i in 0..times.size - 1 {
-    (shape[i + 1] - shape[i] + 1) * taps.length_ms() > (times[i + 1] - times[i]) * shape_length
-  }
-
-  prove every i in 0..times.size - 1 {
-    5 * phrase.rhythm.shares()[i % 3] < whole
-      or 10 * rounds * (shape[i + 1] - shape[i]) >= shape_length
-  }
 }
 
 pub fn Answer.pull(self) -> Pattern? {
@@ -207,4 +96,24 @@ pub fn Answer.speed_percent(self) -> Int? {
   if first == last { return none }
   heard_ms = knocks[last.knock] - knocks[first.knock]
   divide_rounded(100 * heard_ms, @taps.times[last.tap] - @taps.times[first.tap])
+}
+
+// Playing the whole phrase faster or slower changes neither its score nor its place on the map.
+pub proof fn speed_is_ignored(phrase: Phrase, taps: Taps, other: Taps, from: Int, to: Int) {
+  require is_rescaled(taps, other, from, to)
+
+  spec a = Answer(phrase, taps)
+  spec b = Answer(phrase, other)
+  claim a.score == b.score and a.alignment == b.alignment and a.tapped == b.tapped
+
+  speed_keeps_shape(taps, other, from, to)
+  speed_keeps_doubled_taps(phrase, taps, other, from, to)
+}
+
+// Nor does the pace that the woodpecker drummed it at.
+pub proof fn pace_is_ignored(phrase: Phrase, taps: Taps, pace: Pace) {
+  spec a = Answer(phrase, taps)
+  spec b = Answer(phrase.at(pace), taps)
+  claim a.score == b.score and a.alignment == b.alignment and a.tapped == b.tapped
+  claim a.pull() == b.pull()
 }

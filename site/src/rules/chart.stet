@@ -3,6 +3,7 @@
 import json { Json }
 import ./answer { Answer }
 import ./echo { Finished }
+import ./matching { has_doubled_tap }
 import ./patterns { Family, Pattern, is_pointing_at, is_right_credit, moved_toward, points_at }
 import ./phrase { Length, Phrase, repertoire, room_around }
 import ./rhythm { Rhythm }
@@ -40,7 +41,7 @@ pub fn Chart.record(edit self, answer: Answer) -> Arrow? {
   claim never panics
   claim @echoes == old @echoes
   claim if answer.taps.count() != knock_count { identical(self, old self) }
-  claim if answer.taps.has_doubled_tap(answer.phrase) { identical(self, old self) }
+  claim if has_doubled_tap(answer.phrase, answer.taps) { identical(self, old self) }
   claim (result is not none) == (answer.taps.count() == knock_count == answer.alignment.pairs.size)
   claim if result is some(arrow) {
     @arrows == old @arrows + [arrow]

@@ -2,6 +2,7 @@
 import json { Json }
 import ./answer { Answer }
 import ./chart { Arrow }
+import ./matching { has_doubled_tap }
 import ./patterns { Pattern, patterns }
 import ./phrase { Length, Phrase }
 import ./rhythm { Rhythm, square }
@@ -62,7 +63,7 @@ pub fn Echo.hear(edit self, answer: Answer) {
     answer.taps.count() == answer.phrase.knock_count() == answer.alignment.pairs.size
   claim never panics
   claim @arrow == old @arrow
-  claim if answer.taps.has_doubled_tap(answer.phrase) { identical(self, old self) }
+  claim if has_doubled_tap(answer.phrase, answer.taps) { identical(self, old self) }
   claim if is_complete {
     answer.tapped is some(tapped)
       and @answers == old @answers + [tapped]

@@ -1,6 +1,5 @@
 // The player's taps: collecting them, telling when they've finished, and taking their speed away.
 import ./phrase { Phrase }
-import ./rhythm { Share, whole }
 
 // An answer stops here, so that drumming on the keys can't make one too long to line up.
 pub const max_taps = 20
@@ -107,23 +106,6 @@ fn longest_gap(times: [Int]) -> Int {
   List.filled_by(times.size - 1, i => times[i + 1] - times[i]).max() else 0
 }
 
-// Whether there's a tap for each knock, but one of them is a bounce. This goes by the times
-// themselves, since a shape's rounding could put a gap of exactly half under it.
-pub fn Taps.has_doubled_tap(self, phrase: Phrase) -> Bool {
-  claim never panics
-
-  if @count() != phrase.knock_count() { return false }
-  List.filled_by(@count() - 1, i => i).any(i => {
-    gap = @times[i + 1] - @times[i]
-    is_bounce(gap * phrase.length.rounds, @length_ms(), phrase.rhythm.shares()[i % 3])
-  })
-}
-
-// Whether a gap is under a tenth of a round, and under half of the share that was heard there.
-fn is_bounce(gap: Int, round: Int, heard: Share) -> Bool {
-  10 * gap < round and 2 * gap * whole < heard * round
-}
-
 // The taps, stretched to a standard length. The lining up, the score and the map see only this, so
 // none of them can depend on how fast the answer was.
 pub fn Taps.shape(self) -> List<Int> {
@@ -156,41 +138,6 @@ pub proof fn speed_keeps_shape(taps: Taps, other: Taps, from: Int, to: Int) {
       equal_fractions(taps.times[i], taps.length_ms(), other.times[i], other.length_ms(), from, to)
     }
   }
-}
-
-pub proof fn speed_keeps_doubled_taps(phrase: Phrase, taps: Taps, other: Taps, from: Int, to: Int) {
-  require is_rescaled(taps, other, from, to)
-  claim other.has_doubled_tap(phrase) == taps.has_doubled_tap(phrase)
-
-  if taps.count() == phrase.knock_count() {
-    rounds = phrase.length.rounds
-    prove every i in 0..taps.count() - 1 {
-      heard = phrase.rhythm.shares()[i % 3]
-      is_bounce((taps.times[i + 1] - taps.times[i]) * rounds, taps.length_ms(), heard)
-        == is_bounce((other.times[i + 1] - other.times[i]) * rounds, other.length_ms(), heard)
-    } by {
-      speed_keeps_bounce(
-        (taps.times[i + 1] - taps.times[i]) * rounds,
-        taps.length_ms(),
-        (other.times[i + 1] - other.times[i]) * rounds,
-        other.length_ms(),
-        phrase.rhythm.shares()[i % 3],
-        from,
-        to,
-      )
-    }
-  }
-}
-
-proof fn speed_keeps_bounce(a: Int, b: Int, c: Int, d: Int, heard: Share, from: Int, to: Int) {
-  require from > 0 and to > 0 and c * from == a * to and d * from == b * to
-  claim is_bounce(a, b, heard) == is_bounce(c, d, heard)
-
-  // The margin by which a gap is under a tenth is scaled too, so it keeps its sign.
-  prove (10 * c - d) * from == (10 * a - b) * to
-
-  // So is the margin by which it's under half.
-  prove (2 * c * whole - heard * d) * from == (2 * a * whole - heard * b) * to
 }
 
 // Equal fractions round down to the same number.
