@@ -1,7 +1,7 @@
 // The turns of a session: the woodpecker drums, the player answers, and the answer is judged.
 import ./rules/answer { Answer }
 import ./rules/chart { Arrow }
-import ./rules/echo { Echo, Finished }
+import ./rules/echo { Echo, Ending, Finished }
 import ./rules/phrase { Length, Pace, Phrase }
 import ./rules/taps { Taps }
 import ./saved_map
@@ -42,6 +42,14 @@ pub live is_session_over = @session.size >= session_size
 // The echo that's being followed. A finished one stays until its last review has been left.
 pub live current_echo: Echo? = @detour?.echo
 pub live has_unfinished_echo = @current_echo is some(echo) and echo.ending() is none
+
+// That echo and how it ended, once it has.
+pub live ended_echo: (Echo, Ending)? = if @current_echo is some(echo)
+    and echo.ending() is some(ending) {
+  (echo, ending)
+} else {
+  none
+}
 
 // The arrow that the answer under review added to the map, if it added one.
 pub live reviewed_arrow: Arrow? = match @phase {

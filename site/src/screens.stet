@@ -1,5 +1,6 @@
-// Which of the two screens is showing.
+// Which of the two screens is showing, and where the buttons that leave a card lead.
 import ./game
+import ./rules/answer { Answer }
 import ./rules/chart { Arrow }
 
 pub table Screen | label: Str {
@@ -27,8 +28,23 @@ pub fn start_echo(arrow: Arrow) {
   Window.focus("turn")
 }
 
-pub fn leave_review() {
-  if game.has_unfinished_echo or not game.is_session_over { return start_turn() }
+// What follows a review. Its main button has this label, and `leave_review` does what that says.
+pub table Sequel | label: Str {
+  same_phrase    | "Try it again"
+  next_phrase    | "Next phrase"
+  session        | "Back to the session"
+  map            | "See your map"
+}
+
+pub fn sequel_to(answer: Answer) -> Sequel {
+  if answer.tapped is none { return :same_phrase }
+  if game.has_unfinished_echo { return :next_phrase }
+  if game.is_session_over { return :map }
+  if game.ended_echo is not none { :session } else { :next_phrase }
+}
+
+pub fn leave_review(sequel: Sequel) {
+  if sequel != :map { return start_turn() }
   show(:map)
   Window.focus("atlas")
 }

@@ -19,7 +19,7 @@
 .echo-header button { color: inherit; }
 
 /* A late tap mustn't stop the echo. */
-.turn:has(.unsettled) .echo-header { pointer-events: none; }
+.turn:has(.locked) .echo-header { pointer-events: none; }
 
 .verdicts { display: grid; gap: 1rem; }
 .verdicts, .ending { scroll-margin-block: 0.5rem; }

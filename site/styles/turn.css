@@ -56,7 +56,9 @@
 
 .actions { display: flex; flex-wrap: wrap; gap: 0.5rem; justify-content: center; align-self: center; }
 .actions .primary { min-height: 2.9rem; padding-inline: 1.6rem; font-size: 1.05rem; }
-.unsettled { pointer-events: none; }
+
+/* A review's buttons take no presses at first, in case one is a late tap. */
+.locked { pointer-events: none; }
 
 .pad {
   --bead: var(--woodpecker);

@@ -16,27 +16,29 @@ pub view Review(answer: Answer) {
   live timeline = Timeline(answer)
   live verdict = words.verdict(answer, is_echo: game.current_echo is not none)
   live parts = Part.all.filter(part => part != :pattern or answer.pull() is not none)
+  live sequel = screens.sequel_to(answer)
+  live ended = game.ended_echo
 
   // A tap that comes too late mustn't press a button that has just appeared.
-  var is_settled = false
+  var is_locked = true
 
   // The page may still be scrolled to where the last review's buttons were.
   task show_result {
     Window.scroll_into_view("verdict")
 
     // In very large text, there may be room only for how the echo ended.
-    if game.current_echo?.ending() is not none { Window.scroll_into_view("ending") }
+    if @ended is not none { Window.scroll_into_view("ending") }
   }
 
   // The button may be below the window's edge, and scrolling to it would hide the result.
-  fn settle(button: HTMLButtonElement) {
+  fn unlock_and_focus(button: HTMLButtonElement) {
     await sleep(700ms)
-    @is_settled = true
+    @is_locked = false
     button.focus(prevent_scroll: true)
   }
 
   <div class="verdicts" id="verdict">
-    if game.current_echo?.ending() is some(ending) { <EchoEnding ending={ending}/> }
+    if @ended is some((_, ending)) { <EchoEnding ending={ending}/> }
     <div class="verdict">
       <p class="score"><strong>{answer.score}</strong>" rhythm score"</p>
       <div>
@@ -51,12 +53,7 @@ pub view Review(answer: Answer) {
       <figcaption class="hint">{words.speed(percent)}</figcaption>
     }
   </figure>
-  <Controls
-    class="actions replays"
-    class.unsettled={not @is_settled}
-    role="group"
-    aria-label="Play back"
-  >
+  <Controls class="actions replays" class.locked={@is_locked} role="group" aria-label="Play back">
     for part in @parts {
       <button
         class="small {part.name}"
@@ -67,30 +64,22 @@ pub view Review(answer: Answer) {
       </button>
     }
   </Controls>
-  if game.current_echo is some(echo) and echo.ending() is not none {
-    <Controls class="journey-player" class.unsettled={not @is_settled}>
+  if @ended is some((echo, _)) {
+    <Controls class="journey-player" class.locked={@is_locked}>
       <button class="small follow" on.click={journey.play(echo)}>
         <Icon name={icons.play}/>"Hear the journey"
       </button>
       <Journey echo={echo}/>
     </Controls>
   }
-  <Controls class="actions" class.unsettled={not @is_settled}>
+  <Controls class="actions" class.locked={@is_locked}>
     <button
       class="primary"
       aria-describedby="verdict"
-      on.mount={await settle(element)}
-      on.click={screens.leave_review()}
+      on.mount={await unlock_and_focus(element)}
+      on.click={screens.leave_review(@sequel)}
     >
-      if answer.tapped is none {
-        "Try it again"
-      } else if game.is_session_over and not game.has_unfinished_echo {
-        "See your map"
-      } else if game.current_echo?.ending() is not none {
-        "Back to the session"
-      } else {
-        "Next phrase"
-      }
+      {@sequel.label}
     </button>
     if game.reviewed_arrow is some(arrow) { <FollowButton arrow={arrow}/> }
   </Controls>
