@@ -98,24 +98,24 @@ pub fn Chart.next_phrase(self, length: Length, luck: Size) -> Phrase {
 }
 
 // How many of the map's arrows point at a family of patterns, or how many echoes settled on it.
-pub data Favorite { key family: Family, count: Int }
+pub data Tally { key family: Family, count: Int }
 
 spec fn Chart.pointing_at(self, family: Family) -> Int {
   @arrows.count(arrow => is_pointing_at(family, arrow.heard, arrow.tapped))
 }
 
 // Every family, with the highest count first.
-pub fn Chart.favorites(self) -> List<Favorite> {
-  claim is_permutation(result.map(favorite => favorite.family), Family.all)
-  claim every favorite in result { favorite.count == @pointing_at(favorite.family) }
+pub fn Chart.favorites(self) -> List<Tally> {
+  claim is_permutation(result.map(tally => tally.family), Family.all)
+  claim every tally in result { tally.count == @pointing_at(tally.family) }
   claim every i in 1..result.size { result[i - 1].count >= result[i].count }
 
   Family.all
-    .map(family => Favorite {
+    .map(family => Tally {
       family,
       count: @arrows.count(arrow => points_at(family, arrow.heard, arrow.tapped)),
     })
-    .sorted_by(favorite => -favorite.count)
+    .sorted_by(tally => -tally.count)
 }
 
 // The least count that's 3 plus three tenths of the arrows, which chance seldom reaches.
@@ -126,7 +126,7 @@ pub fn Chart.needed_count(self) -> Int {
 }
 
 // The families that tie for the highest count. There are none if that count falls short.
-pub fn Chart.leaders(self) -> List<Favorite> {
+pub fn Chart.leaders(self) -> List<Tally> {
   claim never panics
   claim every family: Family {
     result.any(leader => leader.family == family)
@@ -139,29 +139,29 @@ pub fn Chart.leaders(self) -> List<Favorite> {
 
   (ranked, needed) = (@favorites(), @needed_count())
   prove every i in 0..ranked.size { ranked[i].count <= ranked[0].count }
-  prove every family: Family { ranked.has(Favorite { family, count: @pointing_at(family) }) }
-  ranked.filter(favorite => favorite.count >= needed and favorite.count == ranked[0].count)
+  prove every family: Family { ranked.has(Tally { family, count: @pointing_at(family) }) }
+  ranked.filter(tally => tally.count >= needed and tally.count == ranked[0].count)
 }
 
 // How many echoes settled on each family, in any of its orders, with the highest count first.
-pub fn Chart.settlings(self) -> List<Favorite> {
-  claim is_permutation(result.map(favorite => favorite.family), Family.all)
-  claim every favorite in result {
-    favorite.count == @echoes.count(finished => {
-      finished.ending() is some(:settled(pattern)) and pattern.family == favorite.family
+pub fn Chart.settlings(self) -> List<Tally> {
+  claim is_permutation(result.map(tally => tally.family), Family.all)
+  claim every tally in result {
+    tally.count == @echoes.count(finished => {
+      finished.ending() is some(:settled(pattern)) and pattern.family == tally.family
     })
   }
 
   claim every i in 1..result.size { result[i - 1].count >= result[i].count }
 
   Family.all
-    .map(family => Favorite {
+    .map(family => Tally {
       family,
       count: @echoes.count(finished => {
         finished.ending() is some(:settled(pattern)) and pattern.family == family
       }),
     })
-    .sorted_by(favorite => -favorite.count)
+    .sorted_by(tally => -tally.count)
 }
 
 // How many answers were pulled in by a pattern, wherever their arrows point.

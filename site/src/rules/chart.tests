@@ -4,8 +4,8 @@ fn answer(heard: Rhythm, times: [Int]) -> Answer {
   Answer(Phrase { rhythm: heard, length: :once }, taps_at(times))
 }
 
-fn ranking(favorites: [Favorite]) -> Text {
-  favorites.map(favorite => "{favorite.family.title} {favorite.count}").join(", ")
+fn ranking(tallies: [Tally]) -> Text {
+  tallies.map(tally => "{tally.family.title} {tally.count}").join(", ")
 }
 
 test "only an answer with four taps for four knocks enters the map" {

@@ -16,18 +16,18 @@ pub view Favorites(chart: Chart, on.pick: Pattern) {
   </div>
   <h3 id="counts">"Arrows that point at each pattern"</h3>
   <ol class="favorites" aria-labelledby="counts">
-    for favorite in @ranked {
-      pattern = favorite.family.usual()
-      <li class.unused={favorite.count == 0}>
+    for tally in @ranked {
+      pattern = tally.family.usual()
+      <li class.unused={tally.count == 0}>
         <button
           class="plain"
-          aria-label="Hear the {favorite.family.title}, with {favorite.count.with_noun("arrow", "arrows")} pointing at it"
+          aria-label="Hear the {tally.family.title}, with {tally.count.with_noun("arrow", "arrows")} pointing at it"
           on.click={on.pick(pattern)}
         >
-          <span class="title">{favorite.family.title}" "<small>{pattern.label}</small></span>
+          <span class="title">{tally.family.title}" "<small>{pattern.label}</small></span>
           <Strip rhythm={pattern.rhythm}/>
-          <span class="bar"><span style.width="{100 * favorite.count / @most}%"></span></span>
-          <span class="number">{favorite.count}</span>
+          <span class="bar"><span style.width="{100 * tally.count / @most}%"></span></span>
+          <span class="number">{tally.count}</span>
         </button>
       </li>
     }

@@ -5,17 +5,18 @@ import ../rules/echo { Ending, rests_on }
 import ../rules/patterns { patterns }
 import ../rules/rhythm { Rhythm, divide_rounded, whole }
 
-pub data Verdict { headline: Text, detail: Text }
+// A review's verdict, or the map's summary.
+pub data Message { headline: Text, detail: Text }
 
 // An answer that no pattern pulled in is praised if it scores this much.
 const faithful_score = 90
 
-pub fn verdict(answer: Answer, is_echo: Bool = false) -> Verdict {
+pub fn verdict(answer: Answer, is_echo: Bool = false) -> Message {
   tapped = answer.tapped else return slip_verdict(answer, is_echo)
   heard = answer.phrase.rhythm
   both = "You heard {in_percent(heard)} and tapped {in_percent(tapped)}, in percent."
   if answer.pull() is some(pattern) {
-    return Verdict {
+    return Message {
       headline: "Tidied toward the {pattern.family.title}, {pattern.label}",
       detail: both,
     }
@@ -23,14 +24,14 @@ pub fn verdict(answer: Answer, is_echo: Bool = false) -> Verdict {
 
   // An echo's phrase may be on a pattern already, and then there's nothing to tidy or keep crooked.
   if patterns.first_where(pattern => rests_on(pattern, tapped)) is some(pattern) {
-    return Verdict {
+    return Message {
       headline: "You stayed by the {pattern.family.title}, {pattern.label}",
       detail: both,
     }
   }
 
   was_crooked = not patterns.any(pattern => rests_on(pattern, heard))
-  Verdict {
+  Message {
     headline: if was_crooked and answer.score >= faithful_score {
       "You kept it crooked"
     } else {
@@ -40,7 +41,7 @@ pub fn verdict(answer: Answer, is_echo: Bool = false) -> Verdict {
   }
 }
 
-fn slip_verdict(answer: Answer, is_echo: Bool) -> Verdict {
+fn slip_verdict(answer: Answer, is_echo: Bool) -> Message {
   (dropped, extra) = (answer.dropped_count(), answer.extra_count())
   var slips = List<Text>()
   if dropped > 0 {
@@ -50,7 +51,7 @@ fn slip_verdict(answer: Answer, is_echo: Bool) -> Verdict {
   if extra > 0 { slips.push(extra.with_noun("extra tap", "extra taps")) }
   count = answer.phrase.knock_count()
   fate = if is_echo { "doesn’t count for the echo" } else { "stays off the map" }
-  Verdict {
+  Message {
     headline: slips.join(" and "),
     detail: if answer.taps.count() == count {
       "That’s {count} taps, but they don’t all line up with the knocks, so this one {fate}."
@@ -69,20 +70,20 @@ pub fn outcome(ending: Ending) -> Text {
   }
 }
 
-pub fn summary(chart: Chart) -> Verdict {
-  average = average_score(chart.arrows) else return Verdict {
+pub fn summary(chart: Chart) -> Message {
+  average = average_score(chart.arrows) else return Message {
     headline: "No arrows yet",
     detail: "Each answer whose taps all line up with the knocks adds an arrow, from what you heard to what you tapped.",
   }
 
-  headline = match chart.leaders().map(favorite => favorite.family.title) {
+  headline = match chart.leaders().map(tally => tally.family.title) {
     [only] => "The {only} pulls you in"
     [one, other] => "The {one} and the {other} pull you in"
     else => "No clear favorite yet"
   }
 
   answers = chart.arrows.size.with_noun("answer", "answers")
-  Verdict {
+  Message {
     headline,
     detail: "You tidied {chart.tidied_count()} of {answers} toward a familiar pattern. Your average score is {average}.",
   }
@@ -92,7 +93,7 @@ pub fn summary(chart: Chart) -> Verdict {
 pub fn evidence(chart: Chart) -> Text {
   ranked = chart.favorites()
   (highest, needed) = (ranked[0].count, chart.needed_count())
-  tied = ranked.count(favorite => favorite.count == highest)
+  tied = ranked.count(tally => tally.count == highest)
   shared = if highest >= needed and tied > 1 { ", and {tied} patterns share it" } else { "" }
   "A favorite needs {needed} arrows pointing at it. The highest count is {highest}{shared}."
 }
