@@ -94,15 +94,15 @@
 .favorites .number { font-weight: 600; text-align: right; }
 .favorites .unused :is(.title, .strip, .number) { color: var(--faint); font-weight: 400; }
 
-.logbook { grid-column: 1 / -1; padding-top: 1rem; border-top: 1px solid var(--rule); }
-.logbook > header { display: flex; align-items: center; justify-content: space-between; margin-bottom: 0.5rem; }
-.logbook h3 { margin: 0; font: 600 1.3rem var(--font-heading); }
-.logbook :is(table, thead, tbody, tr, th, td, div) { border-color: var(--rule); background: transparent; }
-.logbook table { margin-bottom: 0.5rem; }
-.logbook td button { background: var(--well); }
+.listing { grid-column: 1 / -1; padding-top: 1rem; border-top: 1px solid var(--rule); }
+.listing > header { display: flex; align-items: center; justify-content: space-between; margin-bottom: 0.5rem; }
+.listing h3 { margin: 0; font: 600 1.3rem var(--font-heading); }
+.listing :is(table, thead, tbody, tr, th, td, div) { border-color: var(--rule); background: transparent; }
+.listing table { margin-bottom: 0.5rem; }
+.listing td button { background: var(--well); }
 
 /* The data table carries this color a little past each end of the row. */
-.logbook tbody tr:hover { --row-background: #faf4e5; background: var(--row-background); }
+.listing tbody tr:hover { --row-background: #faf4e5; background: var(--row-background); }
 
 /* This keeps the button below the list in view on a short laptop screen. */
 @media (width > 66rem) and (max-height: 48rem) {
@@ -128,12 +128,12 @@
   .triangle .corner { font-size: 1em; }
 
   /* A table keeps to one row for each entry, since ten cards would fill two screens. */
-  .logbook table { font-size: 0.78rem; }
-  .logbook :is(th, td) { padding: 0.2rem 0.35rem; }
-  .logbook th, .logbook th button { white-space: normal; font-size: inherit; text-align: start; }
-  .logbook td:not(.wrap) { word-spacing: -0.2em; }
-  .logbook td.wrap { min-width: 0; line-height: 1.2; }
-  .logbook td button { gap: 0.15rem; padding-inline: 0.35rem; }
+  .listing table { font-size: 0.78rem; }
+  .listing :is(th, td) { padding: 0.2rem 0.35rem; }
+  .listing th, .listing th button { white-space: normal; font-size: inherit; text-align: start; }
+  .listing td:not(.wrap) { word-spacing: -0.2em; }
+  .listing td.wrap { min-width: 0; line-height: 1.2; }
+  .listing td button { gap: 0.15rem; padding-inline: 0.35rem; }
 }
 
 /* Where the triangle would be too tall for the window, it shrinks, and its card stands beside it.

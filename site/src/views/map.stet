@@ -4,9 +4,9 @@ import ../game
 import ../saved_map
 import ../screens
 import ../sound/playback
-import ./echo_log { EchoLog }
+import ./answer_table { AnswerTable }
+import ./echo_table { EchoTable, Settlings }
 import ./favorites { Favorites }
-import ./logbook { Logbook }
 import ./map_drawing { MapDrawing }
 import ./sample { Sample, SampleCard }
 import ./words
@@ -74,18 +74,19 @@ pub view MapScreen() {
       </button>
     </div>
     if not @echoes.is_empty() {
-      <section class="logbook echoes">
+      <section class="listing echoes">
         <header><h3>"Your echoes"</h3></header>
-        <EchoLog chart={saved_map.chart} on.pick={pick_from_table(:echo(value))}/>
+        <Settlings chart={saved_map.chart}/>
+        <EchoTable echoes={@echoes} on.pick={pick_from_table(:echo(value))}/>
       </section>
     }
     if not @arrows.is_empty() {
-      <section class="logbook">
+      <section class="listing answers">
         <header>
           <h3>"Your answers"</h3>
           <button class="ghost small" on.click={await ask_to_erase()}>"Erase the map"</button>
         </header>
-        <Logbook arrows={@arrows} on.pick={pick_from_table(:arrow(value))}/>
+        <AnswerTable arrows={@arrows} on.pick={pick_from_table(:arrow(value))}/>
       </section>
     }
     <dialog.ConfirmDialog/>

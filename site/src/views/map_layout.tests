@@ -50,9 +50,9 @@ test "every label can be read among sixty arrows, on a laptop and on a phone" {
 test "ten answers fit on one screen of a phone, with every column in view" {
   tab = open_map(five_arrows + five_arrows)
   tab.resize(390, 700)
-  (logbook, table) = (tab.bounding_box(css(".logbook")), tab.bounding_box(css("table")))
-  expect tab.count(css("tbody tr")) == 10 and logbook.height <= 700.0
-  expect table.x + table.width <= logbook.x + logbook.width
+  (section, table) = (tab.bounding_box(css(".answers")), tab.bounding_box(css("table")))
+  expect tab.count(css("tbody tr")) == 10 and section.height <= 700.0
+  expect table.x + table.width <= section.x + section.width
   expect read_back(tab, "tbody tr")[1] == "9 30:36:35 33:33:33 The march, 1:1:1 85"
 }
 

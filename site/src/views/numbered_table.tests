@@ -20,24 +20,22 @@ test "the table lists the newest answer first, and plays the right one once it's
 
 fn listed(tab: BrowserTab, table: Str) -> Text { read_back(tab, "{table} tbody button").join(" ") }
 
-const answers = ".logbook:not(.echoes)"
-const echoes = ".echoes"
 const first_page = "11 10 9 8 7 6 5 4 3 2"
 
 test "each table has pages of its own, and a later page picks the right row" {
   tab = open_long_map()
-  expect listed(tab, answers) == first_page and listed(tab, echoes) == first_page
-  tab.click(css("{answers} [aria-label='Next page']"))
-  expect listed(tab, answers) == "1" and listed(tab, echoes) == first_page
+  expect listed(tab, ".answers") == first_page and listed(tab, ".echoes") == first_page
+  tab.click(css(".answers [aria-label='Next page']"))
+  expect listed(tab, ".answers") == "1" and listed(tab, ".echoes") == first_page
   tab.click("Hear answer 1")
   expect read_back(tab, ".sample p") == ["Heard 46:26:27", "Tapped 43:29:29"]
 }
 
 test "each table has an order of its own, and a sorted one picks the right row" {
   tab = open_long_map()
-  before = read_back(tab, "{answers} tbody tr")
-  for _ in 0..2 { tab.click(css("{echoes} th button", text: "Answers")) }
-  expect listed(tab, echoes).starts_with("1 ") and read_back(tab, "{answers} tbody tr") == before
-  tab.click(css("{echoes} tbody tr:first-child button"))
+  before = read_back(tab, ".answers tbody tr")
+  for _ in 0..2 { tab.click(css(".echoes th button", text: "Answers")) }
+  expect listed(tab, ".echoes").starts_with("1 ") and read_back(tab, ".answers tbody tr") == before
+  tab.click(css(".echoes tbody tr:first-child button"))
   expect read_back(tab, ".sample .outcome") == ["This echo didn’t settle"]
 }

@@ -7,7 +7,7 @@ with test_tabs, Speaker = FakeSpeaker {}
 
 test "echoes are listed and counted, outlast a reload, and leave the rest of the map as it was" {
   tab = open_map(List.filled(5, marched))
-  the_rest = ".summary, .favorites li, .pulling text, .logbook:not(.echoes) tbody tr"
+  the_rest = ".summary, .favorites li, .pulling text, .answers tbody tr"
   before = read_back(tab, the_rest)
   expect not tab.is_visible("Your echoes")
   for i, gaps in [[840, 420, 420], [420, 420, 840], even] {
