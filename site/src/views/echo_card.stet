@@ -15,6 +15,10 @@ pub view FollowButton(arrow: Arrow) {
   }
 }
 
+pub fn scroll_to_follow_button(arrow: Arrow) {
+  if game.can_follow(arrow) { Window.scroll_into_view("follow") }
+}
+
 pub view EchoHeader(echo: Echo) {
   <header class="echo-header">
     <p><strong>"Echo: "</strong>"{echo.answers.size} of {max_answers} answers done"</p>

@@ -1,7 +1,7 @@
 // Says which patterns pull this player in.
 import ../rules/chart { Chart }
 import ../rules/patterns { Pattern }
-import ./sample { Strip }
+import ./strip { Strip }
 import ./words
 
 pub view Favorites(chart: Chart, on.pick: Pattern) {

@@ -3,7 +3,7 @@ import ../rules/echo { Echo }
 import ../rules/phrase { knock_times }
 import ../sound/playback { Pass }
 import ../sound/strokes { strokes_of }
-import ./sample { Strip }
+import ./strip { Strip }
 import ./words { in_percent }
 
 // Only the first rhythm was the woodpecker's own.

@@ -5,9 +5,10 @@ import ../saved_map
 import ../screens
 import ../sound/playback
 import ./answer_table { AnswerTable }
+import ./echo_card { scroll_to_follow_button }
 import ./echo_table { EchoTable, Settlings }
 import ./favorites { Favorites }
-import ./map_drawing { MapDrawing }
+import ./map_drawing { MapDrawing, scroll_to_picked_arrow, scroll_to_triangle }
 import ./sample { Sample, SampleCard }
 import ./words
 
@@ -16,22 +17,10 @@ pub view MapScreen() {
   live echoes = saved_map.chart.echoes
   var picked: Sample? = none
 
-  fn pick(choice: Sample) {
+  fn pick(choice: Sample, is_from_table: Bool = false) {
     @picked = choice
     choice.play()
-    if choice is :arrow(arrow) {
-      Window.scroll_into_view("picked")
-      if game.can_follow(arrow) { Window.scroll_into_view("follow") }
-    }
-  }
-
-  // The tables are below the triangle, where what they pick would be shown unseen.
-  fn pick_from_table(choice: Sample) {
-    Window.scroll_into_view("figure")
-
-    // A short window may have room for the triangle, but not for all of the legend too.
-    Window.scroll_into_view("drawing")
-    pick(choice)
+    bring_into_view(choice, is_from_table)
   }
 
   // Another tab may erase the map while an echo's trail is showing.
@@ -77,7 +66,7 @@ pub view MapScreen() {
       <section class="listing echoes">
         <header><h3>"Your echoes"</h3></header>
         <Settlings chart={saved_map.chart}/>
-        <EchoTable echoes={@echoes} on.pick={pick_from_table(:echo(value))}/>
+        <EchoTable echoes={@echoes} on.pick={pick(:echo(value), is_from_table: true)}/>
       </section>
     }
     if not @arrows.is_empty() {
@@ -86,11 +75,27 @@ pub view MapScreen() {
           <h3>"Your answers"</h3>
           <button class="ghost small" on.click={await ask_to_erase()}>"Erase the map"</button>
         </header>
-        <AnswerTable arrows={@arrows} on.pick={pick_from_table(:arrow(value))}/>
+        <AnswerTable arrows={@arrows} on.pick={pick(:arrow(value), is_from_table: true)}/>
       </section>
     }
     <dialog.ConfirmDialog/>
   </div>
+}
+
+// Each scroll goes only as far as it has to, so it hides what an earlier one showed only if the
+// window has no room for both. They run from what matters least to what matters most: the whole
+// figure with its card and legend, the triangle and any trail on it, the arrow, and its button.
+fn bring_into_view(choice: Sample, is_from_table: Bool) {
+  // The tables are below the figure, where what they pick would be shown unseen.
+  if is_from_table {
+    Window.scroll_into_view("figure")
+    scroll_to_triangle()
+  }
+
+  if choice is :arrow(arrow) {
+    scroll_to_picked_arrow()
+    scroll_to_follow_button(arrow)
+  }
 }
 
 view Legend(has_trail: Bool) {

@@ -99,6 +99,9 @@ pub view MapDrawing(arrows: List<Arrow>, latest: List<Arrow>, picked: Sample?, o
   </div>
 }
 
+pub fn scroll_to_triangle() { Window.scroll_into_view("drawing") }
+pub fn scroll_to_picked_arrow() { Window.scroll_into_view("picked") }
+
 view Landmark(pattern: Pattern, pulls: Int) {
   live rings = min(pulls, max_rings)
 
