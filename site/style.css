@@ -3,6 +3,8 @@
 @import "./styles/turn.css";
 @import "./styles/review.css";
 @import "./styles/map.css";
+@import "./styles/map_layout.css";
+@import "./styles/tables.css";
 @import "./styles/echo.css";
 @import "./styles/contrast.css";
 
@@ -16,6 +18,8 @@
   --paper: #fffaf0;
   --well: #f6eedb;
   --rule: #e2d8c1;
+  --pine: #17352f;
+  --pine-shadow: #17352f80;
   --woodpecker: #c93a2e;
   --you: #16708a;
   --pattern: #96630a;
@@ -43,7 +47,7 @@
   align-items: center;
   justify-content: space-between;
   padding: 0.6rem 1.5rem;
-  background: #17352f;
+  background: var(--pine);
   color: var(--paper);
 }
 
@@ -77,7 +81,7 @@ main:has(> .unreadable) { grid-template-rows: auto 1fr; }
   padding: 1.5rem 1.75rem;
   border-radius: 18px;
   background: var(--paper);
-  box-shadow: 0 12px 40px -12px #17352f80;
+  box-shadow: 0 12px 40px -12px var(--pine-shadow);
 }
 
 h2 { margin: 0; font: 600 1.9rem/1.15 var(--font-heading); text-wrap: balance; }

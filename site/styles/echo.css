@@ -21,8 +21,7 @@
 /* A late tap mustn't stop the echo. */
 .turn:has(.locked) .echo-header { pointer-events: none; }
 
-.verdicts { display: grid; gap: 1rem; }
-.verdicts, .ending { scroll-margin-block: 0.5rem; }
+.ending { scroll-margin-block: 0.5rem; }
 .ending h2 { color: var(--echo); font-size: 1.6rem; }
 
 .journey-player { display: grid; gap: 0.5rem; }
@@ -34,14 +33,13 @@
 .journey .sounding { background: var(--echo); color: white; }
 
 .sample .outcome { color: var(--echo); font-weight: 600; }
-.sample .journey { grid-template-columns: 1fr 1fr; }
 
 .atlas { --trail: #e3a8ff; }
 .has-trail .arrow:not(:hover) { opacity: 0.25; }
 .trail { fill: none; stroke-linecap: round; stroke-linejoin: round; pointer-events: none; }
-.trail .edge { stroke: #17352f; stroke-width: 9; }
+.trail .edge { stroke: var(--pine); stroke-width: 9; }
 .trail .string { stroke: var(--trail); stroke-width: 4.5; }
-.trail .bead { fill: #17352f; stroke: var(--trail); stroke-width: 3; }
+.trail .bead { fill: var(--pine); stroke: var(--trail); stroke-width: 3; }
 .trail .last { fill: var(--trail); }
 .trail .sounding { stroke: white; stroke-width: 3; }
 .legend .beaded::before { border: 2px solid var(--trail); border-radius: 50%; }
@@ -50,11 +48,6 @@
 .settlings { display: flex; flex-wrap: wrap; gap: 0.4rem; margin: 0.5rem 0; padding: 0; list-style: none; }
 .settlings li { margin: 0; padding: 0.2rem 0.7rem; border-radius: 1rem; background: var(--echo-well); color: var(--echo); text-transform: capitalize; }
 .settlings .unused { background: var(--well); color: var(--faint); }
-
-@media (max-width: 44rem) {
-  .sample:has(.journey) { grid-auto-flow: row; }
-  .sample .journey { grid-template-columns: repeat(4, minmax(0, 1fr)); }
-}
 
 @media (max-width: 36rem) {
   .echo-header { margin-top: 0; font-size: 0.9rem; }

@@ -1,5 +1,6 @@
 /* The verdict on an answer, and the drawing that compares it with the phrase. */
 
+.verdicts { display: grid; gap: 1rem; scroll-margin-block: 0.5rem; }
 .verdict { display: flex; gap: 1.1rem; align-items: center; text-align: left; }
 .verdict h2 { margin-bottom: 0.3rem; font-size: 1.6rem; }
 
@@ -7,7 +8,7 @@
   flex: none;
   padding: 0.6rem 0.7rem;
   border-radius: 14px;
-  background: #17352f;
+  background: var(--pine);
   color: var(--paper);
   font-size: 0.72rem;
   text-align: center;
