@@ -1,12 +1,13 @@
 /* How the triangle, its card, its legend and the findings look. map_layout.css says where they go. */
 
+.atlas { outline: none; }
+
 /* The triangle and its legend share these colors. */
 .atlas {
   --heard: #ff8069;
   --tapped: #8fe0f2;
   --familiar: #a9b79f;
   --pulling: #ffd267;
-  outline: none;
 }
 
 .triangle { display: block; width: 100%; user-select: none; -webkit-user-select: none; }
