@@ -89,6 +89,8 @@ proof fn one_rhythm_is_steady(taps: Taps, length: Length) {
   claim is_steady(taps.shape(), length)
 
   (times, shape, total) = (taps.times, taps.shape(), taps.length_ms())
+
+  // Each of the shape's gaps is less than 1 away from the exact one.
   prove every i in 1..times.size {
     ((shape[i] - shape[i - 1]) * total - (times[i] - times[i - 1]) * shape_length).abs() < total
   }
